@@ -1,0 +1,35 @@
+# Notes
+
+## Open questions
+1. **May a broker take away the last match during the random window?** A book in which nothing
+   matches has no indicative price, and shows an imbalance of 0. By the published figures alone, the
+   only seller could then always withdraw and strand the buyers, though amending down to one share
+   would be refused. So such a change is judged by what it leaves over at the price that stood
+   before it, and is refused if that's more than before.
+2. **Should the books survive a restart?** SPEC.md has a task hold each book, and says nothing about
+   saving, so they're kept in memory and a restart loses them. The server won't start once the
+   window has begun, so a restart can't reopen an auction or draw its closing moment again.
+3. **What follows the close?** SPEC.md stops there. The books freeze, and their last figures stand
+   as the opening figures. No shares are allocated to orders.
+
+## Rules that must always hold
+1. The indicative price matches the most shares. Ties go to the smaller imbalance, and then to the
+   price nearest the reference.
+2. During the random window, an accepted cancel or amendment never increases the absolute imbalance.
+3. The auction closes inside the configured window, nobody learns the moment beforehand, and no book
+   changes after it.
+4. Each order message gets exactly one acknowledgement or one refusal, in the order that its
+   connection sent them.
+5. An acknowledged message does just what it asked, and a refused one changes nothing.
+6. Nobody can see, amend or cancel another broker's order.
+
+## Other rules
+- Every whole cent can be the indicative price, even if no order names it. So a bid at 10.10 and an
+  equal offer at 9.90 meet at a reference of 10.00, and the three tests never leave a tie.
+- A new order is accepted during the random window even if it widens the imbalance, since SPEC.md
+  restricts only cancels and amendments.
+- While nothing matches, the imbalance is 0. So during the window, an amendment that creates the
+  first match is refused unless it leaves nothing over.
+- One closing moment is drawn for all symbols. It's logged only once it has passed.
+- A message is judged at the moment that its book takes it up, and not when it was sent.
+- If the machine's clock is set back, the auction doesn't return to an earlier phase.
