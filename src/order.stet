@@ -7,3 +7,16 @@ pub type Price = Int where 1 <= it <= max_price  // in cents
 pub type Quantity = Int where 1 <= it <= max_quantity
 pub type Side = buy | sell
 pub data Order { side: Side, quantity: Quantity, limit: Price }
+
+// The shares that this order would buy at a price.
+pub spec fn Order.demand(self, price: Int) -> Int {
+  if @side is :buy and price <= @limit { @quantity } else { 0 }
+}
+
+// The shares that this order would sell at a price.
+pub spec fn Order.supply(self, price: Int) -> Int {
+  if @side is :sell and price >= @limit { @quantity } else { 0 }
+}
+
+// Each broker chooses its own ids, so an id alone can never reach another broker's order.
+pub data OrderKey { broker: Text, id: Text }

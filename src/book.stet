@@ -1,0 +1,75 @@
+// One symbol's pre-open book, and the rules for changing it.
+import ./depth { Depth, Indicative }
+import ./order { Order, OrderKey, Price, Quantity }
+import ./refusal { Refusal }
+
+pub const max_orders_per_broker = 10_000
+
+pub type Change = enter(Order) | amend(quantity: Quantity, limit: Price) | cancel
+
+pub type Book {
+  pub readonly reference: Price,
+  pub readonly indicative: Indicative? = none,
+  orders: Map<OrderKey, Order> = Map(),
+  order_counts: Map<Text, Int> = Map(),  // by broker
+  depth: Depth = Depth.new(),
+}
+  // The depth holds exactly the shares of the live orders.
+  claim every price: Int {
+    @depth.demand(price) == @orders.values().sum(order => order.demand(price))
+      and @depth.supply(price) == @orders.values().sum(order => order.supply(price))
+  }
+  // The indicative figures are never out of date.
+  claim @depth.opens_at(@indicative, @reference)
+
+pub fn Book.new(reference: Price) -> Book { Book { reference } }
+
+pub fn Book.order(self, key: OrderKey) -> Order? { @orders.get(key) }
+
+pub fn Book.apply(edit self, key: OrderKey, change: Change) fails Refusal {
+  // A refused message changes nothing.
+  claim if fails { identical(self, old self) }
+
+  // An accepted one does what it asked, and touches no other order.
+  claim if succeeds { is_outcome_of(change, (old self).order(key), @order(key)) }
+  claim every other: OrderKey { other == key or @order(other) == (old self).order(other) }
+  claim @reference == old @reference
+
+  before = @order(key)
+  after = @order_after(key, change)
+
+  var depth = copy @depth
+  if before is some(order) { depth.add(order.side, order.limit, -order.quantity) }
+  if after is some(order) { depth.add(order.side, order.limit, order.quantity) }
+  indicative = depth.indicative(@reference)
+
+  if before is none { @order_counts.get_or_insert(key.broker, 0) += 1 }
+  if after is none { @order_counts.get_or_insert(key.broker, 0) -= 1 }
+  if after is some(order) { @orders[key] = order } else { @orders.swap_remove(key) }
+  @depth = depth
+  @indicative = indicative
+}
+
+// Returns the order that `change` would leave under `key`.
+fn Book.order_after(self, key: OrderKey, change: Change) -> Order? fails Refusal {
+  match change {
+    :enter(order) => {
+      if @orders.has(key) { fail :duplicate_order }
+      if (@order_counts.get(key.broker) else 0) >= max_orders_per_broker { fail :too_many_orders }
+      order
+    }
+    :amend(quantity, limit) => {
+      order = @order(key) else fail :unknown_order
+      Order { side: order.side, quantity, limit }
+    }
+    :cancel => if @orders.has(key) { none } else { fail :unknown_order }
+  }
+}
+
+spec fn is_outcome_of(change: Change, before: Order?, after: Order?) -> Bool {
+  match change {
+    :enter(order) => before is none and after == order
+    :amend(quantity, limit) => before is some(order) and after == Order { ..order, quantity, limit }
+    :cancel => before is not none and after is none
+  }
+}

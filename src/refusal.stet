@@ -1,0 +1,3 @@
+// Why a message is refused.
+
+pub type Refusal = duplicate_order | unknown_order | too_many_orders
