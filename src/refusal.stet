@@ -1,3 +1,26 @@
-// Why a message is refused.
+// Why a message is refused. A broker is sent the code, for its program, and then the explanation.
 
-pub type Refusal = duplicate_order | unknown_order | too_many_orders
+pub type Refusal =
+  | bad_message
+  | bad_id
+  | bad_side
+  | bad_quantity
+  | bad_price
+  | duplicate_order
+  | unknown_order
+  | too_many_orders
+
+pub fn Refusal.code(self) -> Text { @name.replace("_", "-") }
+
+pub fn Refusal.explanation(self) -> Text {
+  match self {
+    :bad_message => "that isn't a known command with the right number of words"
+    :bad_id => "an id is 1 to 40 letters, digits, dots, dashes or underscores"
+    :bad_side => "a side is BUY or SELL"
+    :bad_quantity => "a quantity is a whole number from 1 to 1000000000"
+    :bad_price => "a price is a whole number of cents from 0.01 to 1000000000.00"
+    :duplicate_order => "you already have an order with that id"
+    :unknown_order => "you have no order with that id"
+    :too_many_orders => "you have as many orders for that symbol as one broker may"
+  }
+}

@@ -1,0 +1,84 @@
+// Reads the lines that a broker sends after LOGIN, and words the replies. README.md lists them.
+import ./book { Change }
+import ./order { Order, Price, Quantity, Side }
+import ./refusal { Refusal }
+
+const max_name_size = 40
+
+const name_characters =
+  ascii_set_where(byte => byte.is_letter() or byte.is_digit() or byte is '.' | '-' | '_')
+
+type Money = Decimal(2)
+
+pub type Request = change(symbol: Text, id: Text, change: Change) | look_up(symbol: Text, id: Text)
+
+pub fn parse(line: [u8]) -> Request fails Refusal {
+  text = line.utf8() else fail :bad_message
+  match text.words().list() {
+    ["NEW", symbol, id, side, quantity, limit] => :change(
+      symbol,
+      parse_id(id),
+      :enter(Order {
+        side: parse_side(side),
+        quantity: parse_quantity(quantity),
+        limit: parse_price(limit),
+      }),
+    )
+    ["AMEND", symbol, id, quantity, limit] =>
+      :change(symbol, parse_id(id), :amend(parse_quantity(quantity), parse_price(limit)))
+    ["CANCEL", symbol, id] => :change(symbol, parse_id(id), :cancel)
+    ["ORDER", symbol, id] => :look_up(symbol, parse_id(id))
+    else => fail :bad_message
+  }
+}
+
+// Whether this can be a symbol or an order's id. Both are repeated in replies.
+pub fn is_name(word: Str) -> Bool {
+  1 <= word.size <= max_name_size and word.bytes.all(byte => name_characters.has(byte))
+}
+
+fn parse_id(word: Str) -> Text fails Refusal {
+  if not is_name(word) { fail :bad_id }
+  word
+}
+
+fn parse_side(word: Str) -> Side fails Refusal {
+  match word {
+    "BUY" => :buy
+    "SELL" => :sell
+    else => fail :bad_side
+  }
+}
+
+fn parse_quantity(word: Str) -> Quantity fails Refusal {
+  number = word.parse_digits(10) else fail :bad_quantity
+  Quantity.of(number) else fail :bad_quantity
+}
+
+pub fn parse_price(word: Str) -> Price fails Refusal {
+  // Money.read would also take a sign or an exponent, which here is more likely a slip.
+  if not word.bytes.all(byte => byte.is_digit() or byte == '.') { fail :bad_price }
+  amount = Money.read(word) else fail :bad_price
+  Price.of(amount.units) else fail :bad_price
+}
+
+fn price_text(price: Price) -> Text { Money.units(price).text() }
+
+pub fn acknowledgement(symbol: Str, id: Str, change: Change) -> Text {
+  command = match change {
+    :enter(_) => "NEW"
+    :amend(_, _) => "AMEND"
+    :cancel => "CANCEL"
+  }
+
+  "OK {command} {symbol} {id}\n"
+}
+
+pub fn order_line(symbol: Str, id: Str, order: Order) -> Text {
+  side = order.side.name.upper_ascii()
+  "OK ORDER {symbol} {id} {side} {order.quantity} {price_text(order.limit)}\n"
+}
+
+pub fn refusal_line(refusal: Refusal) -> Text {
+  "REFUSED {refusal.code()} {refusal.explanation()}\n"
+}
