@@ -4,24 +4,48 @@ import net
 import tasks
 import server/config
 import server/listener
+import server/mailbox
+import ./owners { Calls, Inboxes, Listing }
+import ./protocol
 import ./talk
 
 // Runs a pre-open auction that closes at a random moment.
-data Options is cli.Cli {
-  listen: net.Address,  // where brokers connect
+data Options {
+  listen: net.Address,          // where brokers connect
+  symbols: List<(Text, Text)>,  // a symbol and its reference price, once for each symbol
 }
+
+Options is cli.Cli { symbols as "--symbol NAME=PRICE" }
 
 // The exit code is 2 for a bad setting, and 1 for any other failure.
 fn main() {
-  Options { listen: address } = cli.read<Options>("preopen")
+  Options { listen: address, symbols } = cli.read<Options>("preopen")
+  listings = read_listings(symbols)
   brokers = config.tokens_from_env("BROKERS")
-  has_listened = listener.serve(
-    address.host,
-    address.port,
-    talk.options,
-    port => Console.line("listening on {address.line_with_port(port)}"),
-    connection => talk.handle_connection(edit connection, brokers),
-    talk.send_goodbye,
-  )
-  if not has_listened { tasks.quit(1) }
+  with Calls = mailbox.new(), Inboxes = owners.new_inboxes(listings) {
+    has_listened = listener.serve(
+      address.host,
+      address.port,
+      talk.options,
+      port => Console.line("listening on {address.line_with_port(port)}"),
+      connection => talk.handle_connection(edit connection, brokers),
+      talk.send_goodbye,
+      background: () => owners.run(listings),
+    )
+    if not has_listened { tasks.quit(1) }
+  }
+}
+
+fn read_listings(symbols: [(Text, Text)]) -> List<Listing> {
+  if symbols.is_empty() { fail cli.invalid("preopen", "give at least one --symbol") }
+  var seen = Set<Text>()
+  symbols.map(((symbol, price)) => {
+    if not protocol.is_name(symbol) { fail cli.invalid("preopen", "{symbol} can't be a symbol") }
+    if not seen.add(symbol) { fail cli.invalid("preopen", "{symbol} is listed twice") }
+    reference = protocol.parse_price(price) catch _ {
+      fail cli.invalid("preopen", "{symbol} needs a reference price, such as 10.00")
+    }
+
+    Listing { symbol, reference }
+  })
 }

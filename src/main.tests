@@ -1,16 +1,33 @@
 // These tests run the real main on a simulated network and clock, so a wait takes no time and a
 // race can be repeated.
-import server/scenarios { write_bytes }
+import server/scenarios { checkpoint, close, run_command, send_sigterm, write_bytes }
 
 const brokers = "BROKERS=ann:token-for-ann-0123456789,bob:token-for-bob-0123456789"
 
 fn with_server(scenario: fn()) {
-  scenarios.run(main, settings: [brokers, "--listen", "127.0.0.1:8090"], scenario)
+  scenarios.run(
+    main,
+    settings: [brokers, "--listen=127.0.0.1:8090", "--symbol=ACME=10.00", "--symbol=BOLT=2.50"],
+    scenario,
+  )
 }
 
 // Sends text on the named connection, which stays open, and returns what arrives within a second.
 fn send(connection: Str, text: Str) -> Text {
   write_bytes(connection, text, 1s).bytes().utf8_lossy()
+}
+
+fn log_in(connection: Str, broker: Str) {
+  expect send(connection, "LOGIN token-for-{broker}-0123456789\n") == "OK LOGIN {broker}\n"
+}
+
+// Sends the lines all at once, and returns the replies, with each refusal cut down to its code.
+fn replies(connection: Str, lines: [Str]) -> List<Text> {
+  send(connection, lines.join("\n") + "\n").lines().map(reply => without_explanation(reply))
+}
+
+fn without_explanation(reply: Str) -> Text {
+  if reply.words().list() is ["REFUSED", code, ..] { "REFUSED {code}" } else { reply }
 }
 
 test "a token says which broker is calling" with scenarios {
@@ -29,5 +46,79 @@ test "a connection that doesn't begin with a good token is closed" with scenario
     order = write_bytes("b", "NEW ACME b1 BUY 100 10.00\n", 1s)
     expect order.bytes() == "REFUSED login-required send LOGIN and your token first\n"
     expect order.is_closed()
+  })
+}
+
+test "each line gets one reply, in order, whichever symbol it's for" with scenarios {
+  with_server(() => {
+    log_in("a", "ann")
+    exchange: List<(Text, Text)> = [
+      ("NEW ACME a1 BUY 100 10.00", "OK NEW ACME a1"),
+      ("NEW BOLT a1 SELL 7 2.5", "OK NEW BOLT a1"),
+      ("NEW ACME a1 BUY 100 10.00", "REFUSED duplicate-order"),
+      ("NEW NOPE a2 BUY 100 10.00", "REFUSED unknown-symbol"),
+      ("", "REFUSED bad-message"),
+      ("AMEND ACME a1 50 10.01", "OK AMEND ACME a1"),
+      ("NEW ACME {"x".repeat(100_000)}", "REFUSED line-too-long"),
+      ("CANCEL BOLT a1", "OK CANCEL BOLT a1"),
+      ("ORDER BOLT a1", "REFUSED unknown-order"),
+      ("ORDER ACME a1", "OK ORDER ACME a1 BUY 50 10.01"),
+    ]
+
+    answers = simulate(only: [], () => replies("a", exchange.map(pair => pair.0[..])))
+    expect answers == exchange.map(pair => pair.1)
+  })
+}
+
+test "an order belongs to its broker, and outlives the connection" with scenarios {
+  with_server(() => {
+    log_in("first", "ann")
+    expect send("first", "NEW ACME a1 BUY 100 10.00\nAMEND ACME a1 5 1") == "OK NEW ACME a1\n"
+    close("first")  // The amendment had no line ending, so it may have been cut off.
+
+    log_in("b", "bob")
+    refusals = replies("b", ["ORDER ACME a1", "AMEND ACME a1 1 1", "CANCEL ACME a1"])
+    expect refusals == List.filled(3, "REFUSED unknown-order")
+
+    log_in("second", "ann")
+    expect send("second", "ORDER ACME a1\n") == "OK ORDER ACME a1 BUY 100 10.00\n"
+  })
+}
+
+test "refusals are logged, and tokens aren't" with scenarios {
+  with_server(() => {
+    since = checkpoint()
+    log_in("a", "ann")
+    _ = replies("a", ["CANCEL ACME a1", "LOGIN token-for-ann-0123456789"])
+    expect since.was_logged(`refused broker="ann" code="unknown-order"`)
+    expect since.was_logged(`message="CANCEL ACME a1"`)
+    expect since.was_logged(`code="bad-message"`)
+    expect not since.was_logged("token-for-ann")
+  })
+}
+
+test "a shutdown says goodbye, and doesn't wait for a quiet broker" with scenarios {
+  with_server(() => {
+    log_in("a", "ann")
+    since = checkpoint()
+    send_sigterm()
+    expect since.exit_codes() == [0]
+    expect checkpoint().at - since.at < 1000
+    expect send("a", "") == "BYE the server is stopping\n"
+  })
+}
+
+test "the server won't start with a bad list of symbols" with scenarios {
+  (symbols, complaint) = each(
+    ("", "at least one"),
+    ("--symbol A=1 --symbol A=2", "listed twice"),
+    ("--symbol A/B=1", "can't be a symbol"),
+    ("--symbol A=0", "reference price"),
+  )
+
+  scenarios.run(main, autostart: false, settings: [brokers], () => {
+    ended = run_command("--listen 127.0.0.1:8090 {symbols}")
+    expect ended.exit_code == 2
+    expect ended.stderr.contains(complaint)
   })
 }

@@ -32,6 +32,13 @@ pub fn parse(line: [u8]) -> Request fails Refusal {
   }
 }
 
+// Returns what the log may show of a line. Anything but an order message could hold a token, as a
+// repeated LOGIN does.
+pub fn loggable(line: [u8]) -> Text {
+  text = line.utf8_lossy()
+  if text.words().list() is ["NEW" | "AMEND" | "CANCEL" | "ORDER", ..] { text } else { "" }
+}
+
 // Whether this can be a symbol or an order's id. Both are repeated in replies.
 pub fn is_name(word: Str) -> Bool {
   1 <= word.size <= max_name_size and word.bytes.all(byte => name_characters.has(byte))

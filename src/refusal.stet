@@ -1,26 +1,32 @@
 // Why a message is refused. A broker is sent the code, for its program, and then the explanation.
 
 pub type Refusal =
+  | line_too_long
   | bad_message
   | bad_id
   | bad_side
   | bad_quantity
   | bad_price
+  | unknown_symbol
   | duplicate_order
   | unknown_order
   | too_many_orders
+  | server_full
 
 pub fn Refusal.code(self) -> Text { @name.replace("_", "-") }
 
 pub fn Refusal.explanation(self) -> Text {
   match self {
+    :line_too_long => "a line has at most 256 bytes"
     :bad_message => "that isn't a known command with the right number of words"
     :bad_id => "an id is 1 to 40 letters, digits, dots, dashes or underscores"
     :bad_side => "a side is BUY or SELL"
     :bad_quantity => "a quantity is a whole number from 1 to 1000000000"
     :bad_price => "a price is a whole number of cents from 0.01 to 1000000000.00"
+    :unknown_symbol => "that symbol isn't in this auction"
     :duplicate_order => "you already have an order with that id"
     :unknown_order => "you have no order with that id"
     :too_many_orders => "you have as many orders for that symbol as one broker may"
+    :server_full => "the server has no room for more orders"
   }
 }

@@ -1,10 +1,16 @@
 // Handles one connection. Only its own task writes to it, and that task answers each line before it
 // reads the next, which is what keeps the replies in order.
+import logging
 import net
 import tasks
 import server/auth_throttle
 import server/config
 import server/listener
+import server/mailbox
+import ./order { OrderKey }
+import ./owners { Action, Answer, Call, Calls }
+import ./protocol
+import ./refusal { Refusal }
 
 const max_line_size = 256
 
@@ -16,7 +22,55 @@ pub const options: listener.Options = listener.Options {
 }
 
 pub fn handle_connection(edit connection: listener.Connection, brokers: config.Tokens) {
-  _ = log_in(edit connection, brokers) else return
+  broker = log_in(edit connection, brokers) else return
+  connection.idle_timeout = forever  // A broker may be quiet. TCP keepalive drops a dead one.
+  loop {
+    connection.mark_idle()
+    connection.flush()  // so that a reply isn't held back while the next line waits for its owner
+    line = connection.read_line(max_line_size) catch :too_long {
+      connection.skip_line()
+      connection.send(refuse(broker, [], :line_too_long))
+      continue
+    }
+
+    connection.send(reply_to(broker, line) catch Refusal(refusal) { refuse(broker, line, refusal) })
+  }
+}
+
+fn reply_to(broker: Str, line: [u8]) -> Text {
+  match protocol.parse(line) {
+    :change(symbol, id, change) => {
+      _ = ask_owner(symbol, OrderKey { broker, id }, :change(change))
+      protocol.acknowledgement(symbol, id, change)
+    }
+    :look_up(symbol, id) => {
+      :found(order) = ask_owner(symbol, OrderKey { broker, id }, :look_up)
+        else panic("a look-up finds its order or is refused")
+      protocol.order_line(symbol, id, order)
+    }
+  }
+}
+
+fn ask_owner(symbol: Str, key: OrderKey, action: Action) -> Answer {
+  // This only fails at a shutdown. The change may have been made, so neither reply would be true.
+  answer = mailbox.call(Calls, Call { symbol, key, action }) catch _ {
+    fail listener.EndReason.aborted
+  }
+
+  if answer is :refused(refusal) { fail refusal }
+  answer
+}
+
+// Logs a refusal, and returns the line that tells the broker.
+fn refuse(broker: Str, line: [u8], refusal: Refusal) -> Text {
+  logging.info("refused", [
+    ("broker", "{broker}"),
+    ("code", "{refusal.code()}"),
+    ("reason", "{refusal.explanation()}"),
+    ("message", "{protocol.loggable(line)}"),
+  ])
+
+  protocol.refusal_line(refusal)
 }
 
 // Returns the broker's name, or none if the first line isn't a good LOGIN.
