@@ -2,6 +2,7 @@
 import ./depth { Depth, Indicative }
 import ./order { Order, OrderKey, Price, Quantity }
 import ./refusal { Refusal }
+import ./schedule { Phase }
 
 pub const max_orders_per_broker = 10_000
 
@@ -26,7 +27,7 @@ pub fn Book.new(reference: Price) -> Book { Book { reference } }
 
 pub fn Book.order(self, key: OrderKey) -> Order? { @orders.get(key) }
 
-pub fn Book.apply(edit self, key: OrderKey, change: Change) fails Refusal {
+pub fn Book.apply(edit self, key: OrderKey, change: Change, phase: Phase) fails Refusal {
   // A refused message changes nothing.
   claim if fails { identical(self, old self) }
 
@@ -34,7 +35,9 @@ pub fn Book.apply(edit self, key: OrderKey, change: Change) fails Refusal {
   claim if succeeds { is_outcome_of(change, (old self).order(key), @order(key)) }
   claim every other: OrderKey { other == key or @order(other) == (old self).order(other) }
   claim @reference == old @reference
+  claim if phase is :closed { fails }
 
+  if phase is :closed { fail :closed }
   before = @order(key)
   after = @order_after(key, change)
 

@@ -1,28 +1,41 @@
 // Reads the settings, and serves brokers until SIGTERM.
 import cli
+import logging
 import net
 import tasks
 import server/config
 import server/listener
 import server/mailbox
+import ./market { Market }
 import ./owners { Calls, Inboxes, Listing }
 import ./protocol
+import ./schedule { Schedule }
 import ./talk
 
 // Runs a pre-open auction that closes at a random moment.
 data Options {
   listen: net.Address,          // where brokers connect
   symbols: List<(Text, Text)>,  // a symbol and its reference price, once for each symbol
-}
+  window_start: Moment,         // when the random window begins, as in 2027-01-07T08:58:00Z
+  window_end: Moment,           // the latest that the auction can close
+} where window_start < window_end, "--window-end has to be after --window-start"
 
 Options is cli.Cli { symbols as "--symbol NAME=PRICE" }
 
 // The exit code is 2 for a bad setting, and 1 for any other failure.
 fn main() {
-  Options { listen: address, symbols } = cli.read<Options>("preopen")
+  Options { listen: address, symbols, window_start, window_end } = cli.read<Options>("preopen")
   listings = read_listings(symbols)
   brokers = config.tokens_from_env("BROKERS")
-  with Calls = mailbox.new(), Inboxes = owners.new_inboxes(listings) {
+
+  // A restart mustn't reopen an auction that has closed, or give it a second closing moment.
+  if Clock.now() >= window_start { fail cli.invalid("preopen", "the window has already begun") }
+  schedule = Schedule.draw(window_start, window_end)
+  logging.info("drew the closing moment", [("from", "{window_start}"), ("to", "{window_end}")])
+
+  with Market = market.new(schedule),
+      Calls = mailbox.new(),
+      Inboxes = owners.new_inboxes(listings) {
     has_listened = listener.serve(
       address.host,
       address.port,
@@ -30,7 +43,7 @@ fn main() {
       port => Console.line("listening on {address.line_with_port(port)}"),
       connection => talk.handle_connection(edit connection, brokers),
       talk.send_goodbye,
-      background: () => owners.run(listings),
+      background: () => { _ = tasks.all(market.keep_time, () => owners.run(listings)) },
     )
     if not has_listened { tasks.quit(1) }
   }

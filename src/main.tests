@@ -1,16 +1,30 @@
 // These tests run the real main on a simulated network and clock, so a wait takes no time and a
 // race can be repeated.
-import server/scenarios { checkpoint, close, run_command, send_sigterm, write_bytes }
+import time
+import server/scenarios {
+  checkpoint, close, move_clock, run_command, send_sigterm, start, wait, write_bytes,
+}
 
 const brokers = "BROKERS=ann:token-for-ann-0123456789,bob:token-for-bob-0123456789"
 
-fn with_server(scenario: fn()) {
-  scenarios.run(
-    main,
-    settings: [brokers, "--listen=127.0.0.1:8090", "--symbol=ACME=10.00", "--symbol=BOLT=2.50"],
-    scenario,
-  )
+// Starts the server, with a window that begins in ten minutes and lasts for two. The scenario is
+// given the window's start.
+fn with_server(scenario: fn(Moment)) {
+  scenarios.run(main, autostart: false, settings: [brokers], () => {
+    window_start = server_time() + 10m
+    start([
+      "--listen=127.0.0.1:8090",
+      "--symbol=ACME=10.00",
+      "--symbol=BOLT=2.50",
+      "--window-start={window_start}",
+      "--window-end={window_start + 2m}",
+    ])
+
+    scenario(window_start)
+  })
 }
+
+fn server_time() -> Moment { Moment.from_ms(checkpoint().at) }
 
 // Sends text on the named connection, which stays open, and returns what arrives within a second.
 fn send(connection: Str, text: Str) -> Text {
@@ -31,14 +45,14 @@ fn without_explanation(reply: Str) -> Text {
 }
 
 test "a token says which broker is calling" with scenarios {
-  with_server(() => {
+  with_server(_ => {
     expect send("a", "LOGIN token-for-ann-0123456789\n") == "OK LOGIN ann\n"
     expect send("b", "LOGIN token-for-bob-0123456789\r\n") == "OK LOGIN bob\n"
   })
 }
 
 test "a connection that doesn't begin with a good token is closed" with scenarios {
-  with_server(() => {
+  with_server(_ => {
     guess = write_bytes("a", "LOGIN ann\nLOGIN token-for-ann-0123456789\n", 1s)
     expect guess.bytes() == "REFUSED bad-token no broker has that token\n"
     expect guess.is_closed()
@@ -50,7 +64,7 @@ test "a connection that doesn't begin with a good token is closed" with scenario
 }
 
 test "each line gets one reply, in order, whichever symbol it's for" with scenarios {
-  with_server(() => {
+  with_server(_ => {
     log_in("a", "ann")
     exchange: List<(Text, Text)> = [
       ("NEW ACME a1 BUY 100 10.00", "OK NEW ACME a1"),
@@ -71,7 +85,7 @@ test "each line gets one reply, in order, whichever symbol it's for" with scenar
 }
 
 test "an order belongs to its broker, and outlives the connection" with scenarios {
-  with_server(() => {
+  with_server(_ => {
     log_in("first", "ann")
     expect send("first", "NEW ACME a1 BUY 100 10.00\nAMEND ACME a1 5 1") == "OK NEW ACME a1\n"
     close("first")  // The amendment had no line ending, so it may have been cut off.
@@ -86,7 +100,7 @@ test "an order belongs to its broker, and outlives the connection" with scenario
 }
 
 test "refusals are logged, and tokens aren't" with scenarios {
-  with_server(() => {
+  with_server(_ => {
     since = checkpoint()
     log_in("a", "ann")
     _ = replies("a", ["CANCEL ACME a1", "LOGIN token-for-ann-0123456789"])
@@ -98,7 +112,7 @@ test "refusals are logged, and tokens aren't" with scenarios {
 }
 
 test "a shutdown says goodbye, and doesn't wait for a quiet broker" with scenarios {
-  with_server(() => {
+  with_server(_ => {
     log_in("a", "ann")
     since = checkpoint()
     send_sigterm()
@@ -117,8 +131,57 @@ test "the server won't start with a bad list of symbols" with scenarios {
   )
 
   scenarios.run(main, autostart: false, settings: [brokers], () => {
-    ended = run_command("--listen 127.0.0.1:8090 {symbols}")
+    window = "--window-start {server_time() + 1h} --window-end {server_time() + 2h}"
+    ended = run_command("--listen 127.0.0.1:8090 {window} {symbols}")
     expect ended.exit_code == 2
     expect ended.stderr.contains(complaint)
+  })
+}
+
+test "the server won't start with a window that's empty or has begun" with scenarios {
+  (from, to, complaint) = each((1h, 1h, "after"), (2h, 1h, "after"), (0s - 1s, 1h, "already begun"))
+  scenarios.run(main, autostart: false, settings: [brokers], () => {
+    window = "--window-start {server_time() + from} --window-end {server_time() + to}"
+    ended = run_command("--listen 127.0.0.1:8090 --symbol A=1 {window}")
+    expect ended.exit_code == 2
+    expect ended.stderr.contains(complaint)
+  })
+}
+
+fn logged_closing_moment(since: scenarios.Checkpoint) -> Moment? {
+  moments = since.log_lines().filter_map(line => time.parse(try line.cut_text("closing_moment=").1))
+  moments.first()
+}
+
+test "orders are taken until the drawn moment, which is only logged afterward" with scenarios {
+  with_server(window_start => {
+    since = checkpoint()
+    log_in("a", "ann")
+    wait(window_start - server_time() - 1s)
+
+    var last_accepted = server_time(), count = 0
+    while logged_closing_moment(since) is none {
+      sent_at = server_time()
+      expect sent_at < window_start + 2m + 1s
+      reply = send("a", "NEW ACME a{count} BUY 1 10.00\n")
+      if reply == "OK NEW ACME a{count}\n" { last_accepted = sent_at }
+      count += 1
+    }
+
+    closed_at = logged_closing_moment(since) else panic("the loop saw it")
+    expect window_start <= closed_at <= window_start + 2m
+    expect closed_at - 500ms < last_accepted <= closed_at <= server_time()
+  })
+}
+
+test "every book is frozen after the close, even if the clock is set back" with scenarios {
+  with_server(_ => {
+    log_in("a", "ann")
+    expect send("a", "NEW ACME a1 BUY 100 10.00\n") == "OK NEW ACME a1\n"
+    wait(13m)
+    move_clock(each(0s, 0s - 1h))
+    late = replies("a", ["NEW BOLT a2 BUY 1 1", "AMEND ACME a1 1 1", "CANCEL ACME a1"])
+    expect late == List.filled(3, "REFUSED closed")
+    expect send("a", "ORDER ACME a1\n") == "OK ORDER ACME a1 BUY 100 10.00\n"
   })
 }

@@ -6,6 +6,7 @@ import tasks
 import server/config
 import server/mailbox
 import ./book { Book, Change }
+import ./market { Market }
 import ./order { Order, OrderKey, Price }
 import ./refusal { Refusal }
 
@@ -69,7 +70,7 @@ fn answer(edit book: Book, call: Call) -> Answer fails Refusal {
     :look_up => :found(book.order(call.key) else fail :unknown_order)
     :change(change) => {
       if change is :enter(_) and not config.has_memory_for_growth() { fail :server_full }
-      book.apply(call.key, change)
+      book.apply(call.key, change, Market.phase_at(Clock.now()))
       :changed
     }
   }

@@ -8,6 +8,7 @@ pub type Refusal =
   | bad_quantity
   | bad_price
   | unknown_symbol
+  | closed
   | duplicate_order
   | unknown_order
   | too_many_orders
@@ -24,6 +25,7 @@ pub fn Refusal.explanation(self) -> Text {
     :bad_quantity => "a quantity is a whole number from 1 to 1000000000"
     :bad_price => "a price is a whole number of cents from 0.01 to 1000000000.00"
     :unknown_symbol => "that symbol isn't in this auction"
+    :closed => "the auction has closed"
     :duplicate_order => "you already have an order with that id"
     :unknown_order => "you have no order with that id"
     :too_many_orders => "you have as many orders for that symbol as one broker may"

@@ -8,7 +8,13 @@ const token: Literal = "token-for-ann-0123456789"
 fn main() {
   program = Env.get("PROGRAM") else panic("PROGRAM isn't set")
   port = settings.port("PORT") else panic("PORT isn't set")
-  command = exec.any_program(program, ["--listen", "127.0.0.1:{port}", "--symbol", "ACME=10"])
+  command = exec.any_program(program, [
+    "--listen=127.0.0.1:{port}",
+    "--symbol=ACME=10",
+    "--window-start={Clock.now() + 1h}",
+    "--window-end={Clock.now() + 2h}",
+  ])
+
   brokers = exec.EnvVar { name: "BROKERS", value: "ann:{token}" }
   start = exec.Start { output: :pipe, error: :inherit, settings: [brokers] }
   :started(server) = exec.start(command, start) else panic("the server didn't start")
