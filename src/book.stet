@@ -27,6 +27,9 @@ pub fn Book.new(reference: Price) -> Book { Book { reference } }
 
 pub fn Book.order(self, key: OrderKey) -> Order? { @orders.get(key) }
 
+// The absolute imbalance, which is 0 while nothing matches.
+pub fn Book.left_over(self) -> Int { (@indicative?.imbalance else 0).abs() }
+
 pub fn Book.apply(edit self, key: OrderKey, change: Change, phase: Phase) fails Refusal {
   // A refused message changes nothing.
   claim if fails { identical(self, old self) }
@@ -37,6 +40,27 @@ pub fn Book.apply(edit self, key: OrderKey, change: Change, phase: Phase) fails 
   claim @reference == old @reference
   claim if phase is :closed { fails }
 
+  // In the window, an accepted cancel or amendment never increases the absolute imbalance.
+  claim if succeeds and phase is :random_window and change is not :enter(_) {
+    @left_over() <= (old self).left_over()
+  }
+
+  // Nor can one strand more shares by taking away the last match, which hides the imbalance.
+  claim if succeeds
+      and phase is :random_window
+      and change is not :enter(_)
+      and @indicative is none {
+    if old @indicative is some(stood) {
+      (@depth.demand(stood.price) - @depth.supply(stood.price)).abs() <= stood.imbalance.abs()
+    }
+  }
+
+  // That rule never stops a new order, or anything before the window.
+  claim if phase is :pre_open or change is :enter(_) { never fails :widens_imbalance(_, _) }
+  claim if phase is :pre_open and change is not :enter(_) {
+    succeeds == ((old self).order(key) is not none)
+  }
+
   if phase is :closed { fail :closed }
   before = @order(key)
   after = @order_after(key, change)
@@ -45,6 +69,11 @@ pub fn Book.apply(edit self, key: OrderKey, change: Change, phase: Phase) fails 
   if before is some(order) { depth.add(order.side, order.limit, -order.quantity) }
   if after is some(order) { depth.add(order.side, order.limit, order.quantity) }
   indicative = depth.indicative(@reference)
+
+  if phase is :random_window and change is not :enter(_) {
+    left_over = @left_over_in(depth, indicative)
+    if left_over > @left_over() { fail :widens_imbalance(@left_over(), left_over) }
+  }
 
   if before is none { @order_counts.get_or_insert(key.broker, 0) += 1 }
   if after is none { @order_counts.get_or_insert(key.broker, 0) -= 1 }
@@ -67,6 +96,14 @@ fn Book.order_after(self, key: OrderKey, change: Change) -> Order? fails Refusal
     }
     :cancel => if @orders.has(key) { none } else { fail :unknown_order }
   }
+}
+
+// Returns the absolute imbalance that a change is judged by, given the depth and the figures that
+// it would leave. If it would leave no indicative price, the current one stands in (see NOTES.md).
+fn Book.left_over_in(self, depth: Depth, indicative: Indicative?) -> Int {
+  if indicative is some(figures) { return figures.imbalance.abs() }
+  current = @indicative else return 0
+  depth.imbalance_at(current.price).abs()
 }
 
 spec fn is_outcome_of(change: Change, before: Order?, after: Order?) -> Bool {

@@ -60,3 +60,47 @@ test "a closed book refuses every change" {
   expect book.apply(ann("late"), buy(1, 1000), :closed) fails :closed
   expect book.apply(ann("bid"), each(Change.cancel, :amend(60, 1000)), :closed) fails :closed
 }
+
+test "in the window, a change that widens the imbalance is refused with both figures" {
+  var book = crossed_book()
+  expect book.apply(bob("offer"), :amend(59, 1000), :random_window) fails :widens_imbalance(40, 41)
+  expect book.apply(ann("bid"), :amend(101, 1000), :random_window) fails :widens_imbalance(40, 41)
+  expect book == crossed_book()
+}
+
+test "in the window, the imbalance may shrink, or change sides at the same size" {
+  var book = crossed_book()
+  expect book.apply(ann("bid"), :amend(19, 1000), :random_window) fails :widens_imbalance(40, 41)
+  book.apply(ann("bid"), :amend(20, 1000), :random_window)
+  expect book.indicative?.imbalance == -40
+  book.apply(ann("bid"), :amend(60, 1000), :random_window)
+  expect book.indicative?.imbalance == 0
+}
+
+test "in the window, a new order may widen the imbalance, and one far from the price may go" {
+  var book = crossed_book()
+  book.apply(ann("more"), buy(500, 1000), :random_window)
+  expect book.indicative?.imbalance == 540
+  book.apply(ann("far"), buy(500, 900), :random_window)
+  book.apply(ann("far"), :cancel, :random_window)
+}
+
+test "in the window, the only seller can't strand the buyers by leaving" {
+  var book = crossed_book()
+  withdrawal = each(Change.cancel, :amend(60, 1001))
+  expect book.apply(bob("offer"), withdrawal, :random_window) fails :widens_imbalance(40, 100)
+}
+
+test "in the window, the last match may go if that leaves fewer shares over" {
+  var book = crossed_book()
+  book.apply(ann("bid"), :amend(500, 1000), :pre_open)
+  book.apply(ann("bid"), :cancel, :random_window)
+  expect book.indicative is none
+}
+
+test "in the window, an amendment may make the first match only if it leaves nothing over" {
+  var book = crossed_book()
+  book.apply(bob("offer"), :amend(60, 1001), :pre_open)
+  expect book.apply(bob("offer"), :amend(60, 1000), :random_window) fails :widens_imbalance(0, 40)
+  book.apply(bob("offer"), :amend(100, 1000), :random_window)
+}

@@ -50,6 +50,14 @@ pub fn Depth.add(edit self, side: Side, limit: Price, shares: Int) {
   if @levels[at].bid == 0 and @levels[at].offered == 0 { _ = @levels.remove(at) }
 }
 
+// Returns the shares that would be left over at this price, signed as in Indicative.
+pub fn Depth.imbalance_at(self, price: Price) -> Int {
+  claim result == @demand(price) - @supply(price)
+
+  demand = @levels.sum(level => if level.price >= price { level.bid } else { 0 })
+  demand - @levels.sum(level => if level.price <= price { level.offered } else { 0 })
+}
+
 // Whether an auction at `rival` would be better than one at `price`, by SPEC.md's three tests.
 pub spec fn Depth.prefers(self, rival: Int, price: Int, reference: Int) -> Bool {
   matched = min(@demand(price), @supply(price))

@@ -7,9 +7,11 @@ import server/scenarios {
 
 const brokers = "BROKERS=ann:token-for-ann-0123456789,bob:token-for-bob-0123456789"
 
-// Starts the server, with a window that begins in ten minutes and lasts for two. The scenario is
-// given the window's start.
-fn with_server(scenario: fn(Moment)) {
+// For tests that act inside the window, so that the draw has no real chance of ending it first.
+const long_window = 24h * 36_500
+
+// Starts the server, with a window that begins in ten minutes. The scenario is given that moment.
+fn with_server(window: Duration = 2m, scenario: fn(Moment)) {
   scenarios.run(main, autostart: false, settings: [brokers], () => {
     window_start = server_time() + 10m
     start([
@@ -17,7 +19,7 @@ fn with_server(scenario: fn(Moment)) {
       "--symbol=ACME=10.00",
       "--symbol=BOLT=2.50",
       "--window-start={window_start}",
-      "--window-end={window_start + 2m}",
+      "--window-end={window_start + window}",
     ])
 
     scenario(window_start)
@@ -183,5 +185,22 @@ test "every book is frozen after the close, even if the clock is set back" with 
     late = replies("a", ["NEW BOLT a2 BUY 1 1", "AMEND ACME a1 1 1", "CANCEL ACME a1"])
     expect late == List.filled(3, "REFUSED closed")
     expect send("a", "ORDER ACME a1\n") == "OK ORDER ACME a1 BUY 100 10.00\n"
+  })
+}
+
+test "from the start of the window, a cancel that widens the imbalance is refused" with scenarios {
+  with_server(long_window, window_start => {
+    log_in("a", "ann")
+    _ = replies("a", ["NEW ACME b BUY 100 10", "NEW ACME s1 SELL 60 10", "NEW ACME s2 SELL 10 10"])
+    wait(window_start - server_time() - 1s)
+    expect replies("a", ["CANCEL ACME s2", "NEW ACME s2 SELL 10 10"])
+      == ["OK CANCEL ACME s2", "OK NEW ACME s2"]
+
+    wait(window_start - server_time())
+    since = checkpoint()
+    expect send("a", "CANCEL ACME s2\n")
+      == "REFUSED widens-imbalance the imbalance would grow from 30 to 40 shares\n"
+    expect since.was_logged("from 30 to 40 shares")
+    expect send("a", "AMEND ACME b 80 10\n") == "OK AMEND ACME b\n"
   })
 }
