@@ -1,3 +1,5 @@
+import ./model { Auction, Cents, Step }
+
 fn ann(id: Str) -> OrderKey { OrderKey { broker: "ann", id } }
 
 fn bob(id: Str) -> OrderKey { OrderKey { broker: "bob", id } }
@@ -103,4 +105,30 @@ test "in the window, an amendment may make the first match only if it leaves not
   book.apply(bob("offer"), :amend(60, 1001), :pre_open)
   expect book.apply(bob("offer"), :amend(60, 1000), :random_window) fails :widens_imbalance(0, 40)
   book.apply(bob("offer"), :amend(100, 1000), :random_window)
+}
+
+fn change_for(move: model.Move) -> Change {
+  match move {
+    :buy(shares, limit) => buy(shares, limit)
+    :sell(shares, limit) => sell(shares, limit)
+    :amend(shares, limit) => :amend(shares, limit)
+    :cancel => :cancel
+  }
+}
+
+fn refusal_of(edit book: Book, step: Step, phase: Phase) -> Text? {
+  key = OrderKey { broker: step.broker.name, id: "{step.slot}" }
+  book.apply(key, change_for(step.move), phase) catch refusal { return refusal.code() }
+  none
+}
+
+test "a book agrees with the plain model" (reference: Cents, early: List<Step>, late: List<Step>) {
+  var book = Book.new(reference), auction = Auction { reference }
+  for at, step in early + late {
+    is_in_window = at >= early.size
+    phase: Phase = if is_in_window { :random_window } else { :pre_open }
+    expect refusal_of(edit book, step, phase) == auction.play(step, is_in_window)
+    expect book.indicative.map(real => (Int(real.price), real.matched, real.imbalance))
+      == auction.figures().map(plain => (plain.price, plain.matched, plain.imbalance))
+  }
 }

@@ -1,0 +1,65 @@
+// A slow, plain auction for tests to compare with. It's written from SPEC.md and NOTES.md, tries
+// every price, and calls none of the server's code.
+
+// The model only knows prices up to this many cents.
+const top_price = 9
+
+pub type Cents = Int where 1 <= it <= top_price
+pub type Shares = Int where 1 <= it <= 4
+pub type Slot = Int where 0 <= it <= 2  // With so few ids, steps often name the same order.
+pub type Broker = ann | bob
+
+pub type Move = buy(Shares, Cents) | sell(Shares, Cents) | amend(Shares, Cents) | cancel
+pub data Step { broker: Broker, slot: Slot, move: Move }
+
+pub data Resting { broker: Broker, slot: Slot, is_buy: Bool, shares: Shares, limit: Cents }
+pub data Figures { price: Int, matched: Int, imbalance: Int }
+pub data Auction { reference: Cents, orders: List<Resting> = [] }
+
+fn Auction.figures_at(self, price: Int) -> Figures {
+  buying = @orders.filter(order => order.is_buy and order.limit >= price).sum(order => order.shares)
+  selling =
+    @orders.filter(order => not order.is_buy and order.limit <= price).sum(order => order.shares)
+  Figures { price, matched: min(buying, selling), imbalance: buying - selling }
+}
+
+pub fn Auction.figures(self) -> Figures? {
+  var left = List.filled_by(top_price, at => @figures_at(at + 1))
+  most = try left.map(figures => figures.matched).max()
+  if most == 0 { return none }
+  left.retain(figures => figures.matched == most)
+  least = try left.map(figures => figures.imbalance.abs()).min()
+  left.retain(figures => figures.imbalance.abs() == least)
+  nearest = try left.map(figures => (figures.price - @reference).abs()).min()
+  left.retain(figures => (figures.price - @reference).abs() == nearest)
+  [winner] = left else panic("the three tests left a tie")
+  winner
+}
+
+// Takes the step, or returns the code of its refusal.
+pub fn Auction.play(edit self, step: Step, is_in_window: Bool) -> Text? {
+  Step { broker, slot, move } = step
+  found = @orders.find_where(order => order.broker == broker and order.slot == slot)
+  if move is :buy(shares, limit) | :sell(shares, limit) {
+    if found is not none { return "duplicate-order" }
+    @orders.push(Resting { broker, slot, is_buy: move is :buy(_, _), shares, limit })
+    return none
+  }
+
+  at = found else return "unknown-order"
+  var next = copy self
+  if move is :amend(shares, limit) {
+    next.orders[at] = Resting { ..@orders[at], shares, limit }
+  } else {
+    _ = next.orders.remove(at)
+  }
+
+  before = @figures()
+  after = next.figures() else before.map(figures => next.figures_at(figures.price))
+  if is_in_window and (after?.imbalance else 0).abs() > (before?.imbalance else 0).abs() {
+    return "widens-imbalance"
+  }
+
+  self = next
+  none
+}
