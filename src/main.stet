@@ -33,7 +33,7 @@ fn main() {
   schedule = Schedule.draw(window_start, window_end)
   logging.info("drew the closing moment", [("from", "{window_start}"), ("to", "{window_end}")])
 
-  with Market = market.new(schedule),
+  with Market = market.new(schedule, listings.map(listing => listing.symbol)),
       Calls = mailbox.new(),
       Inboxes = owners.new_inboxes(listings) {
     has_listened = listener.serve(

@@ -204,3 +204,56 @@ test "from the start of the window, a cancel that widens the imbalance is refuse
     expect send("a", "AMEND ACME b 80 10\n") == "OK AMEND ACME b\n"
   })
 }
+
+test "a watcher is sent the figures at once, and again whenever they move" with scenarios {
+  with_server(_ => {
+    log_in("a", "ann")
+    log_in("b", "bob")
+    expect replies("b", ["WATCH NOPE", "WATCH ACME"]) == [
+      "REFUSED unknown-symbol",
+      "OK WATCH ACME",
+      "INDICATIVE ACME phase=pre-open price=none matched=0 imbalance=0",
+    ]
+
+    _ = replies("a", ["NEW ACME a1 BUY 60 10.05", "NEW BOLT a1 BUY 1 2", "NEW BOLT a2 SELL 1 2"])
+    expect send("b", "") == ""
+    expect replies("b", ["NEW ACME b1 SELL 100 10.02"])
+      == ["OK NEW ACME b1", "INDICATIVE ACME phase=pre-open price=10.02 matched=60 imbalance=-40"]
+
+    _ = send("a", "AMEND ACME a1 130 10.05\n")
+    expect send("b", "") == "INDICATIVE ACME phase=pre-open price=10.02 matched=100 imbalance=30\n"
+
+    expect send("b", "UNWATCH ACME\n") == "OK UNWATCH ACME\n"
+    _ = send("a", "CANCEL ACME a1\n")
+    expect send("b", "") == ""
+  })
+}
+
+test "a quiet watcher is told of the window, and then of the opening figures" with scenarios {
+  with_server(_ => {
+    log_in("a", "ann")
+    _ = replies("a", ["NEW BOLT b BUY 5 2.60", "NEW BOLT s SELL 5 2.40", "WATCH BOLT"])
+    wait(13m)
+    expect send("a", "").lines() == [
+      "INDICATIVE BOLT phase=random-window price=2.50 matched=5 imbalance=0",
+      "INDICATIVE BOLT phase=closed price=2.50 matched=5 imbalance=0",
+    ]
+  })
+}
+
+test "a watcher that stops reading delays nobody, and then skips to the latest" with scenarios {
+  with_server(_ => {
+    log_in("a", "ann")
+    log_in("slow", "bob")
+    _ = replies("slow", ["NEW ACME s SELL 5000 10", "WATCH ACME"])
+    for round in 0..20 {
+      orders = List.filled_by(100, n => "NEW ACME {round}-{n} BUY 1 10\n")
+      expect send("a", orders.join("")).count("OK NEW") == 100
+    }
+
+    updates = send("slow", "").lines()
+    expect updates.size < 2000
+    expect updates.last()
+      == "INDICATIVE ACME phase=pre-open price=10.00 matched=2000 imbalance=-3000"
+  })
+}

@@ -1,24 +1,63 @@
-// What all the tasks share: the auction's phase.
+// What all the tasks share: the auction's phase, and the figures that are published. They're one
+// value, so that a watcher is always sent a phase and figures that held at the same moment.
 import logging
 import tasks
+import ./depth { Indicative }
+import ./feed { Feed, WatcherKey }
+import ./refusal { Refusal }
 import ./schedule { Phase, Schedule }
 
 // The clock can be set while the timer sleeps, so the timer looks at it this often.
 const longest_sleep = 1s
 
-pub shared port Market = MarketState { phase_at, current_schedule }
+pub shared port Market = MarketState {
+  phase_at,
+  current_schedule,
+  publish,
+  watch,
+  unwatch,
+  leave,
+  has_updates,
+  take_updates,
+}
 
-pub type MarketState { schedule: Schedule }
+pub type MarketState { schedule: Schedule, feed: Feed }
+pub data Update { symbol: Text, phase: Phase, indicative: Indicative? }
 
-pub fn new(schedule: Schedule) -> MarketState { MarketState { schedule } }
+pub fn new(schedule: Schedule, symbols: [Text]) -> MarketState {
+  MarketState { schedule, feed: Feed.new(symbols) }
+}
 
 // Owners ask this for each message, so a timer that's late can't keep a book open.
 fn MarketState.phase_at(edit self, now: Moment) -> Phase {
+  before = @schedule.phase
   @schedule.advance(now)
+  if @schedule.phase != before { @feed.repeat_all() }
   @schedule.phase
 }
 
 fn MarketState.current_schedule(self) -> Schedule { @schedule }
+
+fn MarketState.publish(edit self, symbol: Str, indicative: Indicative?) {
+  @feed.publish(symbol, indicative)
+}
+
+fn MarketState.watch(edit self, key: WatcherKey, symbol: Str) fails Refusal {
+  @feed.watch(key, symbol)
+}
+
+fn MarketState.unwatch(edit self, key: WatcherKey, symbol: Str) fails Refusal {
+  @feed.unwatch(key, symbol)
+}
+
+fn MarketState.leave(edit self, key: WatcherKey) { @feed.leave(key) }
+
+fn MarketState.has_updates(self, key: WatcherKey) -> Bool { @feed.has_unsent(key) }
+
+fn MarketState.take_updates(edit self, key: WatcherKey) -> List<Update> {
+  @feed.take_unsent(key)
+    .map(((symbol, indicative)) => Update { symbol, phase: @schedule.phase, indicative })
+}
 
 // Ends each phase on time even if no message arrives, and then logs the closing moment.
 pub fn keep_time() {

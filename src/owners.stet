@@ -70,7 +70,10 @@ fn answer(edit book: Book, call: Call) -> Answer fails Refusal {
     :look_up => :found(book.order(call.key) else fail :unknown_order)
     :change(change) => {
       if change is :enter(_) and not config.has_memory_for_growth() { fail :server_full }
+
+      // Nothing may wait between these two lines, or the figures could move after the close.
       book.apply(call.key, change, Market.phase_at(Clock.now()))
+      Market.publish(call.symbol, book.indicative)
       :changed
     }
   }

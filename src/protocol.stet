@@ -1,5 +1,7 @@
 // Reads the lines that a broker sends after LOGIN, and words the replies. README.md lists them.
 import ./book { Change }
+import ./depth { Indicative }
+import ./market { Update }
 import ./order { Order, Price, Quantity, Side }
 import ./refusal { Refusal }
 
@@ -10,7 +12,11 @@ const name_characters =
 
 type Money = Decimal(2)
 
-pub type Request = change(symbol: Text, id: Text, change: Change) | look_up(symbol: Text, id: Text)
+pub type Request =
+  | change(symbol: Text, id: Text, change: Change)
+  | look_up(symbol: Text, id: Text)
+  | watch(symbol: Text)
+  | unwatch(symbol: Text)
 
 pub fn parse(line: [u8]) -> Request fails Refusal {
   text = line.utf8() else fail :bad_message
@@ -28,6 +34,8 @@ pub fn parse(line: [u8]) -> Request fails Refusal {
       :change(symbol, parse_id(id), :amend(parse_quantity(quantity), parse_price(limit)))
     ["CANCEL", symbol, id] => :change(symbol, parse_id(id), :cancel)
     ["ORDER", symbol, id] => :look_up(symbol, parse_id(id))
+    ["WATCH", symbol] => :watch(symbol)
+    ["UNWATCH", symbol] => :unwatch(symbol)
     else => fail :bad_message
   }
 }
@@ -88,4 +96,14 @@ pub fn order_line(symbol: Str, id: Str, order: Order) -> Text {
 
 pub fn refusal_line(refusal: Refusal) -> Text {
   "REFUSED {refusal.code()} {refusal.explanation()}\n"
+}
+
+pub fn update_line(update: Update) -> Text {
+  figures = match update.indicative {
+    some(Indicative { price, matched, imbalance }) =>
+      "price={price_text(price)} matched={matched} imbalance={imbalance}"
+    none => "price=none matched=0 imbalance=0"
+  }
+
+  "INDICATIVE {update.symbol} phase={update.phase.name.replace("_", "-")} {figures}\n"
 }

@@ -7,6 +7,8 @@ import server/auth_throttle
 import server/config
 import server/listener
 import server/mailbox
+import ./feed { WatcherKey }
+import ./market { Market }
 import ./order { OrderKey }
 import ./owners { Action, Answer, Call, Calls }
 import ./protocol
@@ -18,27 +20,46 @@ pub const options: listener.Options = listener.Options {
   shutdown_timeout: 4s,
   read_timeout: 60s,
   files_per_connection: 0,
-  limits: tasks.Limits { cpu: :per_slice(10s), memory: 4 << 20 },
+  limits: tasks.Limits { cpu: :per_slice(10s), memory: 32 << 20 },
 }
+
+// However the connection ends, its Watcher is dropped, and that takes it off the feed.
+unique type Watcher { key: WatcherKey } cleanup Market.leave(key)
 
 pub fn handle_connection(edit connection: listener.Connection, brokers: config.Tokens) {
   broker = log_in(edit connection, brokers) else return
   connection.idle_timeout = forever  // A broker may be quiet. TCP keepalive drops a dead one.
+  watcher = Watcher { key: tasks.Notify.new() }
   loop {
+    updates = Market.take_updates(watcher.key)
+    connection.send(updates.map(update => protocol.update_line(update)).join(""))
     connection.mark_idle()
     connection.flush()  // so that a reply isn't held back while the next line waits for its owner
-    line = connection.read_line(max_line_size) catch :too_long {
+
+    line = read_message(edit connection, watcher.key) catch :too_long {
       connection.skip_line()
       connection.send(refuse(broker, [], :line_too_long))
       continue
     }
 
-    connection.send(reply_to(broker, line) catch Refusal(refusal) { refuse(broker, line, refusal) })
+    if line is some(message) { connection.send(reply_to(broker, watcher.key, message)) }
   }
 }
 
-fn reply_to(broker: Str, line: [u8]) -> Text {
-  match protocol.parse(line) {
+// Returns the next line, or none if there are updates to send first.
+fn read_message(edit connection: listener.Connection, watcher: WatcherKey) -> List<u8>? {
+  connection.read_line_or(max_line_size, watcher, () => Market.has_updates(watcher))
+}
+
+fn reply_to(broker: Str, watcher: WatcherKey, line: [u8]) -> Text {
+  carry_out(protocol.parse(line), broker, watcher) catch Refusal(refusal) {
+    refuse(broker, line, refusal)
+  }
+}
+
+// Returns the acknowledgement, or fails with the refusal.
+fn carry_out(request: protocol.Request, broker: Str, watcher: WatcherKey) -> Text {
+  match request {
     :change(symbol, id, change) => {
       _ = ask_owner(symbol, OrderKey { broker, id }, :change(change))
       protocol.acknowledgement(symbol, id, change)
@@ -47,6 +68,14 @@ fn reply_to(broker: Str, line: [u8]) -> Text {
       :found(order) = ask_owner(symbol, OrderKey { broker, id }, :look_up)
         else panic("a look-up finds its order or is refused")
       protocol.order_line(symbol, id, order)
+    }
+    :watch(symbol) => {
+      Market.watch(watcher, symbol)
+      "OK WATCH {symbol}\n"
+    }
+    :unwatch(symbol) => {
+      Market.unwatch(watcher, symbol)
+      "OK UNWATCH {symbol}\n"
     }
   }
 }
