@@ -1,9 +1,12 @@
 // These tests run the real main on a simulated network and clock, so a wait takes no time and a
 // race can be repeated.
+import concurrency_check
+import tasks
 import time
 import server/scenarios {
   checkpoint, close, move_clock, run_command, send_sigterm, start, wait, write_bytes,
 }
+import ./model { Auction, Broker, Move, Slot, Step }
 
 const brokers = "BROKERS=ann:token-for-ann-0123456789,bob:token-for-bob-0123456789"
 
@@ -18,6 +21,8 @@ fn with_server(window: Duration = 2m, scenario: fn(Moment)) {
       "--listen=127.0.0.1:8090",
       "--symbol=ACME=10.00",
       "--symbol=BOLT=2.50",
+      "--symbol=PENNY=0.03",
+      "--symbol=TINY=0.07",
       "--window-start={window_start}",
       "--window-end={window_start + window}",
     ])
@@ -255,5 +260,114 @@ test "a watcher that stops reading delays nobody, and then skips to the latest" 
     expect updates.size < 2000
     expect updates.last()
       == "INDICATIVE ACME phase=pre-open price=10.00 matched=2000 imbalance=-3000"
+  })
+}
+
+// These two symbols' references are within the model's few prices.
+table Stock | reference: model.Cents {
+  penny     | 3
+  tiny      | 7
+}
+
+data Trade { stock: Stock, slot: Slot, move: Move }
+type Trades = List<Trade> where it.size <= 5
+
+// With no step, a call asks for the figures.
+data Asked { stock: Stock, step: Step? }
+
+// Ann has two connections, which can race for the same order.
+const callers: List<(Text, Broker)> = [("ann-1", :ann), ("ann-2", :ann), ("bob", :bob)]
+
+fn ask(connection: Str, asked: Asked) -> Text {
+  symbol = asked.stock.name.upper_ascii()
+  step = asked.step else {
+    update = replies(connection, ["WATCH {symbol}", "UNWATCH {symbol}"])[1]
+    return update[update.find_bytes("price=") else panic("no figures")..]
+  }
+
+  line = match step.move {
+    :buy(shares, limit) => "NEW {symbol} {step.slot} BUY {shares} 0.0{limit}"
+    :sell(shares, limit) => "NEW {symbol} {step.slot} SELL {shares} 0.0{limit}"
+    :amend(shares, limit) => "AMEND {symbol} {step.slot} {shares} 0.0{limit}"
+    :cancel => "CANCEL {symbol} {step.slot}"
+  }
+
+  [reply] = replies(connection, [line]) else panic("a message gets exactly one reply")
+  if reply.starts_with("OK ") { "OK" } else { reply }
+}
+
+fn model_reply(edit auction: Auction, asked: Asked, is_in_window: Bool) -> Text {
+  if asked.step is some(step) {
+    return if auction.play(step, is_in_window) is some(code) { "REFUSED {code}" } else { "OK" }
+  }
+
+  figures = auction.figures() else return "price=none matched=0 imbalance=0"
+  "price=0.0{figures.price} matched={figures.matched} imbalance={figures.imbalance}"
+}
+
+// Has each caller make its trades, all at once, and then look at both symbols. Fails the test
+// unless, for each symbol, the model gives the same replies in some order.
+fn check_race(trades: [Trades], is_in_window: Bool) {
+  calls = concurrency_check.merge(tasks.map_index(callers.size, at => {
+    (connection, broker) = callers[at]
+    moves = trades[at].map(trade => Asked {
+      stock: trade.stock,
+      step: Step { broker, slot: trade.slot, move: trade.move },
+    })
+
+    looks = Stock.all.map(stock => Asked { stock, step: none })
+    pace = concurrency_check.Timing { gaps: [0s, 0s, 150ms] }
+    (moves + looks).map(asked => concurrency_check.call(asked, pace, sent => ask(connection, sent)))
+  }))
+
+  for stock in Stock.all {
+    violation = concurrency_check.find_violation(
+      Auction { reference: stock.reference },
+      calls.filter(call => call.request.stock == stock),
+      (auction, call) => call.result == model_reply(edit auction, call.request, is_in_window),
+    )
+    expect violation is none
+  }
+}
+
+fn with_callers(is_in_window: Bool, scenario: fn()) {
+  with_server(long_window, window_start => {
+    for (connection, broker) in callers { log_in(connection, broker.name) }
+    if is_in_window { wait(window_start - server_time()) }
+    scenario()
+  })
+}
+
+test "brokers that act at once get the results of some order" (
+  trades: [Trades; 3],
+  is_in_window: Bool,
+) with scenarios {
+  with_callers(is_in_window, () => check_race(trades, is_in_window))
+}
+
+fn penny(slot: Slot, move: Move) -> Trade { Trade { stock: :penny, slot, move } }
+
+test "a race over the same orders has the results of some order" with scenarios {
+  trades: List<Trades> = [
+    [penny(0, :buy(4, 3)), penny(1, :sell(2, 3)), penny(0, :amend(3, 4)), penny(1, :cancel)],
+    [penny(0, :sell(1, 2)), penny(1, :buy(2, 4)), penny(0, :cancel), penny(1, :amend(1, 3))],
+    [penny(0, :sell(3, 3)), penny(1, :buy(1, 3)), penny(0, :amend(2, 3)), penny(1, :cancel)],
+  ]
+
+  with_callers(true, () => simulate(only: [], () => check_race(trades, true)))
+}
+
+// 40 shares are bid and 60 offered, so each cancel is harmless alone, but not after another.
+test "cancels that race in the window can't widen the imbalance together" with scenarios {
+  with_callers(true, () => {
+    _ = replies("bob", ["NEW ACME bid BUY 40 10"])
+    for (name, _) in callers { _ = replies(name, ["NEW ACME {name} SELL 20 10"]) }
+    answers = simulate(
+      only: [],
+      () => tasks.map(callers, ((name, _)) => send(name, "CANCEL ACME {name}\n")),
+    )
+    refusal = "REFUSED widens-imbalance the imbalance would grow from 0 to 20 shares\n"
+    expect answers.count(answer => answer.starts_with("OK CANCEL")) == 1
+    expect answers.count(answer => answer == refusal) == 2
   })
 }
