@@ -28,7 +28,7 @@ pub fn Book.new(reference: Price) -> Book { Book { reference } }
 pub fn Book.order(self, key: OrderKey) -> Order? { @orders.get(key) }
 
 // The absolute imbalance, which is 0 while nothing matches.
-pub fn Book.left_over(self) -> Int { (@indicative?.imbalance else 0).abs() }
+fn Book.left_over(self) -> Int { (@indicative?.imbalance else 0).abs() }
 
 pub fn Book.apply(edit self, key: OrderKey, change: Change, phase: Phase) fails Refusal {
   // A refused message changes nothing.
@@ -42,7 +42,7 @@ pub fn Book.apply(edit self, key: OrderKey, change: Change, phase: Phase) fails 
 
   // In the window, an accepted cancel or amendment never increases the absolute imbalance.
   claim if succeeds and phase is :random_window and change is not :enter(_) {
-    @left_over() <= (old self).left_over()
+    (@indicative?.imbalance else 0).abs() <= ((old @indicative)?.imbalance else 0).abs()
   }
 
   // Nor can one strand more shares by taking away the last match, which hides the imbalance.
@@ -59,6 +59,11 @@ pub fn Book.apply(edit self, key: OrderKey, change: Change, phase: Phase) fails 
   claim if phase is :pre_open or change is :enter(_) { never fails :widens_imbalance(_, _) }
   claim if phase is :pre_open and change is not :enter(_) {
     succeeds == ((old self).order(key) is not none)
+  }
+
+  // Until the close, only the broker's limit stops a new order with a free id.
+  claim if phase is not :closed and change is :enter(_) and (old self).order(key) is none {
+    succeeds or fails :too_many_orders
   }
 
   if phase is :closed { fail :closed }
