@@ -130,24 +130,12 @@ proof fn demand_from(depth: Depth, at: Int, price: Int) {
   require 0 <= at <= depth.levels.size
   require every i, level in depth.levels { (level.price >= price) == (i >= at) }
   claim depth.demand(price) == depth.levels[at..].sum(level => level.bid)
-
-  sum_join(depth.levels[..at], depth.levels[at..], level => if level.price >= price {
-    level.bid
-  } else {
-    0
-  })
 }
 
 proof fn supply_before(depth: Depth, at: Int, price: Int) {
   require 0 <= at <= depth.levels.size
   require every i, level in depth.levels { (level.price <= price) == (i < at) }
   claim depth.supply(price) == depth.levels[..at].sum(level => level.offered)
-
-  sum_join(depth.levels[..at], depth.levels[at..], level => if level.price <= price {
-    level.offered
-  } else {
-    0
-  })
 }
 
 fn figures_at(price: Price, demand: Int, supply: Int) -> Indicative {
