@@ -22,8 +22,20 @@ pub type Book {
   }
   // The indicative figures are never out of date.
   claim @depth.opens_at(@indicative, @reference)
+  // Each broker's count is the number of its live orders.
+  claim every broker: Text {
+    (@order_counts.get(broker) else 0) == live_orders(@orders, broker)
+  }
 
-pub fn Book.new(reference: Price) -> Book { Book { reference } }
+spec fn live_orders(orders: Map<OrderKey, Order>, broker: Text) -> Int {
+  orders.entry_list().count(entry => entry.key.broker == broker)
+}
+
+pub fn Book.new(reference: Price) -> Book {
+  claim result.reference == reference and result.orders.is_empty()
+
+  Book { reference }
+}
 
 pub fn Book.order(self, key: OrderKey) -> Order? { @orders.get(key) }
 
@@ -38,7 +50,7 @@ pub fn Book.apply(edit self, key: OrderKey, change: Change, phase: Phase) fails 
   claim if succeeds { is_outcome_of(change, (old self).order(key), @order(key)) }
   claim every other: OrderKey { other == key or @order(other) == (old self).order(other) }
   claim @reference == old @reference
-  claim if phase is :closed { fails }
+  claim if phase is :closed { fails :closed }
 
   // In the window, an accepted cancel or amendment never increases the absolute imbalance.
   claim if succeeds and phase is :random_window and change is not :enter(_) {
@@ -61,9 +73,16 @@ pub fn Book.apply(edit self, key: OrderKey, change: Change, phase: Phase) fails 
     succeeds == ((old self).order(key) is not none)
   }
 
-  // Until the close, only the broker's limit stops a new order with a free id.
-  claim if phase is not :closed and change is :enter(_) and (old self).order(key) is none {
-    succeeds or fails :too_many_orders
+  // Until the close, a new order is refused only if its id is in use, or its broker already has as
+  // many live orders as README.md allows.
+  claim if phase is not :closed and change is :enter(_) {
+    if (old self).order(key) is not none {
+      fails :duplicate_order
+    } else if live_orders(old @orders, key.broker) >= 10_000 {
+      fails :too_many_orders
+    } else {
+      succeeds
+    }
   }
 
   if phase is :closed { fail :closed }
