@@ -1,6 +1,6 @@
 // One symbol's pre-open book, and the rules for changing it.
 import ./depth { Depth, Indicative }
-import ./order { Order, OrderKey, Price, Quantity }
+import ./order { Order, OrderKey, Price, Quantity, max_price }
 import ./refusal { Refusal }
 import ./schedule { Phase }
 
@@ -67,10 +67,41 @@ pub fn Book.apply(edit self, key: OrderKey, change: Change, phase: Phase) fails 
     }
   }
 
-  // That rule never stops a new order, or anything before the window.
-  claim if phase is :pre_open or change is :enter(_) { never fails :widens_imbalance(_, _) }
-  claim if phase is :pre_open and change is not :enter(_) {
-    succeeds == ((old self).order(key) is not none)
+  // Until the close, a cancel or an amendment is refused only if there's no such order, or by the
+  // window's rule.
+  claim if phase is not :closed and change is not :enter(_) {
+    if (old self).order(key) is none {
+      fails :unknown_order
+    } else if phase is :pre_open {
+      succeeds
+    } else {
+      succeeds or fails :widens_imbalance(_, _)
+    }
+  }
+
+  // Such a refusal gives the true figures.
+  claim if fails :widens_imbalance(from, to) {
+    from == ((old @indicative)?.imbalance else 0).abs()
+      and (old self).would_leave_over(key, change, to)
+      and to > from
+  }
+
+  // Every change that wouldn't widen the imbalance is accepted.
+  claim if phase is :random_window
+      and change is not :enter(_)
+      and (old self).order(key) is not none {
+    every shares: Int {
+      if (old self).would_leave_over(key, change, shares) {
+        succeeds == (shares <= ((old @indicative)?.imbalance else 0).abs())
+      }
+    }
+  }
+
+  // A broker is never held to an order that wouldn't trade at the indicative price.
+  claim if phase is not :closed and change is :cancel and (old self).order(key) is some(order) {
+    succeeds
+      or (old @indicative is some(stood)
+        and order.demand(stood.price) + order.supply(stood.price) > 0)
   }
 
   // Until the close, a new order is refused only if its id is in use, or its broker already has as
@@ -136,4 +167,41 @@ spec fn is_outcome_of(change: Change, before: Order?, after: Order?) -> Bool {
     :amend(quantity, limit) => before is some(order) and after == Order { ..order, quantity, limit }
     :cancel => before is not none and after is none
   }
+}
+
+// Whether a cancel or an amendment would leave this many shares over. That's at a price that would
+// match the most and then leave the fewest, or at the current one if no price would match any.
+spec fn Book.would_leave_over(self, key: OrderKey, change: Change, shares: Int) -> Bool {
+  if every price in 1..max_price + 1 { @trial(key, change, price).matched <= 0 } {
+    stood = @indicative else return shares == 0
+    return shares == @trial(key, change, stood.price).left_over
+  }
+
+  any price in 1..max_price + 1 {
+    best = @trial(key, change, price)
+    shares == best.left_over
+      and every rival in 1..max_price + 1 { not @trial(key, change, rival).beats(best) }
+  }
+}
+
+// What an auction at one price would do after a cancel or an amendment.
+spec data Trial { matched: Int, left_over: Int }
+
+spec fn Book.trial(self, key: OrderKey, change: Change, price: Int) -> Trial {
+  var demand = @depth.demand(price), supply = @depth.supply(price)
+  if @order(key) is some(order) {
+    demand -= order.demand(price)
+    supply -= order.supply(price)
+    if change is :amend(quantity, limit) {
+      amended = Order { ..order, quantity, limit }
+      demand += amended.demand(price)
+      supply += amended.supply(price)
+    }
+  }
+
+  Trial { matched: min(demand, supply), left_over: (demand - supply).abs() }
+}
+
+spec fn Trial.beats(self, other: Trial) -> Bool {
+  if @matched == other.matched { @left_over < other.left_over } else { @matched > other.matched }
 }
