@@ -30,6 +30,8 @@
   restricts only cancels and amendments.
 - While nothing matches, the imbalance is 0. So during the window, an amendment that creates the
   first match is refused unless it leaves nothing over.
+- When memory runs low, a new order is refused with `server-full`, before any other check of its
+  book. Room is kept for the live orders, so they can all still be amended, looked up and canceled.
 - One closing moment is drawn for all symbols. It's logged only once it has passed.
 - A message is judged at the moment that its book takes it up, and not when it was sent.
 - If the machine's clock is set back, the auction doesn't return to an earlier phase.

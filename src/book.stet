@@ -39,6 +39,8 @@ pub fn Book.new(reference: Price) -> Book {
 
 pub fn Book.order(self, key: OrderKey) -> Order? { @orders.get(key) }
 
+pub fn Book.order_count(self) -> Size { @orders.size }
+
 // The absolute imbalance, which is 0 while nothing matches.
 fn Book.left_over(self) -> Int { (@indicative?.imbalance else 0).abs() }
 

@@ -9,6 +9,7 @@ import server/mailbox
 import ./market { Market }
 import ./owners { Calls, Inboxes, Listing }
 import ./protocol
+import ./room { LiveOrders }
 import ./schedule { Schedule }
 import ./talk
 
@@ -34,6 +35,7 @@ fn main() {
   logging.info("drew the closing moment", [("from", "{window_start}"), ("to", "{window_end}")])
 
   with Market = market.new(schedule, listings.map(listing => listing.symbol)),
+      LiveOrders = room.new_tally(),
       Calls = mailbox.new(),
       Inboxes = owners.new_inboxes(listings) {
     has_listened = listener.serve(

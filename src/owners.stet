@@ -3,12 +3,12 @@
 // Calls go to a single mailbox, and `route` hands each to its owner, which replies through it.
 import queue { Queue }
 import tasks
-import server/config
 import server/mailbox
 import ./book { Book, Change }
 import ./market { Market }
 import ./order { Order, OrderKey, Price }
 import ./refusal { Refusal }
+import ./room { LiveOrders }
 
 pub data Listing { symbol: Text, reference: Price }
 
@@ -66,14 +66,19 @@ fn own_book(listing: Listing) {
 }
 
 fn answer(edit book: Book, call: Call) -> Answer fails Refusal {
+  // Lack of memory never stops a cancel, an amendment or a look-up.
+  claim if call.action is not :change(:enter(_)) { never fails :server_full }
+
   match call.action {
     :look_up => :found(book.order(call.key) else fail :unknown_order)
     :change(change) => {
-      if change is :enter(_) and not config.has_memory_for_growth() { fail :server_full }
+      if change is :enter(_) and not room.has_room_for_an_order() { fail :server_full }
+      orders_before = book.order_count()
 
       // Nothing may wait between these two lines, or the figures could move after the close.
       book.apply(call.key, change, Market.phase_at(Clock.now()))
       Market.publish(call.symbol, book.indicative)
+      LiveOrders.add(book.order_count() - orders_before)
       :changed
     }
   }

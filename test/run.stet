@@ -6,29 +6,37 @@ import net
 import settings
 import tasks
 
-const tokens: Setting = "ann:token-for-ann-0123456789,bob:token-for-bob-0123456789"
+const tokens: Setting =
+  "ann:token-for-ann-0123456789,bob:token-for-bob-0123456789,cy:token-for-cy-0123456789"
+
+const symbols: List<Text> = ["ACME", "BOLT", "CORK", "DYNE"]
 const connections_per_broker = 100
 const orders_per_connection = 100  // which brings each broker to its limit of 10,000
 
 fn main() {
   port = settings.port("PORT") else panic("PORT isn't set")
-  with_server(port, 1h, () => fill_the_book(port))
-  with_server(port, 5s, () => see_the_close(port))
+  with_server(port, 1h, "1G", () => fill_the_book(port))
+  with_server(port, 1h, "16M", () => fill_the_memory(port))
+  with_server(port, 5s, "1G", () => see_the_close(port))
 }
 
 // The window begins after `delay`, and lasts a second.
-fn with_server<E>(port: net.Port, delay: Duration, body: fn() fails E) {
+fn with_server<E>(port: net.Port, delay: Duration, memory: Setting, body: fn() fails E) {
   program = Env.get("PROGRAM") else panic("PROGRAM isn't set")
   window_start = Clock.now() + delay
   command = exec.any_program(program, [
     "--listen=127.0.0.1:{port}",
     "--symbol=ACME=100",
+    "--symbol=BOLT=100",
+    "--symbol=CORK=100",
+    "--symbol=DYNE=100",
     "--window-start={window_start}",
     "--window-end={window_start + 1s}",
   ])
 
   brokers = exec.EnvVar { name: "BROKERS", value: tokens }
-  start = exec.Start { output: :pipe, error: :inherit, settings: [brokers] }
+  limit = exec.EnvVar { name: "STET_MEMORY", value: memory }
+  start = exec.Start { output: :pipe, error: :inherit, settings: [brokers, limit] }
   :started(server) = exec.start(command, start) else panic("the server didn't start")
   if Exec.stream(server, :output)?.next() is none { panic("the server didn't start") }
 
@@ -44,8 +52,7 @@ fn fill_the_book(port: net.Port) {
     for connection in 0..connections_per_broker {
       var script = log_in(broker), replies = "OK LOGIN {broker}\n"
       for n in connection * orders_per_connection..(connection + 1) * orders_per_connection {
-        cents = first_price + 2 * n
-        script.add("NEW ACME {n} {side} 1 {cents / 100}.{(cents % 100).zero_pad(2)}\n")
+        script.add("NEW ACME {n} {side} 1 {price_text(first_price + 2 * n)}\n")
         replies.add("OK NEW ACME {n}\n")
       }
 
@@ -61,6 +68,74 @@ fn fill_the_book(port: net.Port) {
   expect_line(last, "INDICATIVE ACME phase=pre-open price=100.00 matched=5000 imbalance=0")
 }
 
+// The orders from `first` up to `end` that a broker has for one symbol.
+data Batch { broker: Text, symbol: Text, first: Int, end: Int }
+
+// Enters orders at one price until there's no room, and then amends each to a price of its own,
+// which is the most memory that they can come to take.
+fn fill_the_memory(port: net.Port) {
+  batches = enter_until_full(port)
+  if batches.sum(batch => batch.end - batch.first) < 30_000 { panic("it was full too soon") }
+
+  for at, batch in batches {
+    expect_accepted(
+      port,
+      batch,
+      n => "AMEND {batch.symbol} {n} 1 {price_text(at * 10_000 + n + 2)}",
+    )
+  }
+
+  script = "NEW ACME extra BUY 1 1\nORDER ACME extra\nORDER ACME 0\nCANCEL ACME 0\nWATCH ACME\n"
+  last = converse(port, [log_in("ann") + script])[0]
+  expect_line(last, "REFUSED server-full the server has no room for more orders")
+  expect_line(last, "REFUSED unknown-order ")
+  expect_line(last, "OK ORDER ACME 0 BUY 1 0.02")
+  expect_line(last, "OK CANCEL ACME 0")
+  expect_line(last, "INDICATIVE ACME phase=pre-open ")
+
+  // Cancels make room again.
+  for batch in batches[1..] {
+    expect_accepted(port, batch, n => "CANCEL {batch.symbol} {n}")
+  }
+
+  expect_accepted(port, batches[1], n => "NEW {batches[1].symbol} {n} BUY 1 0.01")
+}
+
+// Returns the orders that were accepted before the first that wasn't.
+fn enter_until_full(port: net.Port) -> List<Batch> {
+  batch_size = 250  // Each refusal is logged, so this keeps them few.
+  var batches = List<Batch>()
+  for broker in ["ann", "bob", "cy"] {
+    for symbol in symbols {
+      for first in 0..10_000 by batch_size {
+        batch = Batch { broker, symbol, first, end: first + batch_size }
+        replies = send_batch(port, batch, n => "NEW {symbol} {n} BUY 1 0.01")
+        refused_at = replies.find_where(reply => not reply.starts_with("OK "))
+        batches.push(Batch { ..batch, end: first + (refused_at else batch_size) })
+        if refused_at is some(at) {
+          expect_line(replies[at], "REFUSED server-full ")
+          return batches
+        }
+      }
+    }
+  }
+
+  panic("the server was never full")
+}
+
+// Sends a line for each order, and returns the replies.
+fn send_batch(port: net.Port, batch: Batch, line_for: fn(Int) -> Text) -> List<Text> {
+  var script = log_in(batch.broker)
+  for n in batch.first..batch.end { script.add("{line_for(n)}\n") }
+  replies = converse(port, [script])[0].lines().map(reply => Text(reply))
+  if replies.size != 1 + batch.end - batch.first { panic("a line got no reply") }
+  copy replies[1..]
+}
+
+fn expect_accepted(port: net.Port, batch: Batch, line_for: fn(Int) -> Text) {
+  for reply in send_batch(port, batch, line_for) { expect_line(reply, "OK ") }
+}
+
 fn see_the_close(port: net.Port) {
   _ = converse(port, [log_in("ann") + "NEW ACME b BUY 9 101\nNEW ACME s SELL 5 99\n"])
   _ = tasks.sleep(6s)
@@ -70,6 +145,8 @@ fn see_the_close(port: net.Port) {
 }
 
 fn log_in(broker: Str) -> Text { "LOGIN token-for-{broker}-0123456789\n" }
+
+fn price_text(cents: Int) -> Text { "{cents / 100}.{(cents % 100).zero_pad(2)}" }
 
 fn expect_line(replies: Str, start: Str) {
   if not replies.lines().any(line => line.starts_with(start)) { panic("no {start} in {replies}") }

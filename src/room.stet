@@ -1,0 +1,23 @@
+// Whether there's memory for another order. Only a new order is ever refused for lack of it, so
+// memory is kept free for all that can happen to the live ones. If that ran out, the runtime would
+// end every connection that asks an owner anything, and nobody could even cancel.
+import server/config
+
+// An amendment can give each order a price level of its own. That's 24 bytes, in a list that may
+// have as much again to spare. The rest is for the book's table of orders, which grows in steps.
+const bytes_kept_per_order = 72
+
+pub shared port LiveOrders = Tally { add, total }
+
+// The number of live orders in all the books.
+pub type Tally { count: Size = 0 }
+
+pub fn new_tally() -> Tally { Tally {} }
+
+fn Tally.add(edit self, orders: Int) { @count += orders }
+
+fn Tally.total(self) -> Size { @count }
+
+pub fn has_room_for_an_order() -> Bool {
+  config.has_memory_for_growth(LiveOrders.total() * bytes_kept_per_order)
+}
