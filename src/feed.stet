@@ -18,6 +18,8 @@ pub fn Feed.new(symbols: [Text]) -> Feed {
   Feed { boards: Map.of(symbols, symbol => (symbol, Board {})) }
 }
 
+pub spec fn Feed.figures(self, symbol: Text) -> Indicative? { @boards.get(symbol)?.indicative }
+
 pub fn Feed.publish(edit self, symbol: Str, indicative: Indicative?) {
   edit board = @boards.get(symbol) else panic("only a listed symbol has an owner")
   if board.indicative == indicative { return }

@@ -6,12 +6,17 @@ import tasks
 import server/config
 import server/listener
 import server/mailbox
+import ./book
 import ./market { Market }
 import ./owners { Calls, Inboxes, Listing }
 import ./protocol
 import ./room { LiveOrders }
 import ./schedule { Schedule }
 import ./talk
+
+// owners.answer is the only way to change a book or its published figures.
+claim never uses book.Book.apply except [owners.answer]
+claim never uses Market.publish except [owners.answer]
 
 // Runs a pre-open auction that closes at a random moment.
 data Options {

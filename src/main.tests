@@ -1,6 +1,7 @@
 // These tests run the real main on a simulated network and clock, so a wait takes no time and a
 // race can be repeated.
 import concurrency_check
+import sim
 import tasks
 import time
 import server/scenarios {
@@ -369,5 +370,32 @@ test "cancels that race in the window can't widen the imbalance together" with s
     refusal = "REFUSED widens-imbalance the imbalance would grow from 0 to 20 shares\n"
     expect answers.count(answer => answer.starts_with("OK CANCEL")) == 1
     expect answers.count(answer => answer == refusal) == 2
+  })
+}
+
+// A window of a microsecond leaves no doubt about when it closes. Each caller bids for one share
+// just before that, on the moment or just after.
+test "orders that race the close are either in the opening figures or refused" with scenarios {
+  with_server(1us, window_start => {
+    for (connection, broker) in callers { log_in(connection, broker.name) }
+    log_in("watcher", "bob")
+    _ = replies("watcher", ["NEW ACME s SELL 100 10", "NEW ACME b BUY 1 10", "WATCH ACME"])
+    wait(window_start - server_time() - 2ms)
+
+    answers = simulate(only: [], () => tasks.map_index(callers.size, at => {
+      _ = tasks.sleep(1ms * Sim.below(4))
+      replies(callers[at].0, ["NEW ACME {at} BUY 1 10"])
+    }))
+
+    accepted = answers.count(answer => answer != ["REFUSED closed"])
+    for at, answer in answers {
+      is_live = replies(callers[at].0, ["ORDER ACME {at}"]) != ["REFUSED unknown-order"]
+      expect answer == [if is_live { "OK NEW ACME {at}" } else { "REFUSED closed" }]
+    }
+
+    updates = send("watcher", "").lines()
+    expect updates.count(update => update.contains("phase=closed")) == 1
+    expect updates.last()
+      == "INDICATIVE ACME phase=closed price=10.00 matched={1 + accepted} imbalance={accepted - 99}"
   })
 }

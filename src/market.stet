@@ -22,6 +22,14 @@ pub shared port Market = MarketState {
 }
 
 pub type MarketState { schedule: Schedule, feed: Feed }
+  // A closed auction stays closed, and its published figures never move.
+  claim every method {
+    if old @schedule.phase is :closed {
+      @schedule.phase is :closed
+        and every symbol: Text { @feed.figures(symbol) == (old @feed).figures(symbol) }
+    }
+  }
+
 pub data Update { symbol: Text, phase: Phase, indicative: Indicative? }
 
 pub fn new(schedule: Schedule, symbols: [Text]) -> MarketState {
@@ -39,6 +47,8 @@ fn MarketState.phase_at(edit self, now: Moment) -> Phase {
 fn MarketState.current_schedule(self) -> Schedule { @schedule }
 
 fn MarketState.publish(edit self, symbol: Str, indicative: Indicative?) {
+  require @schedule.phase is not :closed
+
   @feed.publish(symbol, indicative)
 }
 

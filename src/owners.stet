@@ -66,6 +66,26 @@ fn own_book(listing: Listing) {
 }
 
 fn answer(edit book: Book, call: Call) -> Answer fails Refusal {
+  // A book is only given the caller's own change, with the phase that the clock has just given.
+  claim before Market.phase_at(now) { last Clock.now returned time and time == now }
+  claim before Book.apply(_, key, change, phase) {
+    key == call.key
+      and call.action == :change(change)
+      and last Market.phase_at returned due
+      and due == phase
+  }
+
+  // A change is acknowledged if the book took it, and is refused if not.
+  claim Book.apply.calls.size <= 1
+  claim (succeeds and result is :changed) == Book.apply returned _
+  claim if fails or call.action is :look_up { identical(book, old book) }
+
+  // Figures are published for each change that a book takes, and never otherwise.
+  claim before Market.publish(symbol, _) { symbol == call.symbol and Book.apply returned _ }
+  claim if succeeds and call.action is :change(_) {
+    result is :changed and Market.publish(call.symbol, book.indicative) called
+  }
+
   // Lack of memory never stops a cancel, an amendment or a look-up.
   claim if call.action is not :change(:enter(_)) { never fails :server_full }
 
@@ -75,9 +95,12 @@ fn answer(edit book: Book, call: Call) -> Answer fails Refusal {
       if change is :enter(_) and not room.has_room_for_an_order() { fail :server_full }
       orders_before = book.order_count()
 
-      // Nothing may wait between these two lines, or the figures could move after the close.
-      book.apply(call.key, change, Market.phase_at(Clock.now()))
-      Market.publish(call.symbol, book.indicative)
+      // Nothing can wait in this block, so the auction can't close partway through it.
+      atomic Market {
+        book.apply(call.key, change, Market.phase_at(Clock.now()))
+        Market.publish(call.symbol, book.indicative)
+      }
+
       LiveOrders.add(book.order_count() - orders_before)
       :changed
     }
