@@ -18,6 +18,12 @@ import ./talk
 claim never uses book.Book.apply except [owners.answer]
 claim never uses Market.publish except [owners.answer]
 
+// A schedule is only asked about the present, and only the timer sleeps by it. Anything else could
+// find out the closing moment.
+claim never uses Schedule.advance except [Market.phase_at]
+claim never uses Market.phase_at except [owners.answer, market.keep_time]
+claim never uses Schedule.sleep_toward_next_phase except [market.keep_time]
+
 // Runs a pre-open auction that closes at a random moment.
 data Options {
   listen: net.Address,          // where brokers connect
@@ -30,6 +36,14 @@ Options is cli.Cli { symbols as "--symbol NAME=PRICE" }
 
 // The exit code is 2 for a bad setting, and 1 for any other failure.
 fn main() {
+  // The auction runs by one draw, which is from the configured window.
+  claim Schedule.draw.calls.size <= 1
+  claim before market.new(drawn, _) {
+    any cli.read<Options>(_, _, _, _, _) returned options {
+      Schedule.draw(options.window_start, options.window_end) returned drawn
+    }
+  }
+
   Options { listen: address, symbols, window_start, window_end } = cli.read<Options>("preopen")
   listings = read_listings(symbols)
   brokers = config.tokens_from_env("BROKERS")

@@ -399,3 +399,60 @@ test "orders that race the close are either in the opening figures or refused" w
       == "INDICATIVE ACME phase=closed price=10.00 matched={1 + accepted} imbalance={accepted - 99}"
   })
 }
+
+// Runs a server that closes this long into its window, and stops it after 60.7 seconds of that.
+// Returns all that a broker and the operator were told, and when.
+fn all_that_is_told(closes_after: Duration) -> Text {
+  var told = ""
+  Random.below.answer_next(closes_after.micros())
+  with_server(window_start => {
+    log_in("a", "ann")
+    told.add(send("a", "WATCH ACME\nNEW ACME b BUY 100 10\nNEW ACME s SELL 60 10\n"))
+    for id, time_in_window in [0s - 1m, 0s, 30s, 59s, 60.6s] {
+      wait(window_start + time_in_window - server_time())
+      lines = [
+        "NEW ACME {id} SELL 1 10",
+        "AMEND ACME {id} 2 10",
+        "ORDER ACME {id}",
+        "CANCEL ACME {id}",
+        "WATCH BOLT",
+        "UNWATCH BOLT",
+        "HELLO",
+      ]
+      told.add(send("a", lines.join("\n") + "\n"))
+      told.add("at {server_time()}\n")
+    }
+
+    send_sigterm()
+    since_start = scenarios.Checkpoint {}
+    told.add(send("a", "") + since_start.output() + since_start.log_lines().join("\n"))
+  })
+
+  told
+}
+
+// One moment is just after the server stops, and the other is the end of the window.
+test "nothing that's sent or logged depends on the closing moment until it comes" with scenarios {
+  told = sim.in_own_run(() => all_that_is_told(2m).into_bytes()).utf8_lossy()
+  expect all_that_is_told(60.9s) == told
+  for part in ["phase=random-window", "REFUSED widens", "BYE", "listening", "drew the closing"] {
+    expect told.contains(part)
+  }
+}
+
+test "the draw decides the closing moment, which is told as soon as it comes" with scenarios {
+  closes_after = each(0s, 45.5s, 2m)
+  Random.below.answer_next(closes_after.micros())
+  with_server(window_start => {
+    since = checkpoint()
+    log_in("a", "ann")
+    _ = send("a", "WATCH ACME\n")
+    wait(window_start + closes_after - 200ms - server_time())
+    expect not send("a", "UNWATCH BOLT\n").contains("phase=closed")
+    expect logged_closing_moment(since) is none
+
+    wait(window_start + closes_after + 1ms - server_time())
+    expect logged_closing_moment(since) == window_start + closes_after
+    expect send("a", "") == "INDICATIVE ACME phase=closed price=none matched=0 imbalance=0\n"
+  })
+}

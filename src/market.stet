@@ -1,14 +1,10 @@
 // What all the tasks share: the auction's phase, and the figures that are published. They're one
 // value, so that a watcher is always sent a phase and figures that held at the same moment.
 import logging
-import tasks
 import ./depth { Indicative }
 import ./feed { Feed, WatcherKey }
 import ./refusal { Refusal }
 import ./schedule { Phase, Schedule }
-
-// The clock can be set while the timer sleeps, so the timer looks at it this often.
-const longest_sleep = 1s
 
 pub shared port Market = MarketState {
   phase_at,
@@ -38,6 +34,10 @@ pub fn new(schedule: Schedule, symbols: [Text]) -> MarketState {
 
 // Owners ask this for each message, so a timer that's late can't keep a book open.
 fn MarketState.phase_at(edit self, now: Moment) -> Phase {
+  claim result == @schedule.phase
+  claim before Schedule.advance(_, time) { time == now }
+  claim Schedule.advance called
+
   before = @schedule.phase
   @schedule.advance(now)
   if @schedule.phase != before { @feed.repeat_all() }
@@ -71,10 +71,17 @@ fn MarketState.take_updates(edit self, key: WatcherKey) -> List<Update> {
 
 // Ends each phase on time even if no message arrives, and then logs the closing moment.
 pub fn keep_time() {
-  while Market.current_schedule().next_change() is some(next_change) {
-    if tasks.sleep(min(next_change - Clock.now(), longest_sleep)) is not :woke { return }
+  // Asking about any other time could close the auction early, or find out when it will.
+  claim before Market.phase_at(now) { last Clock.now returned time and time == now }
+
+  loop {
+    schedule = Market.current_schedule()
+    if schedule.closing_moment() is some(moment) {
+      logging.info("closed", [("closing_moment", "{moment}")])
+      return
+    }
+
+    if not schedule.sleep_toward_next_phase() { return }
     _ = Market.phase_at(Clock.now())
   }
-
-  logging.info("closed", [("closing_moment", "{Market.current_schedule().closes_at}")])
 }
