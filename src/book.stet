@@ -1,4 +1,6 @@
 // One symbol's pre-open book, and the rules for changing it.
+part privacy
+
 import ./depth { Depth, Indicative }
 import ./order { Order, OrderKey, Price, Quantity, max_price }
 import ./refusal { Refusal }

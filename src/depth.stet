@@ -126,6 +126,32 @@ pub fn Depth.indicative(self, reference: Price) -> Indicative? {
   best
 }
 
+// The three tests never leave a tie, so the shares at each price decide the figures.
+pub proof fn only_one_opening(
+  depth: Depth,
+  reference: Price,
+  one: Indicative?,
+  other: Indicative?,
+) {
+  require depth.opens_at(one, reference), depth.opens_at(other, reference)
+  claim one == other
+
+  // Two prices that tied would have the reference between them, and that would beat both.
+  if one is some(a) and other is some(b) {
+    prove not depth.prefers(a.price, b.price, reference)
+    prove not depth.prefers(b.price, a.price, reference)
+    prove not depth.prefers(reference, a.price, reference)
+    demand_falls_and_supply_rises(depth, min(a.price, b.price), reference)
+    demand_falls_and_supply_rises(depth, reference, max(a.price, b.price))
+  }
+}
+
+proof fn demand_falls_and_supply_rises(depth: Depth, low: Int, high: Int) {
+  claim if low <= high {
+    depth.demand(low) >= depth.demand(high) and depth.supply(low) <= depth.supply(high)
+  }
+}
+
 proof fn demand_from(depth: Depth, at: Int, price: Int) {
   require 0 <= at <= depth.levels.size
   require every i, level in depth.levels { (level.price >= price) == (i >= at) }

@@ -456,3 +456,44 @@ test "the draw decides the closing moment, which is told as soon as it comes" wi
     expect send("a", "") == "INDICATIVE ACME phase=closed price=none matched=0 imbalance=0\n"
   })
 }
+
+// Returns all that Bob is sent when he tries Ann's ids in each phase, after she has entered these.
+fn bob_is_told(anns_orders: [Str]) -> Text {
+  var told = ""
+  Random.below.answer_next(1m.micros())
+  with_server(window_start => {
+    log_in("a", "ann")
+    expect replies("a", anns_orders).all(reply => reply.starts_with("OK NEW"))
+    log_in("b", "bob")
+    told.add(send("b", "WATCH ACME\n"))
+    for time_in_window in [0s - 1m, 0s, 1m] {
+      wait(window_start + time_in_window - server_time())
+      for id in ["x", "y"] {
+        told.add(send("b", "ORDER ACME {id}\nAMEND ACME {id} 1 10\nCANCEL ACME {id}\n"))
+        told.add(send("b", "NEW ACME {id} SELL 7 10\nCANCEL ACME {id}\n"))
+      }
+    }
+  })
+
+  told
+}
+
+test "a broker is told the same however another's shares are split into orders" with scenarios {
+  told = sim.in_own_run(() => bob_is_told(["NEW ACME x BUY 100 10"]).into_bytes()).utf8_lossy()
+  expect bob_is_told(["NEW ACME y BUY 30 10", "NEW ACME z BUY 70 10"]) == told
+  for part in ["OK CANCEL", "REFUSED unknown-order", "REFUSED widens", "REFUSED closed"] {
+    expect told.contains(part)
+  }
+}
+
+test "brokers that look up the same id at once each get their own order" with scenarios {
+  with_callers(false, () => {
+    _ = replies("ann-1", ["NEW ACME x BUY 1 10", "NEW BOLT x BUY 2 10"])
+    _ = replies("bob", ["NEW ACME x BUY 3 10", "NEW BOLT x BUY 4 10"])
+    answers = simulate(only: [], () => tasks.map(callers, ((name, _)) => replies(name, [
+      "ORDER ACME x", "ORDER BOLT x",
+    ])))
+    anns: List<Text> = ["OK ORDER ACME x BUY 1 10.00", "OK ORDER BOLT x BUY 2 10.00"]
+    expect answers == [anns, anns, ["OK ORDER ACME x BUY 3 10.00", "OK ORDER BOLT x BUY 4 10.00"]]
+  })
+}

@@ -80,6 +80,15 @@ fn answer(edit book: Book, call: Call) -> Answer fails Refusal {
   claim (succeeds and result is :changed) == Book.apply returned _
   claim if fails or call.action is :look_up { identical(book, old book) }
 
+  // A look-up shows the order under the caller's own key, and nothing else.
+  claim if call.action is :look_up {
+    if book.order(call.key) is some(order) {
+      succeeds and result == :found(order)
+    } else {
+      fails :unknown_order
+    }
+  }
+
   // Figures are published for each change that a book takes, and never otherwise.
   claim before Market.publish(symbol, _) { symbol == call.symbol and Book.apply returned _ }
   claim if succeeds and call.action is :change(_) {

@@ -27,6 +27,11 @@ pub const options: listener.Options = listener.Options {
 unique type Watcher { key: WatcherKey } cleanup Market.leave(key)
 
 pub fn handle_connection(edit connection: listener.Connection, brokers: config.Tokens) {
+  // An owner is only asked about the orders of the broker that signed in on this connection.
+  claim before mailbox.call<Call, Answer>(_, call, _) {
+    last log_in returned some(name) and call.key.broker == name
+  }
+
   broker = log_in(edit connection, brokers) else return
   connection.idle_timeout = forever  // A broker may be quiet. TCP keepalive drops a dead one.
   watcher = Watcher { key: tasks.Notify.new() }
@@ -104,6 +109,10 @@ fn refuse(broker: Str, line: [u8], refusal: Refusal) -> Text {
 
 // Returns the broker's name, or none if the first line isn't a good LOGIN.
 fn log_in(edit connection: listener.Connection, brokers: config.Tokens) -> Text? {
+  claim if succeeds and result is some(name) {
+    auth_throttle.verify_token_text returned :valid(name)
+  }
+
   connection.mark_idle()
   line = connection.read_line(max_line_size).utf8_lossy()
   ["LOGIN", token] = line.words().list() else {

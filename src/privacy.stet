@@ -1,0 +1,66 @@
+// Proves that a book shows a broker nothing of the others' orders but their total at each price.
+// Nothing calls this code.
+part of book
+
+// A broker can't tell two books apart if they have the same shares at each price, and it has the
+// same orders in each. Whose the other orders are, their ids and how the shares are split among
+// them make no difference to a reply or to the figures.
+pub fn hides_others_orders(
+  edit one: Book,
+  edit other: Book,
+  key: OrderKey,
+  change: Change,
+  phase: Phase,
+) -> Bool fails nothing {
+  proved require look_alike(one, other, key.broker)
+  claim result
+  claim look_alike(one, other, key.broker)
+
+  proof same_figures(one, other)
+  prove every price: Int {
+    one.trial(key, change, price) == other.trial(key, change, price)
+  }
+
+  prove every shares: Int {
+    one.would_leave_over(key, change, shares) == other.would_leave_over(key, change, shares)
+  }
+
+  refusal = refusal_from(edit one, key, change, phase)
+  other_refusal = refusal_from(edit other, key, change, phase)
+  prove refusal == other_refusal
+  prove look_alike(one, other, key.broker)
+  proof same_figures(one, other)
+  refusal == other_refusal
+    and one.order(key) == other.order(key)
+    and one.indicative == other.indicative
+}
+
+proof fn same_figures(one: Book, other: Book) {
+  require have_same_shares(one, other)
+
+  claim one.indicative == other.indicative
+
+  prove one.depth.opens_at(other.indicative, one.reference)
+
+  depth.only_one_opening(one.depth, one.reference, one.indicative, other.indicative)
+}
+
+spec fn look_alike(one: Book, other: Book, broker: Text) -> Bool {
+  have_same_shares(one, other)
+    and live_orders(one.orders, broker) == live_orders(other.orders, broker)
+    and every key: OrderKey {
+      key.broker != broker or one.orders.get(key) == other.orders.get(key)
+    }
+}
+
+spec fn have_same_shares(one: Book, other: Book) -> Bool {
+  one.reference == other.reference and every price: Int {
+    one.depth.demand(price) == other.depth.demand(price)
+      and one.depth.supply(price) == other.depth.supply(price)
+  }
+}
+
+fn refusal_from(edit book: Book, key: OrderKey, change: Change, phase: Phase) -> Refusal? {
+  book.apply(key, change, phase) catch refusal { return refusal }
+  none
+}
