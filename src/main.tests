@@ -80,6 +80,11 @@ test "each line gets one reply, in order, whichever symbol it's for" with scenar
       ("NEW ACME a1 BUY 100 10.00", "REFUSED duplicate-order"),
       ("NEW NOPE a2 BUY 100 10.00", "REFUSED unknown-symbol"),
       ("", "REFUSED bad-message"),
+      ("CANCEL ACME a/1", "REFUSED bad-id"),
+      ("NEW ACME a2 SHORT 1 1", "REFUSED bad-side"),
+      ("AMEND ACME a1 0 1", "REFUSED bad-quantity"),
+      ("AMEND ACME a1 1 0", "REFUSED bad-price"),
+      ("UNWATCH NOPE", "REFUSED unknown-symbol"),
       ("AMEND ACME a1 50 10.01", "OK AMEND ACME a1"),
       ("NEW ACME {"x".repeat(100_000)}", "REFUSED line-too-long"),
       ("CANCEL BOLT a1", "OK CANCEL BOLT a1"),
@@ -89,6 +94,28 @@ test "each line gets one reply, in order, whichever symbol it's for" with scenar
 
     answers = simulate(only: [], () => replies("a", exchange.map(pair => pair.0[..])))
     expect answers == exchange.map(pair => pair.1)
+  })
+}
+
+test "a line gets one reply even if an update is sent between its pieces" with scenarios {
+  (first_piece, reply) = each(
+    ("CANCEL ACME s", "OK CANCEL ACME s1"),
+    ("CANCEL ACME s" + " ".repeat(242), "REFUSED bad-message"),  // 256 bytes in all
+    ("CANCEL ACME s" + " ".repeat(243), "REFUSED line-too-long"),
+    ("CANCEL ACME s" + " ".repeat(1000), "REFUSED line-too-long"),
+  )
+
+  with_server(_ => {
+    log_in("a", "ann")
+    log_in("b", "bob")
+    _ = replies("a", ["NEW ACME s1 SELL 1 99", "WATCH BOLT"])
+    expect send("a", first_piece) == ""
+    _ = replies("b", ["NEW BOLT s SELL 1 2", "NEW BOLT b BUY 1 2"])
+
+    lines = replies("a", ["1", "ORDER BOLT s"])
+    update = "INDICATIVE BOLT phase=pre-open price=2.00 matched=1 imbalance=0"
+    expect lines.count(line => line == update) == 1
+    expect lines.filter(line => line != update) == [reply, "REFUSED unknown-order"]
   })
 }
 

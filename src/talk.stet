@@ -32,23 +32,49 @@ pub fn handle_connection(edit connection: listener.Connection, brokers: config.T
     last log_in returned some(name) and call.key.broker == name
   }
 
+  // Nothing else reads a line or sends one, so the replies keep the lines' order.
+  claim never uses network.io except [log_in, send_updates, answer_next_line]
+
   broker = log_in(edit connection, brokers) else return
   connection.idle_timeout = forever  // A broker may be quiet. TCP keepalive drops a dead one.
   watcher = Watcher { key: tasks.Notify.new() }
   loop {
-    updates = Market.take_updates(watcher.key)
-    connection.send(updates.map(update => protocol.update_line(update)).join(""))
-    connection.mark_idle()
-    connection.flush()  // so that a reply isn't held back while the next line waits for its owner
-
-    line = read_message(edit connection, watcher.key) catch :too_long {
-      connection.skip_line()
-      connection.send(refuse(broker, [], :line_too_long))
-      continue
-    }
-
-    if line is some(message) { connection.send(reply_to(broker, watcher.key, message)) }
+    send_updates(edit connection, watcher.key)
+    answer_next_line(edit connection, broker, watcher.key)
   }
+}
+
+fn send_updates(edit connection: listener.Connection, watcher: WatcherKey) {
+  updates = Market.take_updates(watcher)
+  connection.send(updates.map(update => protocol.update_line(update)).join(""))
+  connection.mark_idle()
+  connection.flush()  // so that a reply isn't held back while the next line waits for its owner
+}
+
+// Returns without reading a line if there are updates to send first.
+fn answer_next_line(edit connection: listener.Connection, broker: Str, watcher: WatcherKey) {
+  // A line gets exactly one reply, unless the connection ends first.
+  claim listener.Connection.read_line_or.calls.size <= 1
+  claim listener.Connection.send.calls.size <= 1
+  claim if succeeds {
+    (listener.Connection.send returned _) != (read_message returned none)
+  }
+
+  // It's the reply to that line, which is carried out once.
+  claim reply_to.calls.size <= 1
+  claim before reply_to(_, _, message) { last read_message returned some(line) and line == message }
+  claim before listener.Connection.send(_, bytes) {
+    (last reply_to returned reply and bytes == reply.bytes)
+      or (read_message failed :too_long and last refuse returned refusal and bytes == refusal.bytes)
+  }
+
+  line = read_message(edit connection, watcher) catch :too_long {
+    connection.skip_line()
+    connection.send(refuse(broker, [], :line_too_long))
+    return
+  }
+
+  if line is some(message) { connection.send(reply_to(broker, watcher, message)) }
 }
 
 // Returns the next line, or none if there are updates to send first.
@@ -57,8 +83,33 @@ fn read_message(edit connection: listener.Connection, watcher: WatcherKey) -> Li
 }
 
 fn reply_to(broker: Str, watcher: WatcherKey, line: [u8]) -> Text {
+  // An owner is asked once at most, and just what the line says.
+  claim mailbox.call.calls.size <= 1
+  claim before mailbox.call<Call, Answer>(_, call, _) {
+    protocol.parse(line) returns request and asks_for(call, request)
+  }
+
+  // An order message is acknowledged if its owner made the change, and otherwise gets the refusal.
+  claim if succeeds and protocol.parse(line) returns :change(symbol, id, change) {
+    any mailbox.call<Call, Answer>(_, _, _) returned answer {
+      result == match answer {
+        :refused(refusal) => protocol.refusal_line(refusal)
+        :changed | :found(_) => protocol.acknowledgement(symbol, id, change)
+      }
+    }
+  }
+
   carry_out(protocol.parse(line), broker, watcher) catch Refusal(refusal) {
     refuse(broker, line, refusal)
+  }
+}
+
+spec fn asks_for(call: Call, request: protocol.Request) -> Bool {
+  match request {
+    :change(symbol, id, change) =>
+      call.symbol == symbol and call.key.id == id and call.action == :change(change)
+    :look_up(symbol, id) => call.symbol == symbol and call.key.id == id and call.action is :look_up
+    :watch(_) | :unwatch(_) => false
   }
 }
 
