@@ -23,3 +23,62 @@ test "nothing more is owed after an unwatch, and a watcher that leaves is forgot
   feed.leave(key)
   expect feed == Feed.new(["ACME", "BOLT"])
 }
+
+type Symbol = acme | bolt
+type Viewer = first | second
+type Shares = Int where 0 <= it <= 2
+
+type Event =
+  | publish(Symbol, Shares)
+  | repeat_all
+  | watch(Viewer, Symbol)
+  | unwatch(Viewer, Symbol)
+  | leave(Viewer)
+  | catch_up(Viewer)
+
+test "a watcher is owed just the watched symbols that have changed" (events: List<Event>) {
+  var feed = Feed.new(Symbol.all.map(symbol => symbol.name))
+  keys = Viewer.all.map(_ => tasks.Notify.new())
+  var latest = Map<Symbol, Indicative?>()
+  var watching = Set<(Viewer, Symbol)>(), owed = Set<(Viewer, Symbol)>()
+
+  for event in events + [:catch_up(:first), :catch_up(:second)] {
+    match event {
+      :publish(symbol, shares) => {
+        figures = if shares == 0 { none } else { matching(shares) }
+        feed.publish(symbol.name, figures)
+        if figures != (latest.get(symbol) else none) {
+          owed.extend(watching.keys().filter(pair => pair.1 == symbol))
+        }
+
+        latest[symbol] = figures
+      }
+      :repeat_all => {
+        feed.repeat_all()
+        owed.add_all(watching)
+      }
+      :watch(viewer, symbol) => {
+        feed.watch(keys[Int(viewer)], symbol.name)
+        watching.add((viewer, symbol))
+        owed.add((viewer, symbol))
+      }
+      :unwatch(viewer, symbol) => {
+        feed.unwatch(keys[Int(viewer)], symbol.name)
+        watching.swap_remove((viewer, symbol))
+      }
+      :leave(viewer) => {
+        feed.leave(keys[Int(viewer)])
+        watching.retain(pair => pair.0 != viewer)
+      }
+      :catch_up(viewer) => {
+        due = Symbol.all.filter(symbol => owed.has((viewer, symbol)))
+        expect feed.has_unsent(keys[Int(viewer)]) == not due.is_empty()
+        expect feed.take_unsent(keys[Int(viewer)]).sorted_by(update => update.0[..])
+          == due.map(symbol => (Text(symbol.name), latest.get(symbol) else none))
+        owed.retain(pair => pair.0 != viewer)
+      }
+    }
+
+    owed = owed.intersection(watching)
+  }
+}

@@ -48,6 +48,10 @@ fn MarketState.current_schedule(self) -> Schedule { @schedule }
 
 fn MarketState.publish(edit self, symbol: Str, indicative: Indicative?) {
   require @schedule.phase is not :closed
+  claim @feed.figures(symbol) == indicative
+  claim every other: Text {
+    other == symbol or @feed.figures(other) == (old @feed).figures(other)
+  }
 
   @feed.publish(symbol, indicative)
 }
@@ -65,6 +69,11 @@ fn MarketState.leave(edit self, key: WatcherKey) { @feed.leave(key) }
 fn MarketState.has_updates(self, key: WatcherKey) -> Bool { @feed.has_unsent(key) }
 
 fn MarketState.take_updates(edit self, key: WatcherKey) -> List<Update> {
+  // An update has its symbol's latest figures, and the present phase.
+  claim every update in result {
+    update.phase == @schedule.phase and update.indicative == @feed.figures(update.symbol)
+  }
+
   @feed.take_unsent(key)
     .map(((symbol, indicative)) => Update { symbol, phase: @schedule.phase, indicative })
 }
