@@ -274,6 +274,20 @@ test "a quiet watcher is told of the window, and then of the opening figures" wi
   })
 }
 
+test "a watcher that's quiet for days sees the close, even if the clock jumps" with scenarios {
+  Random.below.answer_next(100h.micros())
+  with_server(long_window, _ => {
+    log_in("a", "ann")
+    _ = send("a", "WATCH BOLT\n")
+    wait(72h)
+    expect send("a", "") == "INDICATIVE BOLT phase=random-window price=none matched=0 imbalance=0\n"
+
+    move_clock(30h)
+    wait(1s)
+    expect send("a", "") == "INDICATIVE BOLT phase=closed price=none matched=0 imbalance=0\n"
+  })
+}
+
 test "a watcher that stops reading delays nobody, and then skips to the latest" with scenarios {
   with_server(_ => {
     log_in("a", "ann")

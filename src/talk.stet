@@ -35,6 +35,9 @@ pub fn handle_connection(edit connection: listener.Connection, brokers: config.T
   // Nothing else reads a line or sends one, so the replies keep the lines' order.
   claim never uses network.io except [log_in, send_updates, answer_next_line]
 
+  // A connection that has ended doesn't stay on the feed.
+  claim after log_in returned some(_) { Market.leave called }
+
   broker = log_in(edit connection, brokers) else return
   connection.idle_timeout = forever  // A broker may be quiet. TCP keepalive drops a dead one.
   watcher = Watcher { key: tasks.Notify.new() }
