@@ -40,8 +40,6 @@ proof fn same_figures(one: Book, other: Book) {
 
   claim one.indicative == other.indicative
 
-  prove one.depth.opens_at(other.indicative, one.reference)
-
   depth.only_one_opening(one.depth, one.reference, one.indicative, other.indicative)
 }
 
