@@ -95,6 +95,13 @@ fn answer(edit book: Book, call: Call) -> Answer fails Refusal {
     result is :changed and Market.publish(call.symbol, book.indicative) called
   }
 
+  // Every change reaches the book unless memory is short, and the book's refusal is passed on.
+  claim if call.action is :change(_) {
+    Book.apply called or (fails :server_full and room.has_room_for_an_order returned false)
+  }
+
+  claim every Book.apply(_, _, _, _) failed refusal { fails given and given == refusal }
+
   // Lack of memory never stops a cancel, an amendment or a look-up.
   claim if call.action is not :change(:enter(_)) { never fails :server_full }
 
