@@ -11,6 +11,10 @@
    window has begun, so a restart can't reopen an auction or draw its closing moment again.
 3. **What follows the close?** SPEC.md stops there. The books freeze, and their last figures stand
    as the opening figures. No shares are allocated to orders.
+4. **Should the total shares at each price be secret?** SPEC.md publishes the figures and has a
+   refusal say why, so they aren't. A refusal gives the imbalance that a change would have left, and
+   a broker can use refused amendments, which cost nothing, to learn about the totals at other
+   prices. In a thin book a total may be a single order, though its owner and id stay hidden.
 
 ## Rules that must always hold
 1. The indicative price matches the most shares. Ties go to the smaller imbalance, and then to the
