@@ -15,24 +15,32 @@ const orders_per_connection = 100  // which brings each broker to its limit of 1
 
 fn main() {
   port = settings.port("PORT") else panic("PORT isn't set")
-  with_server(port, 1h, "1G", () => fill_the_book(port))
-  with_server(port, 1h, "16M", () => fill_the_memory(port))
-  with_server(port, 5s, "1G", () => see_the_close(port))
+  with_server(port, symbols, 1h, "1G", () => fill_the_book(port))
+  with_server(port, symbols, 1h, "16M", () => fill_the_memory(port))
+  with_server(port, symbols, 5s, "1G", () => see_the_close(port))
+
+  market = List.filled_by(500, n => "S{n}")
+  with_server(port, market, 5s, "16M", () => watch_everything(port, market))
 }
 
 // The window begins after `delay`, and lasts a second.
-fn with_server<E>(port: net.Port, delay: Duration, memory: Setting, body: fn() fails E) {
+fn with_server<E>(
+  port: net.Port,
+  listed: [Text],
+  delay: Duration,
+  memory: Setting,
+  body: fn() fails E,
+) {
   program = Env.get("PROGRAM") else panic("PROGRAM isn't set")
   window_start = Clock.now() + delay
-  command = exec.any_program(program, [
-    "--listen=127.0.0.1:{port}",
-    "--symbol=ACME=100",
-    "--symbol=BOLT=100",
-    "--symbol=CORK=100",
-    "--symbol=DYNE=100",
-    "--window-start={window_start}",
-    "--window-end={window_start + 1s}",
-  ])
+  command = exec.any_program(
+    program,
+    listed.map(symbol => "--symbol={symbol}=100") + [
+      "--listen=127.0.0.1:{port}",
+      "--window-start={window_start}",
+      "--window-end={window_start + 1s}",
+    ],
+  )
 
   brokers = exec.EnvVar { name: "BROKERS", value: tokens }
   limit = exec.EnvVar { name: "STET_MEMORY", value: memory }
@@ -144,6 +152,21 @@ fn see_the_close(port: net.Port) {
   expect_line(last, "INDICATIVE ACME phase=closed price=100.00 matched=5 imbalance=4")
 }
 
+// 300 connections watch every symbol through the window and the close, and are each owed a line for
+// all of them at the same moment.
+fn watch_everything(port: net.Port, market: [Text]) {
+  script = log_in("ann") + market.map(symbol => "WATCH {symbol}\n").join("")
+  told = converse_until(port, List.filled(300, script), replies => has_seen_close(replies, market))
+  for replies in told {
+    if replies.count("OK WATCH") != market.size { panic("a WATCH got no reply") }
+    if not has_seen_close(replies, market) { panic("a watcher wasn't told of the close") }
+  }
+}
+
+fn has_seen_close(replies: Str, market: [Text]) -> Bool {
+  replies.last_bytes(100).contains("phase=closed") and replies.count("phase=closed") == market.size
+}
+
 fn log_in(broker: Str) -> Text { "LOGIN token-for-{broker}-0123456789\n" }
 
 fn price_text(cents: Int) -> Text { "{cents / 100}.{(cents % 100).zero_pad(2)}" }
@@ -155,6 +178,11 @@ fn expect_line(replies: Str, start: Str) {
 // Sends each script on a connection of its own, all at once, and closes the sending side. Returns
 // all that came back on each.
 fn converse(port: net.Port, scripts: [Text]) -> List<Text> {
+  converse_until(port, scripts, _ => true)
+}
+
+// The same, but each sending side stays open until what has come back is enough.
+fn converse_until(port: net.Port, scripts: [Text], is_enough: fn(Str) -> Bool) -> List<Text> {
   var clients = Conns<Int>.new(conns.Limits {
     max_unsent_bytes: 1 << 20,
     max_connections: scripts.size,
@@ -165,7 +193,7 @@ fn converse(port: net.Port, scripts: [Text]) -> List<Text> {
   for at, script in scripts {
     if not clients.add(at, net.connect("127.0.0.1", port)) { panic("too many connections") }
     if clients.send(at, script) is not :queued { panic("a script couldn't be sent") }
-    clients.shutdown(at)
+    if is_enough("") { clients.shutdown(at) }
   }
 
   var replies = List.filled(scripts.size, Text(""))
@@ -173,7 +201,10 @@ fn converse(port: net.Port, scripts: [Text]) -> List<Text> {
     clients.wait()
     while clients.next() is some(event) {
       match event {
-        :data(at, bytes) => replies[at].add(bytes.utf8_lossy())
+        :data(at, bytes) => {
+          replies[at].add(bytes.utf8_lossy())
+          if is_enough(replies[at]) { clients.shutdown(at) }
+        }
         :closed(_, reason) => if reason is not :closed { panic("a connection ended with {reason}") }
         :accepted(_, _) | :read_closed(_) | :writable(_) => {}
       }
