@@ -24,6 +24,24 @@ test "nothing more is owed after an unwatch, and a watcher that leaves is forgot
   expect feed == Feed.new(["ACME", "BOLT"])
 }
 
+test "a watcher that's behind on many symbols gets each once, even if the first keeps changing" {
+  symbols = List.filled_by(each(1, batch_size, batch_size + 1, 200), n => "S{n}")
+  var feed = Feed.new(symbols)
+  key = tasks.Notify.new()
+  for symbol in symbols { feed.watch(key, symbol) }
+
+  var sent = List<Text>()
+  loop {
+    batch = feed.take_unsent(key, after: sent.last())
+    if batch.is_empty() { break }
+    sent.append(batch.map(update => update.0))
+    feed.publish("S0", matching(sent.size))
+  }
+
+  expect sent == symbols
+  expect feed.take_unsent(key) == [("S0", matching(symbols.size))]
+}
+
 type Symbol = acme | bolt
 type Viewer = first | second
 type Shares = Int where 0 <= it <= 2

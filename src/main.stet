@@ -60,7 +60,7 @@ fn main() {
     has_listened = listener.serve(
       address.host,
       address.port,
-      talk.options,
+      talk.options(listings.size),
       port => Console.line("listening on {address.line_with_port(port)}"),
       connection => talk.handle_connection(edit connection, brokers),
       talk.send_goodbye,

@@ -68,13 +68,14 @@ fn MarketState.leave(edit self, key: WatcherKey) { @feed.leave(key) }
 
 fn MarketState.has_updates(self, key: WatcherKey) -> Bool { @feed.has_unsent(key) }
 
-fn MarketState.take_updates(edit self, key: WatcherKey) -> List<Update> {
+// Returns one batch of the updates that a watcher is owed, as `Feed.take_unsent` does.
+fn MarketState.take_updates(edit self, key: WatcherKey, after: Text? = none) -> List<Update> {
   // An update has its symbol's latest figures, and the present phase.
   claim every update in result {
     update.phase == @schedule.phase and update.indicative == @feed.figures(update.symbol)
   }
 
-  @feed.take_unsent(key)
+  @feed.take_unsent(key, after)
     .map(((symbol, indicative)) => Update { symbol, phase: @schedule.phase, indicative })
 }
 

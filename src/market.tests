@@ -54,5 +54,5 @@ fn most_memory_for(events: [Event]) -> Int {
 // memory. A quiet connection needs half of that share for itself.
 test "whatever a watcher watches and is owed, it fits in its connection's memory" (events: Events) {
   most = tasks.isolated(limits: tasks.Limits { memory: 64 << 20 }, () => most_memory_for(events))
-  expect most <= talk.options.memory_per_connection / 2
+  expect most <= talk.options(symbol_count).memory_per_connection / 2
 }

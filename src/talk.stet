@@ -16,11 +16,14 @@ import ./refusal { Refusal }
 
 const max_line_size = 256
 
-pub const options: listener.Options = listener.Options {
-  shutdown_timeout: 4s,
-  read_timeout: 60s,
-  files_per_connection: 0,
-  limits: tasks.Limits { cpu: :per_slice(10s), memory: 32 << 20 },
+pub fn options(symbol_count: Size) -> listener.Options {
+  listener.Options {
+    shutdown_timeout: 4s,
+    read_timeout: 60s,
+    files_per_connection: 0,
+    memory_per_connection: (20 << 10) + feed.bytes_per_watcher(symbol_count),
+    limits: tasks.Limits { cpu: :per_slice(10s), memory: 32 << 20 },
+  }
 }
 
 // However the connection ends, its Watcher is dropped, and that takes it off the feed.
@@ -47,11 +50,16 @@ pub fn handle_connection(edit connection: listener.Connection, brokers: config.T
   }
 }
 
+// Goes through the symbols just once, so that busy ones can't crowd out the others or the replies.
 fn send_updates(edit connection: listener.Connection, watcher: WatcherKey) {
-  updates = Market.take_updates(watcher)
-  connection.send(updates.map(update => protocol.update_line(update)).join(""))
-  connection.mark_idle()
-  connection.flush()  // so that a reply isn't held back while the next line waits for its owner
+  var last_sent: Text? = none
+  loop {
+    updates = Market.take_updates(watcher, after: last_sent)
+    connection.send(updates.map(update => protocol.update_line(update)).join(""))
+    connection.mark_idle()
+    connection.flush()  // so that a reply isn't held back while the next line waits for its owner
+    last_sent = updates.last()?.symbol else return
+  }
 }
 
 // Returns without reading a line if there are updates to send first.
