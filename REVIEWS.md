@@ -20,7 +20,11 @@ wrong, and the window never took a cancel or an amendment that widened the imbal
 3. **Canceled orders still fill the server.** With 16 MB, one broker enters 10,000 orders for a
    symbol, cancels them all, and goes on to the next symbol. The server has room for over 40,000, so
    all should be accepted. The seventh symbol took 4,097, and the ninth took none, with no order live.
-4. **A refused login isn't logged.** `LOGIN bad` gets `REFUSED bad-token`, and README.md says that
+4. **Strangers can cut brokers off from a full server.** With 16 MB and 500 symbols, fill the server
+   and amend each order to a price of its own. Then open connections that never log in. Those that
+   don't fit should be turned away, and every live order should still be cancelable. Instead a broker
+   that was logged in was reset as it sent a cancel. 354 idle logins, of 409 allowed, ran memory out too.
+5. **A refused login isn't logged.** `LOGIN bad` gets `REFUSED bad-token`, and README.md says that
    refusals are logged. The log had nothing, so an operator can't see that tokens are being guessed.
 
 ### For the owner to decide
