@@ -1,0 +1,84 @@
+// Starts the built server and talks to it, for the scripts in this folder. stet passes the
+// program's path in PROGRAM.
+import conns { Conns }
+import exec
+import net
+
+const tokens: Setting =
+  "ann:token-for-ann-0123456789,bob:token-for-bob-0123456789,cy:token-for-cy-0123456789"
+
+// The window begins after `delay`, and lasts a second.
+pub fn with_server<E>(
+  port: net.Port,
+  listed: [Text],
+  delay: Duration,
+  memory: Setting,
+  body: fn() fails E,
+) {
+  program = Env.get("PROGRAM") else panic("PROGRAM isn't set")
+  window_start = Clock.now() + delay
+  command = exec.any_program(
+    program,
+    listed.map(symbol => "--symbol={symbol}=100") + [
+      "--listen=127.0.0.1:{port}",
+      "--window-start={window_start}",
+      "--window-end={window_start + 1s}",
+    ],
+  )
+
+  brokers = exec.EnvVar { name: "BROKERS", value: tokens }
+  limit = exec.EnvVar { name: "STET_MEMORY", value: memory }
+  start = exec.Start { output: :pipe, error: :inherit, settings: [brokers, limit] }
+  :started(server) = exec.start(command, start) else panic("the server didn't start")
+  if Exec.stream(server, :output)?.next() is none { panic("the server didn't start") }
+
+  body()
+  if exec.stop(server, :term, 10s) is not :exited(0) { panic("the server didn't stop cleanly") }
+}
+
+pub fn log_in(broker: Str) -> Text { "LOGIN token-for-{broker}-0123456789\n" }
+
+pub fn price_text(cents: Int) -> Text { "{cents / 100}.{(cents % 100).zero_pad(2)}" }
+
+pub fn expect_line(replies: Str, start: Str) {
+  if not replies.lines().any(line => line.starts_with(start)) { panic("no {start} in {replies}") }
+}
+
+// Sends each script on a connection of its own, all at once, and closes the sending side. Returns
+// all that came back on each.
+pub fn converse(port: net.Port, scripts: [Text]) -> List<Text> {
+  converse_until(port, scripts, _ => true)
+}
+
+// The same, but each sending side stays open until what has come back is enough.
+pub fn converse_until(port: net.Port, scripts: [Text], is_enough: fn(Str) -> Bool) -> List<Text> {
+  var clients = Conns<Int>.new(conns.Limits {
+    max_unsent_bytes: 1 << 20,
+    max_connections: scripts.size,
+    idle_timeout: 60s,
+    write_timeout: 60s,
+  })
+
+  for at, script in scripts {
+    if not clients.add(at, net.connect("127.0.0.1", port)) { panic("too many connections") }
+    if clients.send(at, script) is not :queued { panic("a script couldn't be sent") }
+    if is_enough("") { clients.shutdown(at) }
+  }
+
+  var replies = List.filled(scripts.size, Text(""))
+  while not clients.is_empty() {
+    clients.wait()
+    while clients.next() is some(event) {
+      match event {
+        :data(at, bytes) => {
+          replies[at].add(bytes.utf8_lossy())
+          if is_enough(replies[at]) { clients.shutdown(at) }
+        }
+        :closed(_, reason) => if reason is not :closed { panic("a connection ended with {reason}") }
+        :accepted(_, _) | :read_closed(_) | :writable(_) => {}
+      }
+    }
+  }
+
+  replies
+}

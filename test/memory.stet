@@ -1,0 +1,97 @@
+// Runs the built server with little memory, and tries each way of using that up.
+import net
+import settings
+import ./harness { converse, converse_until, expect_line, log_in, price_text, with_server }
+
+const symbols: List<Text> = ["ACME", "BOLT", "CORK", "DYNE"]
+
+fn main() {
+  port = settings.port("PORT") else panic("PORT isn't set")
+  with_server(port, symbols, 1h, "16M", () => fill_the_memory(port))
+
+  market = List.filled_by(500, n => "S{n}")
+  with_server(port, market, 5s, "16M", () => watch_everything(port, market))
+}
+
+// The orders from `first` up to `end` that a broker has for one symbol.
+data Batch { broker: Text, symbol: Text, first: Int, end: Int }
+
+// Enters orders at one price until there's no room, and then amends each to a price of its own,
+// which is the most memory that they can come to take.
+fn fill_the_memory(port: net.Port) {
+  batches = enter_until_full(port)
+  if batches.sum(batch => batch.end - batch.first) < 30_000 { panic("it was full too soon") }
+
+  for at, batch in batches {
+    expect_accepted(
+      port,
+      batch,
+      n => "AMEND {batch.symbol} {n} 1 {price_text(at * 10_000 + n + 2)}",
+    )
+  }
+
+  script = "NEW ACME extra BUY 1 1\nORDER ACME extra\nORDER ACME 0\nCANCEL ACME 0\nWATCH ACME\n"
+  last = converse(port, [log_in("ann") + script])[0]
+  expect_line(last, "REFUSED server-full the server has no room for more orders")
+  expect_line(last, "REFUSED unknown-order ")
+  expect_line(last, "OK ORDER ACME 0 BUY 1 0.02")
+  expect_line(last, "OK CANCEL ACME 0")
+  expect_line(last, "INDICATIVE ACME phase=pre-open ")
+
+  // Cancels make room again.
+  for batch in batches[1..] {
+    expect_accepted(port, batch, n => "CANCEL {batch.symbol} {n}")
+  }
+
+  expect_accepted(port, batches[1], n => "NEW {batches[1].symbol} {n} BUY 1 0.01")
+}
+
+// Returns the orders that were accepted before the first that wasn't.
+fn enter_until_full(port: net.Port) -> List<Batch> {
+  batch_size = 250  // Each refusal is logged, so this keeps them few.
+  var batches = List<Batch>()
+  for broker in ["ann", "bob", "cy"] {
+    for symbol in symbols {
+      for first in 0..10_000 by batch_size {
+        batch = Batch { broker, symbol, first, end: first + batch_size }
+        replies = send_batch(port, batch, n => "NEW {symbol} {n} BUY 1 0.01")
+        refused_at = replies.find_where(reply => not reply.starts_with("OK "))
+        batches.push(Batch { ..batch, end: first + (refused_at else batch_size) })
+        if refused_at is some(at) {
+          expect_line(replies[at], "REFUSED server-full ")
+          return batches
+        }
+      }
+    }
+  }
+
+  panic("the server was never full")
+}
+
+// Sends a line for each order, and returns the replies.
+fn send_batch(port: net.Port, batch: Batch, line_for: fn(Int) -> Text) -> List<Text> {
+  var script = log_in(batch.broker)
+  for n in batch.first..batch.end { script.add("{line_for(n)}\n") }
+  replies = converse(port, [script])[0].lines().map(reply => Text(reply))
+  if replies.size != 1 + batch.end - batch.first { panic("a line got no reply") }
+  copy replies[1..]
+}
+
+fn expect_accepted(port: net.Port, batch: Batch, line_for: fn(Int) -> Text) {
+  for reply in send_batch(port, batch, line_for) { expect_line(reply, "OK ") }
+}
+
+// 300 connections watch every symbol through the window and the close, and are each owed a line for
+// all of them at the same moment.
+fn watch_everything(port: net.Port, market: [Text]) {
+  script = log_in("ann") + market.map(symbol => "WATCH {symbol}\n").join("")
+  told = converse_until(port, List.filled(300, script), replies => has_seen_close(replies, market))
+  for replies in told {
+    if replies.count("OK WATCH") != market.size { panic("a WATCH got no reply") }
+    if not has_seen_close(replies, market) { panic("a watcher wasn't told of the close") }
+  }
+}
+
+fn has_seen_close(replies: Str, market: [Text]) -> Bool {
+  replies.last_bytes(100).contains("phase=closed") and replies.count("phase=closed") == market.size
+}
