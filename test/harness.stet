@@ -52,33 +52,74 @@ pub fn converse(port: net.Port, scripts: [Text]) -> List<Text> {
 
 // The same, but each sending side stays open until what has come back is enough.
 pub fn converse_until(port: net.Port, scripts: [Text], is_enough: fn(Str) -> Bool) -> List<Text> {
-  var clients = Conns<Int>.new(conns.Limits {
-    max_unsent_bytes: 1 << 20,
-    max_connections: scripts.size,
-    idle_timeout: 60s,
-    write_timeout: 60s,
-  })
-
+  var clients = connect(port, scripts.size)
   for at, script in scripts {
-    if not clients.add(at, net.connect("127.0.0.1", port)) { panic("too many connections") }
-    if clients.send(at, script) is not :queued { panic("a script couldn't be sent") }
+    send(edit clients, at, script)
     if is_enough("") { clients.shutdown(at) }
   }
 
   var replies = List.filled(scripts.size, Text(""))
   while not clients.is_empty() {
-    clients.wait()
-    while clients.next() is some(event) {
-      match event {
-        :data(at, bytes) => {
-          replies[at].add(bytes.utf8_lossy())
-          if is_enough(replies[at]) { clients.shutdown(at) }
-        }
-        :closed(_, reason) => if reason is not :closed { panic("a connection ended with {reason}") }
-        :accepted(_, _) | :read_closed(_) | :writable(_) => {}
+    for (at, text) in receive(edit clients) {
+      replies[at].add(text)
+      if is_enough(replies[at]) { clients.shutdown(at) }
+    }
+  }
+
+  replies
+}
+
+// Has this many connections all send each round of lines, and get a reply to each line before any
+// sends the next round. Returns all that came back on each.
+pub fn converse_in_step(port: net.Port, count: Size, rounds: [Text]) -> List<Text> {
+  var clients = connect(port, count)
+  var replies = List.filled(count, Text(""))
+  for round in rounds {
+    for at in 0..count { send(edit clients, at, round) }
+    var lines_owed = count * round.count("\n")
+    while lines_owed > 0 {
+      if clients.is_empty() { panic("a line got no reply") }
+      for (at, text) in receive(edit clients) {
+        replies[at].add(text)
+        lines_owed -= text.count("\n")
       }
     }
   }
 
   replies
+}
+
+// The connections are numbered from 0.
+fn connect(port: net.Port, count: Size) -> Conns<Int> {
+  var clients = Conns<Int>.new(conns.Limits {
+    max_unsent_bytes: 1 << 20,
+    max_connections: count,
+    idle_timeout: 60s,
+    write_timeout: 60s,
+  })
+
+  for at in 0..count {
+    if not clients.add(at, net.connect("127.0.0.1", port)) { panic("too many connections") }
+  }
+
+  clients
+}
+
+fn send(edit clients: Conns<Int>, at: Int, lines: Str) {
+  if clients.send(at, lines) is not :queued { panic("lines couldn't be sent") }
+}
+
+// Waits, and returns what has arrived on each connection.
+fn receive(edit clients: Conns<Int>) -> List<(Int, Text)> {
+  var arrived = List<(Int, Text)>()
+  clients.wait()
+  while clients.next() is some(event) {
+    match event {
+      :data(at, bytes) => arrived.push((at, bytes.utf8_lossy()))
+      :closed(_, reason) => if reason is not :closed { panic("a connection ended with {reason}") }
+      :accepted(_, _) | :read_closed(_) | :writable(_) => {}
+    }
+  }
+
+  arrived
 }

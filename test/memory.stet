@@ -1,7 +1,9 @@
 // Runs the built server with little memory, and tries each way of using that up.
 import net
 import settings
-import ./harness { converse, converse_until, expect_line, log_in, price_text, with_server }
+import ./harness {
+  converse, converse_in_step, converse_until, expect_line, log_in, price_text, with_server,
+}
 
 const symbols: List<Text> = ["ACME", "BOLT", "CORK", "DYNE"]
 
@@ -11,6 +13,7 @@ fn main() {
 
   market = List.filled_by(500, n => "S{n}")
   with_server(port, market, 5s, "16M", () => watch_everything(port, market))
+  with_server(port, market, 1h, "16M", () => look_up_in_bursts(port, market))
 }
 
 // The orders from `first` up to `end` that a broker has for one symbol.
@@ -94,4 +97,17 @@ fn watch_everything(port: net.Port, market: [Text]) {
 
 fn has_seen_close(replies: Str, market: [Text]) -> Bool {
   replies.last_bytes(100).contains("phase=closed") and replies.count("phase=closed") == market.size
+}
+
+// Many connections go through the symbols together, so each owner in turn has them all waiting.
+fn look_up_in_bursts(port: net.Port, market: [Text]) {
+  entries = market.map(symbol => "NEW {symbol} x BUY 1 1\n").join("")
+  _ = converse(port, [log_in("ann") + entries])
+
+  look_ups = market.map(symbol => "ORDER {symbol} x\n".repeat(6))
+  for replies in converse_in_step(port, 300, [log_in("ann")] + look_ups) {
+    if replies.count("OK ORDER") != 6 * market.size { panic("a look-up got no reply") }
+  }
+
+  expect_line(converse(port, [log_in("bob") + "NEW S0 x BUY 1 1\n"])[0], "OK NEW S0 x")
 }
