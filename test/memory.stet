@@ -12,6 +12,7 @@ fn main() {
   with_server(port, symbols, 1h, "16M", () => fill_the_memory(port))
 
   market = List.filled_by(500, n => "S{n}")
+  with_server(port, market, 1h, "16M", () => enter_and_cancel(port, market[..10]))
   with_server(port, market, 5s, "16M", () => watch_everything(port, market))
   with_server(port, market, 1h, "16M", () => look_up_in_bursts(port, market))
 }
@@ -82,6 +83,15 @@ fn send_batch(port: net.Port, batch: Batch, line_for: fn(Int) -> Text) -> List<T
 
 fn expect_accepted(port: net.Port, batch: Batch, line_for: fn(Int) -> Text) {
   for reply in send_batch(port, batch, line_for) { expect_line(reply, "OK ") }
+}
+
+// In all, this enters far more orders than the server can hold at once.
+fn enter_and_cancel(port: net.Port, market: [Text]) {
+  for symbol in market {
+    batch = Batch { broker: "ann", symbol, first: 0, end: 10_000 }
+    expect_accepted(port, batch, n => "NEW {symbol} {n} BUY 1 0.01")
+    expect_accepted(port, batch, n => "CANCEL {symbol} {n}")
+  }
 }
 
 // 300 connections watch every symbol through the window and the close, and are each owed a line for
