@@ -1,0 +1,68 @@
+import runtime
+import ./schedule { Schedule }
+
+const most_callers = 100
+const symbol_count = 4
+
+type Deed = look_up | enter | amend | cancel
+type Callers = Int where 0 <= it <= most_callers
+
+// For each symbol in turn, this many brokers all do the same thing at once.
+data Wave { deed: Deed, callers: Callers }
+type Waves = List<Wave> where it.size <= 6
+
+fn call_at_once(symbol: Str, wave: Wave) {
+  tasks.each_index(wave.callers, n => {
+    action: Action = match wave.deed {
+      :look_up => :look_up
+      :enter => :change(:enter(Order { side: :buy, quantity: 1, limit: 1 }))
+      :amend => :change(:amend(1, n + 1))
+      :cancel => :change(:cancel)
+    }
+
+    _ = tasks.sleep(1ms)  // so that they're all waiting before any is answered
+    _ = mailbox.call(Calls, Call { symbol, key: OrderKey { broker: "{n}", id: "x" }, action })
+  })
+}
+
+fn memory_left() -> Int {
+  runtime.read(:memory_left) else panic("the test sets a limit")
+}
+
+data Held { bytes: Int, live_orders: Int }
+
+fn held_after(waves: [Wave]) -> Held {
+  symbols = List.filled_by(symbol_count, n => "S{n}")
+  listings = symbols.map(symbol => Listing { symbol, reference: 1 })
+  with Market = market.new(Schedule.draw(Clock.now() + 1h, Clock.now() + 2h), symbols),
+      LiveOrders = room.new_tally(),
+      Calls = mailbox.new(),
+      Inboxes = new_inboxes(listings) {
+    tasks.cancel_when(
+      () => {
+        // The mailbox keeps room for each caller, but only once for all the symbols.
+        call_at_once("unlisted", Wave { deed: :look_up, callers: most_callers })
+        left_at_first = memory_left()
+        for wave in waves {
+          for symbol in symbols { call_at_once(symbol, wave) }
+        }
+
+        Held { bytes: left_at_first - memory_left(), live_orders: LiveOrders.total() }
+      },
+      () => run(listings),
+    )
+  }
+}
+
+// The last wave cancels the orders of the first brokers, which may be all of them.
+test "owners hold memory only for their live orders, whatever came before" (
+  waves: Waves,
+  leaving: Callers,
+) {
+  held = tasks.isolated(
+    limits: tasks.Limits { memory: 64 << 20 },
+    () => held_after(waves + [Wave { deed: :cancel, callers: leaving }]),
+  )
+
+  expect held.bytes <= 1000 * symbol_count + 500 * held.live_orders
+}
