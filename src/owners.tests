@@ -20,9 +20,17 @@ fn call_at_once(symbol: Str, wave: Wave) {
       :cancel => :change(:cancel)
     }
 
-    _ = tasks.sleep(1ms)  // so that they're all waiting before any is answered
     _ = mailbox.call(Calls, Call { symbol, key: OrderKey { broker: "{n}", id: "x" }, action })
   })
+}
+
+// In a test, an owner takes each call as soon as it's sent. Starting them late, one by one, gives
+// each the backlog that it could have on a busy server.
+fn run_with_late_owners(listings: [Listing]) {
+  _ = tasks.all(route, () => tasks.each_index(listings.size, at => {
+    _ = tasks.sleep(1s * (at + 1))
+    own_book(listings[at])
+  }))
 }
 
 fn memory_left() -> Int {
@@ -32,7 +40,7 @@ fn memory_left() -> Int {
 data Held { bytes: Int, live_orders: Int }
 
 fn held_after(waves: [Wave]) -> Held {
-  symbols = List.filled_by(symbol_count, n => "S{n}")
+  symbols = List.filled_by(1 + symbol_count, n => "S{n}")
   listings = symbols.map(symbol => Listing { symbol, reference: 1 })
   with Market = market.new(Schedule.draw(Clock.now() + 1h, Clock.now() + 2h), symbols),
       LiveOrders = room.new_tally(),
@@ -41,15 +49,15 @@ fn held_after(waves: [Wave]) -> Held {
     tasks.cancel_when(
       () => {
         // The mailbox keeps room for each caller, but only once for all the symbols.
-        call_at_once("unlisted", Wave { deed: :look_up, callers: most_callers })
+        call_at_once(symbols[0], Wave { deed: :look_up, callers: most_callers })
         left_at_first = memory_left()
         for wave in waves {
-          for symbol in symbols { call_at_once(symbol, wave) }
+          for symbol in symbols[1..] { call_at_once(symbol, wave) }
         }
 
         Held { bytes: left_at_first - memory_left(), live_orders: LiveOrders.total() }
       },
-      () => run(listings),
+      () => run_with_late_owners(listings),
     )
   }
 }
