@@ -14,7 +14,8 @@ pub type Book {
   pub readonly reference: Price,
   pub readonly indicative: Indicative? = none,
   orders: Map<OrderKey, Order> = Map(),
-  order_counts: Map<Text, Int> = Map(),  // by broker
+  order_counts: Map<Text, Int> = Map(),  // by broker, for those that have any
+  peak_orders: Size = 0,                 // the most that there have been since the last trim
   depth: Depth = Depth.new(),
 }
   // The depth holds exactly the shares of the live orders.
@@ -136,9 +137,21 @@ pub fn Book.apply(edit self, key: OrderKey, change: Change, phase: Phase) fails 
 
   if before is none { @order_counts.get_or_insert(key.broker, 0) += 1 }
   if after is none { @order_counts.get_or_insert(key.broker, 0) -= 1 }
+  if @order_counts.get(key.broker) == 0 { @order_counts.swap_remove(key.broker) }
   if after is some(order) { @orders[key] = order } else { @orders.swap_remove(key) }
   @depth = depth
   @indicative = indicative
+  @trim()
+}
+
+// A map keeps the room of what's removed from it, which no other book could then use. Waiting until
+// half of the orders have gone keeps the cost for each cancel constant.
+fn Book.trim(edit self) {
+  @peak_orders = max(@peak_orders, @orders.size)
+  if @orders.size > @peak_orders / 2 { return }
+  @orders.shrink_to_fit()
+  @order_counts.shrink_to_fit()
+  @peak_orders = @orders.size
 }
 
 // Returns the order that `change` would leave under `key`.
