@@ -1,7 +1,6 @@
 // Each symbol has one task, its owner, which holds the book in a local variable and takes one call
 // at a time. A mailbox is a port, so there can't be one for each symbol that's named at startup.
 // Calls go to a single mailbox, and `route` hands each to its owner, which replies through it.
-import queue { Queue }
 import tasks
 import server/mailbox
 import ./book { Book, Change }
@@ -19,26 +18,42 @@ pub type Answer = changed | found(Order) | refused(Refusal)
 pub shared port Calls = mailbox.Mailbox<Call, Answer>
 
 type Job = (mailbox.Ticket, Call)
-pub type OwnerQueues { by_symbol: Map<Text, Queue<Job>> }
-pub shared port Inboxes = OwnerQueues { has, handle }
+type Inbox { jobs: Deque<Job> = Deque(), job_added: tasks.Notify }
+pub type OwnerQueues { by_symbol: Map<Text, Inbox> }
+pub shared port Inboxes = OwnerQueues { has, job_added, add, next }
 
 // A connection has at most one call waiting, so the listener's limits bound these queues. With no
 // limit of their own, a busy symbol never makes `route` wait.
 pub fn new_inboxes(listings: [Listing]) -> OwnerQueues {
-  var by_symbol = Map<Text, Queue<Job>>()
-  for listing in listings { by_symbol[listing.symbol] = Queue<Job>.new(Size.max_items()) }
+  var by_symbol = Map<Text, Inbox>()
+  for listing in listings {
+    by_symbol[listing.symbol] = Inbox { job_added: tasks.Notify.new() }
+  }
+
   OwnerQueues { by_symbol }
 }
 
 fn OwnerQueues.has(self, symbol: Str) -> Bool { @by_symbol.has(symbol) }
 
-fn OwnerQueues.handle(
-  edit self,
-  symbol: Str,
-  take request: queue.Request<Job>,
-) -> queue.Response<Job> {
-  edit inbox = @by_symbol.get(symbol) else panic("only a listed symbol is routed")
-  inbox.handle(request)
+fn OwnerQueues.inbox(self, symbol: Str) -> edit Inbox {
+  @by_symbol.get(symbol) else panic("only a listed symbol is routed")
+}
+
+fn OwnerQueues.job_added(self, symbol: Str) -> tasks.Notify { @inbox(symbol).job_added }
+
+fn OwnerQueues.add(edit self, symbol: Str, take job: Job) {
+  edit inbox = @inbox(symbol)
+  inbox.jobs.push_back(job)
+  inbox.job_added.wake_all()
+}
+
+fn OwnerQueues.next(edit self, symbol: Str) -> Job? {
+  edit inbox = @inbox(symbol)
+  job = inbox.jobs.pop_front()
+
+  // Otherwise every symbol would keep the memory of its longest backlog, as a queue.Queue does.
+  if inbox.jobs.is_empty() { inbox.jobs.shrink_to_fit() }
+  job
 }
 
 // Runs the owners until this task is canceled.
@@ -48,10 +63,10 @@ pub fn run(listings: [Listing]) {
 
 fn route() {
   while mailbox.receive(Calls) is some((ticket, call)) {
-    if not Inboxes.has(call.symbol) {
+    if Inboxes.has(call.symbol) {
+      Inboxes.add(call.symbol, (ticket, call))
+    } else {
       Calls.reply(ticket, :refused(:unknown_symbol))
-    } else if not queue.put(request => Inboxes.handle(call.symbol, request), (ticket, call)) {
-      break
     }
   }
 
@@ -60,7 +75,8 @@ fn route() {
 
 fn own_book(listing: Listing) {
   var book = Book.new(listing.reference)
-  while queue.pop<Job>(request => Inboxes.handle(listing.symbol, request)) is :ok((ticket, call)) {
+  job_added = Inboxes.job_added(listing.symbol)
+  while job_added.wait_for_item(() => Inboxes.next(listing.symbol)) is :ok((ticket, call)) {
     Calls.reply(ticket, answer(edit book, call) catch refusal { :refused(refusal) })
   }
 }
