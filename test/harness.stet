@@ -90,7 +90,7 @@ pub fn converse_in_step(port: net.Port, count: Size, rounds: [Text]) -> List<Tex
 }
 
 // The connections are numbered from 0.
-fn connect(port: net.Port, count: Size) -> Conns<Int> {
+pub fn connect(port: net.Port, count: Size) -> Conns<Int> {
   var clients = Conns<Int>.new(conns.Limits {
     max_unsent_bytes: 1 << 20,
     max_connections: count,
@@ -105,8 +105,20 @@ fn connect(port: net.Port, count: Size) -> Conns<Int> {
   clients
 }
 
-fn send(edit clients: Conns<Int>, at: Int, lines: Str) {
+pub fn send(edit clients: Conns<Int>, at: Int, lines: Str) {
   if clients.send(at, lines) is not :queued { panic("lines couldn't be sent") }
+}
+
+// Sends lines on a connection that's the only one in `client`, and returns the reply to each.
+pub fn ask(edit client: Conns<Int>, lines: Str) -> Text {
+  send(edit client, 0, lines)
+  var replies = ""
+  while replies.count("\n") < lines.count("\n") {
+    if client.is_empty() { panic("a line got no reply") }
+    for (_, text) in receive(edit client) { replies.add(text) }
+  }
+
+  replies
 }
 
 // Waits, and returns what has arrived on each connection.

@@ -1,17 +1,18 @@
 // Runs the built server with little memory, and tries each way of using that up.
 import net
 import settings
+import tasks
 import ./harness {
-  converse, converse_in_step, converse_until, expect_line, log_in, price_text, with_server,
+  ask, connect, converse, converse_in_step, converse_until, expect_line, log_in, price_text,
+  with_server,
 }
 
 const symbols: List<Text> = ["ACME", "BOLT", "CORK", "DYNE"]
 
 fn main() {
   port = settings.port("PORT") else panic("PORT isn't set")
-  with_server(port, symbols, 1h, "16M", () => fill_the_memory(port))
-
   market = List.filled_by(500, n => "S{n}")
+  with_server(port, symbols + market, 1h, "16M", () => fill_the_memory(port))
   with_server(port, market, 1h, "16M", () => enter_and_cancel(port, market[..10]))
   with_server(port, market, 5s, "16M", () => watch_everything(port, market))
   with_server(port, market, 1h, "16M", () => look_up_in_bursts(port, market))
@@ -34,6 +35,8 @@ fn fill_the_memory(port: net.Port) {
     )
   }
 
+  cancel_among_strangers(port)
+
   script = "NEW ACME extra BUY 1 1\nORDER ACME extra\nORDER ACME 0\nCANCEL ACME 0\nWATCH ACME\n"
   last = converse(port, [log_in("ann") + script])[0]
   expect_line(last, "REFUSED server-full the server has no room for more orders")
@@ -48,6 +51,18 @@ fn fill_the_memory(port: net.Port) {
   }
 
   expect_accepted(port, batches[1], n => "NEW {batches[1].symbol} {n} BUY 1 0.01")
+}
+
+// The strangers are more than the server has room for, and never finish their first line.
+fn cancel_among_strangers(port: net.Port) {
+  var ann = connect(port, 1)
+  expect_line(ask(edit ann, log_in("ann")), "OK LOGIN ann")
+
+  var strangers = connect(port, 600)
+  for at in 0..600 { _ = strangers.send(at, "LOGIN x") }
+  _ = tasks.sleep(1s)
+  expect_line(ask(edit ann, "CANCEL ACME 1\n"), "OK CANCEL ACME 1")
+  for at in 0..600 { strangers.abort(at) }
 }
 
 // Returns the orders that were accepted before the first that wasn't.
