@@ -109,11 +109,15 @@ pub fn send(edit clients: Conns<Int>, at: Int, lines: Str) {
   if clients.send(at, lines) is not :queued { panic("lines couldn't be sent") }
 }
 
-// Sends lines on a connection that's the only one in `client`, and returns the reply to each.
-pub fn ask(edit client: Conns<Int>, lines: Str) -> Text {
-  send(edit client, 0, lines)
+// Sends a line on a connection that's the only one in `client`, and returns the reply.
+pub fn ask(edit client: Conns<Int>, line: Str) -> Text {
+  send(edit client, 0, line)
+  read_lines(edit client, 1)
+}
+
+pub fn read_lines(edit client: Conns<Int>, count: Size) -> Text {
   var replies = ""
-  while replies.count("\n") < lines.count("\n") {
+  while replies.count("\n") < count {
     if client.is_empty() { panic("a line got no reply") }
     for (_, text) in receive(edit client) { replies.add(text) }
   }

@@ -1,10 +1,11 @@
 // Runs the built server with little memory, and tries each way of using that up.
+import conns { Conns }
 import net
 import settings
 import tasks
 import ./harness {
   ask, connect, converse, converse_in_step, converse_until, expect_line, log_in, price_text,
-  with_server,
+  read_lines, send, with_server,
 }
 
 const symbols: List<Text> = ["ACME", "BOLT", "CORK", "DYNE"]
@@ -12,7 +13,7 @@ const symbols: List<Text> = ["ACME", "BOLT", "CORK", "DYNE"]
 fn main() {
   port = settings.port("PORT") else panic("PORT isn't set")
   market = List.filled_by(500, n => "S{n}")
-  with_server(port, symbols + market, 1h, "16M", () => fill_the_memory(port))
+  with_server(port, symbols + market, 1h, "16M", () => fill_the_memory(port, market))
   with_server(port, market, 1h, "16M", () => enter_and_cancel(port, market[..10]))
   with_server(port, market, 5s, "16M", () => watch_everything(port, market))
   with_server(port, market, 1h, "16M", () => look_up_in_bursts(port, market))
@@ -23,7 +24,7 @@ data Batch { broker: Text, symbol: Text, first: Int, end: Int }
 
 // Enters orders at one price until there's no room, and then amends each to a price of its own,
 // which is the most memory that they can come to take.
-fn fill_the_memory(port: net.Port) {
+fn fill_the_memory(port: net.Port, market: [Text]) {
   batches = enter_until_full(port)
   if batches.sum(batch => batch.end - batch.first) < 30_000 { panic("it was full too soon") }
 
@@ -35,6 +36,7 @@ fn fill_the_memory(port: net.Port) {
     )
   }
 
+  serve_every_connection(port, market)
   cancel_among_strangers(port)
 
   script = "NEW ACME extra BUY 1 1\nORDER ACME extra\nORDER ACME 0\nCANCEL ACME 0\nWATCH ACME\n"
@@ -51,6 +53,29 @@ fn fill_the_memory(port: net.Port) {
   }
 
   expect_accepted(port, batches[1], n => "NEW {batches[1].symbol} {n} BUY 1 0.01")
+}
+
+// Opens connections until the server turns one away. Each that it takes has to be served, even if
+// they all watch the whole market, and then all send more at once.
+fn serve_every_connection(port: net.Port, market: [Text]) {
+  watches = market.map(symbol => "WATCH {symbol}\n").join("")
+  var clients = List<Conns<Int>>()
+  loop {
+    var client = connect(port, 1)
+    if ask(edit client, log_in("ann")) == "BYE the server has too many connections\n" { break }
+    send(edit client, 0, watches)
+    replies = read_lines(edit client, 2 * market.size)  // Each WATCH brings an update too.
+    if replies.count("OK WATCH") != market.size { panic("a WATCH wasn't acknowledged") }
+    clients.push(client)
+  }
+
+  if clients.size < 150 { panic("it turned a connection away too soon") }
+  for edit client in clients { send(edit client, 0, "ORDER ACME 0\n".repeat(500)) }
+  for edit client in clients {
+    if read_lines(edit client, 500).count("OK ORDER") != 500 { panic("a look-up failed") }
+  }
+
+  for edit client in clients { client.abort(0) }
 }
 
 // The strangers are more than the server has room for, and never finish their first line.
