@@ -1,6 +1,5 @@
 import runtime
 import tasks
-import ./talk
 
 const symbol_count = 2000
 
@@ -51,8 +50,8 @@ fn most_memory_for(events: [Event]) -> Int {
 }
 
 // The listener takes as many connections as fit, so one that outgrows its share can use up the
-// memory. A quiet connection needs half of that share for itself.
+// memory. Beyond what that share has for watching, it can spare 8 KB for a batch of updates.
 test "whatever a watcher watches and is owed, it fits in its connection's memory" (events: Events) {
   most = tasks.isolated(limits: tasks.Limits { memory: 64 << 20 }, () => most_memory_for(events))
-  expect most <= talk.options(symbol_count).memory_per_connection / 2
+  expect most <= feed.bytes_per_watcher(symbol_count) + (8 << 10)
 }

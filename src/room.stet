@@ -1,11 +1,15 @@
-// Whether there's memory for another order. Only a new order is ever refused for lack of it, so
-// memory is kept free for all that can happen to the live ones. If that ran out, the runtime would
-// end every connection that asks an owner anything, and nobody could even cancel.
+// Whether there's memory for another order or connection. Nothing else is refused for lack of it,
+// so memory is kept free for all that can happen to the live ones. If that ran out, the runtime
+// would end every connection that asks an owner anything, and nobody could even cancel.
 import server/config
+import ./feed
 
 // An amendment can give each order a price level of its own. That's 24 bytes, in a list that may
 // have as much again to spare. The rest is for the book's table of orders, which grows in steps.
 const bytes_kept_per_order = 72
+
+// A quiet connection takes 15 KB, but one that sends far ahead of its replies took about 110 KB.
+const bytes_per_connection = 128 << 10
 
 pub shared port LiveOrders = Tally { add, total }
 
@@ -20,4 +24,10 @@ fn Tally.total(self) -> Size { @count }
 
 pub fn has_room_for_an_order() -> Bool {
   config.has_memory_for_growth(LiveOrders.total() * bytes_kept_per_order)
+}
+
+// Orders can take 70% of the memory, and the runtime starts to end connections at about 90%, so
+// connections get a sixth. The listener would give them half, so it's told three times their size.
+pub fn share_for_connection(symbol_count: Size) -> Int {
+  3 * (bytes_per_connection + feed.bytes_per_watcher(symbol_count))
 }

@@ -13,6 +13,7 @@ import ./order { OrderKey }
 import ./owners { Action, Answer, Call, Calls }
 import ./protocol
 import ./refusal { Refusal }
+import ./room
 
 const max_line_size = 256
 
@@ -21,7 +22,7 @@ pub fn options(symbol_count: Size) -> listener.Options {
     shutdown_timeout: 4s,
     read_timeout: 60s,
     files_per_connection: 0,
-    memory_per_connection: (20 << 10) + feed.bytes_per_watcher(symbol_count),
+    memory_per_connection: room.share_for_connection(symbol_count),
     limits: tasks.Limits { cpu: :per_slice(10s), memory: 32 << 20 },
   }
 }

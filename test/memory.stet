@@ -9,12 +9,14 @@ import ./harness {
 }
 
 const symbols: List<Text> = ["ACME", "BOLT", "CORK", "DYNE"]
+const crowd = 18  // nearly all the connections that 16 MB allows
 
 fn main() {
   port = settings.port("PORT") else panic("PORT isn't set")
-  market = List.filled_by(500, n => "S{n}")
-  with_server(port, symbols + market, 1h, "16M", () => fill_the_memory(port, market))
-  with_server(port, market, 1h, "16M", () => enter_and_cancel(port, market[..10]))
+  market = List.filled_by(3000, n => "S{n}")
+  small_market = market[..500]
+  with_server(port, symbols + small_market, 1h, "16M", () => fill_the_memory(port, small_market))
+  with_server(port, small_market, 1h, "16M", () => enter_and_cancel(port, market[..10]))
   with_server(port, market, 5s, "16M", () => watch_everything(port, market))
   with_server(port, market, 1h, "16M", () => look_up_in_bursts(port, market))
 }
@@ -56,7 +58,7 @@ fn fill_the_memory(port: net.Port, market: [Text]) {
 }
 
 // Opens connections until the server turns one away. Each that it takes has to be served, even if
-// they all watch the whole market, and then all send more at once.
+// they all watch the whole market, and then all send far ahead of their replies.
 fn serve_every_connection(port: net.Port, market: [Text]) {
   watches = market.map(symbol => "WATCH {symbol}\n").join("")
   var clients = List<Conns<Int>>()
@@ -69,8 +71,9 @@ fn serve_every_connection(port: net.Port, market: [Text]) {
     clients.push(client)
   }
 
-  if clients.size < 150 { panic("it turned a connection away too soon") }
-  for edit client in clients { send(edit client, 0, "ORDER ACME 0\n".repeat(500)) }
+  if clients.size < crowd { panic("it turned a connection away too soon") }
+  long_line = "ORDER ACME 0".pad_end(256) + "\n"
+  for edit client in clients { send(edit client, 0, long_line.repeat(500)) }
   for edit client in clients {
     if read_lines(edit client, 500).count("OK ORDER") != 500 { panic("a look-up failed") }
   }
@@ -134,11 +137,12 @@ fn enter_and_cancel(port: net.Port, market: [Text]) {
   }
 }
 
-// 300 connections watch every symbol through the window and the close, and are each owed a line for
-// all of them at the same moment.
+// Many connections watch every symbol through the window and the close, and are each owed a line
+// for all of them at the same moment.
 fn watch_everything(port: net.Port, market: [Text]) {
   script = log_in("ann") + market.map(symbol => "WATCH {symbol}\n").join("")
-  told = converse_until(port, List.filled(300, script), replies => has_seen_close(replies, market))
+  told =
+    converse_until(port, List.filled(crowd, script), replies => has_seen_close(replies, market))
   for replies in told {
     if replies.count("OK WATCH") != market.size { panic("a WATCH got no reply") }
     if not has_seen_close(replies, market) { panic("a watcher wasn't told of the close") }
@@ -155,7 +159,7 @@ fn look_up_in_bursts(port: net.Port, market: [Text]) {
   _ = converse(port, [log_in("ann") + entries])
 
   look_ups = market.map(symbol => "ORDER {symbol} x\n".repeat(6))
-  for replies in converse_in_step(port, 300, [log_in("ann")] + look_ups) {
+  for replies in converse_in_step(port, crowd, [log_in("ann")] + look_ups) {
     if replies.count("OK ORDER") != 6 * market.size { panic("a look-up got no reply") }
   }
 
