@@ -24,7 +24,10 @@ wrong, and the window never took a cancel or an amendment that widened the imbal
    and amend each order to a price of its own. Then open connections that never log in. Those that
    don't fit should be turned away, and every live order should still be cancelable. Instead a broker
    that was logged in was reset as it sent a cancel. 354 idle logins, of 409 allowed, ran memory out too.
-5. **A refused login isn't logged.** `LOGIN bad` gets `REFUSED bad-token`, and README.md says that
+5. **A long list of symbols runs the memory out.** With 16 MB and 8,000 symbols, the server said that
+   it was listening, and then never answered a login. It should have refused to start. With 3,000, it
+   reset a broker that was entering orders, where it should have answered `server-full`.
+6. **A refused login isn't logged.** `LOGIN bad` gets `REFUSED bad-token`, and README.md says that
    refusals are logged. The log had nothing, so an operator can't see that tokens are being guessed.
 
 ### For the owner to decide

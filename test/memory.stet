@@ -16,6 +16,7 @@ fn main() {
   market = List.filled_by(3000, n => "S{n}")
   small_market = market[..500]
   with_server(port, symbols + small_market, 1h, "16M", () => fill_the_memory(port, small_market))
+  with_server(port, symbols + market, 1h, "16M", () => { _ = fill_and_spread(port) })
   with_server(port, small_market, 1h, "16M", () => enter_and_cancel(port, market[..10]))
   with_server(port, market, 5s, "16M", () => watch_everything(port, market))
   with_server(port, market, 1h, "16M", () => look_up_in_bursts(port, market))
@@ -26,10 +27,8 @@ data Batch { broker: Text, symbol: Text, first: Int, end: Int }
 
 // Enters orders at one price until there's no room, and then amends each to a price of its own,
 // which is the most memory that they can come to take.
-fn fill_the_memory(port: net.Port, market: [Text]) {
+fn fill_and_spread(port: net.Port) -> List<Batch> {
   batches = enter_until_full(port)
-  if batches.sum(batch => batch.end - batch.first) < 30_000 { panic("it was full too soon") }
-
   for at, batch in batches {
     expect_accepted(
       port,
@@ -37,6 +36,13 @@ fn fill_the_memory(port: net.Port, market: [Text]) {
       n => "AMEND {batch.symbol} {n} 1 {price_text(at * 10_000 + n + 2)}",
     )
   }
+
+  batches
+}
+
+fn fill_the_memory(port: net.Port, market: [Text]) {
+  batches = fill_and_spread(port)
+  if batches.sum(batch => batch.end - batch.first) < 30_000 { panic("it was full too soon") }
 
   serve_every_connection(port, market)
   cancel_among_strangers(port)
