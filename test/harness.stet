@@ -15,6 +15,19 @@ pub fn with_server<E>(
   memory: Setting,
   body: fn() fails E,
 ) {
+  if not with_server_if_it_starts(port, listed, delay, memory, body) {
+    panic("the server refused its settings")
+  }
+}
+
+// Returns false if the server refuses its settings.
+pub fn with_server_if_it_starts<E>(
+  port: net.Port,
+  listed: [Text],
+  delay: Duration,
+  memory: Setting,
+  body: fn() fails E,
+) -> Bool {
   program = Env.get("PROGRAM") else panic("PROGRAM isn't set")
   window_start = Clock.now() + delay
   command = exec.any_program(
@@ -30,10 +43,14 @@ pub fn with_server<E>(
   limit = exec.EnvVar { name: "STET_MEMORY", value: memory }
   start = exec.Start { output: :pipe, error: :inherit, settings: [brokers, limit] }
   :started(server) = exec.start(command, start) else panic("the server didn't start")
-  if Exec.stream(server, :output)?.next() is none { panic("the server didn't start") }
+  if Exec.stream(server, :output)?.next() is none {
+    if Exec.wait(server) is not :exited(2) { panic("the server didn't start") }
+    return false
+  }
 
   body()
   if exec.stop(server, :term, 10s) is not :exited(0) { panic("the server didn't stop cleanly") }
+  true
 }
 
 pub fn log_in(broker: Str) -> Text { "LOGIN token-for-{broker}-0123456789\n" }

@@ -5,7 +5,7 @@ import settings
 import tasks
 import ./harness {
   ask, connect, converse, converse_in_step, converse_until, expect_line, log_in, price_text,
-  read_lines, send, with_server,
+  read_lines, send, with_server, with_server_if_it_starts,
 }
 
 const symbols: List<Text> = ["ACME", "BOLT", "CORK", "DYNE"]
@@ -16,7 +16,7 @@ fn main() {
   market = List.filled_by(3000, n => "S{n}")
   small_market = market[..500]
   with_server(port, symbols + small_market, 1h, "16M", () => fill_the_memory(port, small_market))
-  with_server(port, symbols + market, 1h, "16M", () => { _ = fill_and_spread(port) })
+  for count in [1500, 3000, 4000, 5000, 8000] { fill_a_market_of(port, count) }
   with_server(port, small_market, 1h, "16M", () => enter_and_cancel(port, market[..10]))
   with_server(port, market, 5s, "16M", () => watch_everything(port, market))
   with_server(port, market, 1h, "16M", () => look_up_in_bursts(port, market))
@@ -61,6 +61,17 @@ fn fill_the_memory(port: net.Port, market: [Text]) {
   }
 
   expect_accepted(port, batches[1], n => "NEW {batches[1].symbol} {n} BUY 1 0.01")
+}
+
+// However many symbols there are, the server either refuses to start, or goes on serving when full.
+fn fill_a_market_of(port: net.Port, count: Size) {
+  market = List.filled_by(count, n => "S{n}")
+  has_started = with_server_if_it_starts(port, symbols + market, 1h, "16M", () => {
+    _ = fill_and_spread(port)
+    serve_every_connection(port, market)
+  })
+
+  if not has_started and count <= 3000 { panic("it refused a market that fits") }
 }
 
 // Opens connections until the server turns one away. Each that it takes has to be served, even if
