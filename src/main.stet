@@ -54,7 +54,7 @@ fn main() {
   logging.info("drew the closing moment", [("from", "{window_start}"), ("to", "{window_end}")])
 
   with Market = market.new(schedule, listings.map(listing => listing.symbol)),
-      LiveOrders = room.new_tally(),
+      LiveOrders = room.new_tally(listings.size),
       Calls = mailbox.new(),
       Inboxes = owners.new_inboxes(listings) {
     has_listened = listener.serve(
@@ -72,6 +72,10 @@ fn main() {
 
 fn read_listings(symbols: [(Text, Text)]) -> List<Listing> {
   if symbols.is_empty() { fail cli.invalid("preopen", "give at least one --symbol") }
+  if not room.has_room_for_symbols(symbols.size) {
+    fail cli.invalid("preopen", "{symbols.size} symbols need more memory, so raise STET_MEMORY")
+  }
+
   var seen = Set<Text>()
   symbols.map(((symbol, price)) => {
     if not protocol.is_name(symbol) { fail cli.invalid("preopen", "{symbol} can't be a symbol") }

@@ -37,13 +37,21 @@ fn memory_left() -> Int {
   runtime.read(:memory_left) else panic("the test sets a limit")
 }
 
-data Held { bytes: Int, live_orders: Int }
+fn live_orders_after(waves: [Wave]) -> Int {
+  var brokers = Set<Int>()
+  for wave in waves {
+    if wave.deed is :enter { brokers.extend(List.filled_by(wave.callers, n => n)) }
+    if wave.deed is :cancel { brokers.retain(n => n >= wave.callers) }
+  }
 
-fn held_after(waves: [Wave]) -> Held {
+  brokers.size * symbol_count
+}
+
+fn bytes_held_after(waves: [Wave]) -> Int {
   symbols = List.filled_by(1 + symbol_count, n => "S{n}")
   listings = symbols.map(symbol => Listing { symbol, reference: 1 })
   with Market = market.new(Schedule.draw(Clock.now() + 1h, Clock.now() + 2h), symbols),
-      LiveOrders = room.new_tally(),
+      LiveOrders = room.new_tally(listings.size),
       Calls = mailbox.new(),
       Inboxes = new_inboxes(listings) {
     tasks.cancel_when(
@@ -55,7 +63,7 @@ fn held_after(waves: [Wave]) -> Held {
           for symbol in symbols[1..] { call_at_once(symbol, wave) }
         }
 
-        Held { bytes: left_at_first - memory_left(), live_orders: LiveOrders.total() }
+        left_at_first - memory_left()
       },
       () => run_with_late_owners(listings),
     )
@@ -67,10 +75,7 @@ test "owners hold memory only for their live orders, whatever came before" (
   waves: Waves,
   leaving: Callers,
 ) {
-  held = tasks.isolated(
-    limits: tasks.Limits { memory: 64 << 20 },
-    () => held_after(waves + [Wave { deed: :cancel, callers: leaving }]),
-  )
-
-  expect held.bytes <= 1000 * symbol_count + 500 * held.live_orders
+  history = waves + [Wave { deed: :cancel, callers: leaving }]
+  held = tasks.isolated(limits: tasks.Limits { memory: 64 << 20 }, () => bytes_held_after(history))
+  expect held <= 1000 * symbol_count + 500 * live_orders_after(history)
 }

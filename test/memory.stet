@@ -9,17 +9,17 @@ import ./harness {
 }
 
 const symbols: List<Text> = ["ACME", "BOLT", "CORK", "DYNE"]
-const crowd = 18  // nearly all the connections that 16 MB allows
+const crowd = 38  // nearly all the connections that 32 MB allows
 
 fn main() {
   port = settings.port("PORT") else panic("PORT isn't set")
-  market = List.filled_by(3000, n => "S{n}")
+  market = List.filled_by(4000, n => "S{n}")
   small_market = market[..500]
   with_server(port, symbols + small_market, 1h, "16M", () => fill_the_memory(port, small_market))
-  for count in [1500, 3000, 4000, 5000, 8000] { fill_a_market_of(port, count) }
+  for count in [1500, 2000, 2300, 3000, 8000] { fill_a_market_of(port, count) }
   with_server(port, small_market, 1h, "16M", () => enter_and_cancel(port, market[..10]))
-  with_server(port, market, 5s, "16M", () => watch_everything(port, market))
-  with_server(port, market, 1h, "16M", () => look_up_in_bursts(port, market))
+  with_server(port, market, 5s, "32M", () => watch_everything(port, market))
+  with_server(port, market, 1h, "32M", () => look_up_in_bursts(port, market))
 }
 
 // The orders from `first` up to `end` that a broker has for one symbol.
@@ -71,7 +71,7 @@ fn fill_a_market_of(port: net.Port, count: Size) {
     serve_every_connection(port, market)
   })
 
-  if not has_started and count <= 3000 { panic("it refused a market that fits") }
+  if not has_started and count <= 2000 { panic("it refused a market that fits") }
 }
 
 // Opens connections until the server turns one away. Each that it takes has to be served, even if
@@ -88,7 +88,7 @@ fn serve_every_connection(port: net.Port, market: [Text]) {
     clients.push(client)
   }
 
-  if clients.size < crowd { panic("it turned a connection away too soon") }
+  if clients.size < 18 { panic("it turned a connection away too soon") }
   long_line = "ORDER ACME 0".pad_end(256) + "\n"
   for edit client in clients { send(edit client, 0, long_line.repeat(500)) }
   for edit client in clients {
@@ -173,7 +173,9 @@ fn has_seen_close(replies: Str, market: [Text]) -> Bool {
 // Many connections go through the symbols together, so each owner in turn has them all waiting.
 fn look_up_in_bursts(port: net.Port, market: [Text]) {
   entries = market.map(symbol => "NEW {symbol} x BUY 1 1\n").join("")
-  _ = converse(port, [log_in("ann") + entries])
+  if converse(port, [log_in("ann") + entries])[0].count("OK NEW") != market.size {
+    panic("there was no room for an order in each book")
+  }
 
   look_ups = market.map(symbol => "ORDER {symbol} x\n".repeat(6))
   for replies in converse_in_step(port, crowd, [log_in("ann")] + look_ups) {
