@@ -146,6 +146,21 @@ test "refusals are logged, and tokens aren't" with scenarios {
   })
 }
 
+test "a refused login is logged, without what was sent" with scenarios {
+  (line, code) = each(
+    ("LOGIN token-for-ann-012345678", "bad-token"),
+    ("login token-for-ann-0123456789", "login-required"),
+  )
+
+  with_server(_ => {
+    since = checkpoint()
+    expect replies("a", [line]) == ["REFUSED {code}"]
+    expect since.log_lines().any(logged => logged.contains("refused") and logged.contains(code))
+    expect since.was_logged("address=")
+    expect not since.was_logged("token-for-ann")
+  })
+}
+
 test "a shutdown says goodbye, and doesn't wait for a quiet broker" with scenarios {
   with_server(_ => {
     log_in("a", "ann")
