@@ -18,6 +18,9 @@ import ./talk
 claim never uses book.Book.apply except [owners.answer]
 claim never uses Market.publish except [owners.answer]
 
+// talk.refuse logs each refusal, and is the only way to word one after LOGIN.
+claim never uses protocol.refusal_line except [talk.refuse]
+
 // A schedule is only asked about the present, and only the timer sleeps by it. Anything else could
 // find out the closing moment.
 claim never uses Schedule.advance except [Market.phase_at]

@@ -160,6 +160,8 @@ fn ask_owner(symbol: Str, key: OrderKey, action: Action) -> Answer {
 
 // Logs a refusal, and returns the line that tells the broker.
 fn refuse(broker: Str, line: [u8], refusal: Refusal) -> Text {
+  claim logging.info called
+
   logging.info("refused", [
     ("broker", "{broker}"),
     ("code", "{refusal.code()}"),
@@ -175,6 +177,9 @@ fn log_in(edit connection: listener.Connection, brokers: config.Tokens) -> Text?
   claim if succeeds and result is some(name) {
     auth_throttle.verify_token_text returned :valid(name)
   }
+
+  // Nobody is turned away without a line in the log.
+  claim if succeeds and result is none { logging.info called }
 
   connection.mark_idle()
   line = connection.read_line(max_line_size).utf8_lossy()
