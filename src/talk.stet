@@ -184,7 +184,7 @@ fn log_in(edit connection: listener.Connection, brokers: config.Tokens) -> Text?
   connection.mark_idle()
   line = connection.read_line(max_line_size).utf8_lossy()
   ["LOGIN", token] = line.words().list() else {
-    connection.send("REFUSED login-required send LOGIN and your token first\n")
+    refuse_login(edit connection, "login-required", "send LOGIN and your token first")
     return none
   }
 
@@ -193,11 +193,24 @@ fn log_in(edit connection: listener.Connection, brokers: config.Tokens) -> Text?
       connection.send("OK LOGIN {broker}\n")
       return broker
     }
-    :invalid => connection.send("REFUSED bad-token no broker has that token\n")
-    :try_later => connection.send("REFUSED try-later your address has sent too many bad tokens\n")
+    :invalid => refuse_login(edit connection, "bad-token", "no broker has that token")
+    :try_later =>
+      refuse_login(edit connection, "try-later", "your address has sent too many bad tokens")
   }
 
   none
+}
+
+// The log doesn't show the line, which could be a token with a slip in it.
+fn refuse_login(edit connection: listener.Connection, code: Str, explanation: Str) {
+  address = connection.address()?.text() else "unknown"
+  logging.info("refused", [
+    ("address", "{address}"),
+    ("code", "{code}"),
+    ("reason", "{explanation}"),
+  ])
+
+  connection.send("REFUSED {code} {explanation}\n")
 }
 
 // The listener calls this whenever a connection ends, unless handle_connection returned normally.
