@@ -15,6 +15,11 @@
    refusal say why, so they aren't. A refusal gives the imbalance that a change would have left, and
    a broker can use refused amendments, which cost nothing, to learn about the totals at other
    prices. In a thin book a total may be a single order, though its owner and id stay hidden.
+5. **Should the window also refuse a new order that widens the imbalance?** SPEC.md restricts only
+   cancels and amendments, so it doesn't. But a broker whose cancel is refused can enter a much larger
+   order on the same side, and then cancel both, since each cancel now narrows the imbalance.
+6. **How many connections may one broker have?** SPEC.md gives no number, so there's no limit but the
+   server's. One broker can take them all, and keep out any other that hasn't connected yet.
 
 ## Rules that must always hold
 1. The indicative price matches the most shares. Ties go to the smaller imbalance, and then to the
@@ -30,12 +35,14 @@
 ## Other rules
 - Every whole cent can be the indicative price, even if no order names it. So a bid at 10.10 and an
   equal offer at 9.90 meet at a reference of 10.00, and the three tests never leave a tie.
-- A new order is accepted during the random window even if it widens the imbalance, since SPEC.md
-  restricts only cancels and amendments.
 - While nothing matches, the imbalance is 0. So during the window, an amendment that creates the
   first match is refused unless it leaves nothing over.
 - When memory runs low, a new order is refused with `server-full`, before any other check of its
   book. Room is kept for the live orders, so they can all still be amended, looked up and canceled.
+- A watcher that's behind on several symbols gets their updates in the order that they're listed.
+- A connection is closed if it stops partway through a line for 60 seconds, or leaves the server
+  unable to send for that long.
+- A refused login is logged with the address that it came from, and without the line.
 - One closing moment is drawn for all symbols. It's logged only once it has passed.
 - A message is judged at the moment that its book takes it up, and not when it was sent.
 - If the machine's clock is set back, the auction doesn't return to an earlier phase.

@@ -8,6 +8,8 @@ full books, 3,000 strangers, every connection slot in use, and hundreds of watch
 wrong, and the window never took a cancel or an amendment that widened the imbalance.
 
 ### Bugs, worst first
+All six have been fixed. The figures here and below are from the build that was reviewed.
+
 1. **Watchers can hang the server as the window begins.** With `STET_MEMORY=64M` and 3,000 symbols,
    200 connections each watch every symbol, and are all acknowledged. Each should then be told of
    the window. Instead the server stopped answering logins and ignored SIGTERM, so it had to be
@@ -41,7 +43,8 @@ wrong, and the window never took a cancel or an amendment that widened the imbal
 3. **One broker can take every connection.** On a private network nothing limits a broker's
    connections, and quiet ones stay. With 64 MB, one took all 1,638, and another broker then got `BYE`
    and couldn't cancel. One with 5,000 busy connections delayed an order for another symbol by 0.6 s.
-   A limit for each broker would stop both, but SPEC.md gives no number.
+   A limit for each broker would stop both, but SPEC.md gives no number. The fix for bug 4 leaves a
+   twentieth as many connections for the same memory, so this now matters more on a small server.
 4. **A restart loses every order** (NOTES.md), and from the start of the window the server can't be
    restarted at all.
 5. **A book with very many prices is slow** (README.md). Amending 83,000 orders to a price each took
