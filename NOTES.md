@@ -16,10 +16,10 @@
    a broker can use refused amendments, which cost nothing, to learn about the totals at other
    prices. In a thin book a total may be a single order, though its owner and id stay hidden.
 5. **Should the window also refuse a new order that widens the imbalance?** SPEC.md restricts only
-   cancels and amendments, so it doesn't. But a broker whose cancel is refused can enter a much larger
-   order on the same side, and then cancel both, since each cancel now narrows the imbalance.
-6. **How many connections may one broker have?** SPEC.md gives no number, so there's no limit but the
-   server's. One broker can take them all, and keep out any other that hasn't connected yet.
+   cancels and amendments, so it doesn't. But a broker whose cancel is refused can enter a much
+   larger order on the same side, and then cancel both, since each cancel now narrows the imbalance.
+6. **How many connections may one broker have?** SPEC.md gives no number, so there's no limit but
+   the server's. One broker can take them all, and keep out any other that hasn't connected yet.
 
 ## Rules that must always hold
 1. The indicative price matches the most shares. Ties go to the smaller imbalance, and then to the
