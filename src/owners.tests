@@ -70,6 +70,10 @@ fn bytes_held_after(waves: [Wave]) -> Int {
   }
 }
 
+// A slot in a book's two maps takes 160 bytes. They grow by doubling and are trimmed once half of
+// the orders have gone, so an order can have four slots, and its price level besides.
+const most_bytes_per_order = 4 * 160 + 48
+
 // The last wave cancels the orders of the first brokers, which may be all of them.
 test "owners hold memory only for their live orders, whatever came before" (
   waves: Waves,
@@ -77,5 +81,12 @@ test "owners hold memory only for their live orders, whatever came before" (
 ) {
   history = waves + [Wave { deed: :cancel, callers: leaving }]
   held = tasks.isolated(limits: tasks.Limits { memory: 64 << 20 }, () => bytes_held_after(history))
-  expect held <= 1000 * symbol_count + 500 * live_orders_after(history)
+  expect held <= 1000 * symbol_count + most_bytes_per_order * live_orders_after(history)
+}
+
+test "a book that has just grown, and then lost nearly half of its orders, is within that bound" {
+  (entering, leaving) = each((65, 32), (81, 40))
+  history = [Wave { deed: :enter, callers: entering }, Wave { deed: :cancel, callers: leaving }]
+  held = tasks.isolated(limits: tasks.Limits { memory: 64 << 20 }, () => bytes_held_after(history))
+  expect held <= most_bytes_per_order * live_orders_after(history)
 }
