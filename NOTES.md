@@ -1,24 +1,10 @@
 # Notes
 
 ## Open questions
-1. **May a broker take away the last match during the random window?** A book in which nothing
-   matches has no indicative price, and shows an imbalance of 0. By the published figures alone, the
-   only seller could then always withdraw and strand the buyers, though amending down to one share
-   would be refused. So such a change is judged by what it leaves over at the price that stood
-   before it, and is refused if that's more than before.
-2. **Should the books survive a restart?** SPEC.md has a task hold each book, and says nothing about
-   saving, so they're kept in memory and a restart loses them. The server won't start once the
-   window has begun, so a restart can't reopen an auction or draw its closing moment again.
-3. **What follows the close?** SPEC.md stops there. The books freeze, and their last figures stand
-   as the opening figures. No shares are allocated to orders.
-4. **Should the total shares at each price be secret?** SPEC.md publishes the figures and has a
-   refusal say why, so they aren't. A refusal gives the imbalance that a change would have left, and
-   a broker can use refused amendments, which cost nothing, to learn about the totals at other
-   prices. In a thin book a total may be a single order, though its owner and id stay hidden.
-5. **Should the window also refuse a new order that widens the imbalance?** SPEC.md restricts only
+1. **Should the window also refuse a new order that widens the imbalance?** SPEC.md restricts only
    cancels and amendments, so it doesn't. But a broker whose cancel is refused can enter a much
    larger order on the same side, and then cancel both, since each cancel now narrows the imbalance.
-6. **How many connections may one broker have?** SPEC.md gives no number, so there's no limit but
+2. **How many connections may one broker have?** SPEC.md gives no number, so there's no limit but
    the server's. One broker can take them all, and keep out any other that hasn't connected yet.
 
 ## Rules that must always hold
@@ -37,6 +23,15 @@
   equal offer at 9.90 meet at a reference of 10.00, and the three tests never leave a tie.
 - While nothing matches, the imbalance is 0. So during the window, an amendment that creates the
   first match is refused unless it leaves nothing over.
+- During the window, a cancel or an amendment that takes away the last match is judged by what it
+  leaves over at the price that stood before it, and is refused if that's more than before.
+- The total shares at each price aren't secret. A refusal gives the imbalance that a change would
+  have left, so refused amendments can show the totals at other prices. In a thin book a total may
+  be a single order, though its owner and id stay hidden.
+- At the close the books freeze, and their last figures stand as the opening figures. No shares are
+  allocated to orders.
+- A restart loses the books. The server won't start once the window has begun, so a restart can't
+  reopen an auction or draw its closing moment again.
 - When memory runs low, a new order is refused with `server-full`, before any other check of its
   book. Room is kept for the live orders, so they can all still be amended, looked up and canceled.
 - A watcher that's behind on several symbols gets their updates in the order that they're listed.
