@@ -253,6 +253,39 @@ test "from the start of the window, a cancel that widens the imbalance is refuse
   })
 }
 
+fn published(connection: Str, symbol: Str) -> Text {
+  update = replies(connection, ["WATCH {symbol}", "UNWATCH {symbol}"])[1]
+  update[update.find_bytes("price=") else panic("no figures")..]
+}
+
+// Ann bids for 100 shares at 10.00 and Bob sends these lines, and then the window begins.
+fn in_window_after(bobs_lines: [Str], scenario: fn()) {
+  with_server(long_window, window_start => {
+    log_in("a", "ann")
+    log_in("b", "bob")
+    expect send("a", "NEW ACME b1 BUY 100 10.00\n") == "OK NEW ACME b1\n"
+    for line in bobs_lines { expect send("b", "{line}\n") == "OK NEW ACME s1\n" }
+    wait(window_start - server_time())
+    scenario()
+  })
+}
+
+test "a seller can't withdraw in the window by offering more first" with scenarios {
+  in_window_after(["NEW ACME s1 SELL 100 10.00"], () => {
+    expect replies("b", ["CANCEL ACME s1", "NEW ACME s2 SELL 1000 10.00", "CANCEL ACME s1"])
+      == ["REFUSED widens-imbalance", "OK NEW ACME s2 firm", "OK CANCEL ACME s1"]
+
+    refusal = "REFUSED firm-order "
+      + "that order widened the imbalance in the window, so it can't be changed\n"
+    expect send("b", "CANCEL ACME s2\n") == refusal
+    expect send("b", "AMEND ACME s2 100 10.00\n") == refusal
+    expect send("b", "AMEND ACME s2 1000 10.00\n") == refusal
+    expect send("b", "ORDER ACME s2\n") == "OK ORDER ACME s2 SELL 1000 10.00 firm\n"
+    expect replies("a", ["CANCEL ACME s2"]) == ["REFUSED unknown-order"]
+    expect published("a", "ACME") == "price=10.00 matched=100 imbalance=-900"
+  })
+}
+
 test "a watcher is sent the figures at once, and again whenever they move" with scenarios {
   with_server(_ => {
     log_in("a", "ann")
@@ -337,11 +370,7 @@ const callers: List<(Text, Broker)> = [("ann-1", :ann), ("ann-2", :ann), ("bob",
 
 fn ask(connection: Str, asked: Asked) -> Text {
   symbol = asked.stock.name.upper_ascii()
-  step = asked.step else {
-    update = replies(connection, ["WATCH {symbol}", "UNWATCH {symbol}"])[1]
-    return update[update.find_bytes("price=") else panic("no figures")..]
-  }
-
+  step = asked.step else return published(connection, symbol)
   line = match step.move {
     :buy(shares, limit) => "NEW {symbol} {step.slot} BUY {shares} 0.0{limit}"
     :sell(shares, limit) => "NEW {symbol} {step.slot} SELL {shares} 0.0{limit}"
