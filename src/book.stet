@@ -29,6 +29,12 @@ pub type Book {
   claim every broker: Text {
     (@order_counts.get(broker) else 0) == live_orders(@orders, broker)
   }
+  // A firm order stays in the book, unchanged.
+  claim every method {
+    every key: OrderKey {
+      not (old self).is_firm(key) or @order(key) == (old self).order(key)
+    }
+  }
 
 spec fn live_orders(orders: Map<OrderKey, Order>, broker: Text) -> Int {
   orders.entry_list().count(entry => entry.key.broker == broker)
@@ -41,6 +47,8 @@ pub fn Book.new(reference: Price) -> Book {
 }
 
 pub fn Book.order(self, key: OrderKey) -> Order? { @orders.get(key) }
+
+pub fn Book.is_firm(self, key: OrderKey) -> Bool { @order(key)?.is_firm else false }
 
 pub fn Book.order_count(self) -> Size { @orders.size }
 
@@ -56,6 +64,12 @@ pub fn Book.apply(edit self, key: OrderKey, change: Change, phase: Phase) fails 
   claim every other: OrderKey { other == key or @order(other) == (old self).order(other) }
   claim @reference == old @reference
   claim if phase is :closed { fails :closed }
+
+  // From the start of the window, the absolute imbalance grows only by a firm order.
+  claim if phase is not :pre_open
+      and (@indicative?.imbalance else 0).abs() > ((old @indicative)?.imbalance else 0).abs() {
+    (old self).order(key) is none and @is_firm(key)
+  }
 
   // In the window, an accepted cancel or amendment never increases the absolute imbalance.
   claim if succeeds and phase is :random_window and change is not :enter(_) {

@@ -116,9 +116,10 @@ fn change_for(move: model.Move) -> Change {
   }
 }
 
+fn key_for(step: Step) -> OrderKey { OrderKey { broker: step.broker.name, id: "{step.slot}" } }
+
 fn refusal_of(edit book: Book, step: Step, phase: Phase) -> Text? {
-  key = OrderKey { broker: step.broker.name, id: "{step.slot}" }
-  book.apply(key, change_for(step.move), phase) catch refusal { return refusal.code() }
+  book.apply(key_for(step), change_for(step.move), phase) catch refusal { return refusal.code() }
   none
 }
 
@@ -131,4 +132,20 @@ test "a book agrees with the plain model" (reference: Cents, early: List<Step>, 
     expect book.indicative.map(real => (Int(real.price), real.matched, real.imbalance))
       == auction.figures().map(plain => (plain.price, plain.matched, plain.imbalance))
   }
+}
+
+test "whatever widens the imbalance in the window is in the book, unchanged, at the close" (
+  reference: Cents,
+  early: List<Step>,
+  late: List<Step>,
+) {
+  var book = Book.new(reference), widened = List<(OrderKey, Order?)>()
+  for step in early { _ = refusal_of(edit book, step, :pre_open) }
+  for step in late {
+    before = book.left_over()
+    _ = refusal_of(edit book, step, :random_window)
+    if book.left_over() > before { widened.push((key_for(step), book.order(key_for(step)))) }
+  }
+
+  for (key, order) in widened { expect order is not none and book.order(key) == order }
 }

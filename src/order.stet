@@ -6,7 +6,9 @@ pub const max_quantity = 1_000_000_000
 pub type Price = Int where 1 <= it <= max_price  // in cents
 pub type Quantity = Int where 1 <= it <= max_quantity
 pub type Side = buy | sell
-pub data Order { side: Side, quantity: Quantity, limit: Price }
+
+// A firm order can't be amended or canceled. Its book decides that, as it takes the order.
+pub data Order { side: Side, quantity: Quantity, limit: Price, is_firm: Bool = false }
 
 // The shares that this order would buy at a price.
 pub spec fn Order.demand(self, price: Int) -> Int {

@@ -37,7 +37,12 @@ test "a price is never rounded or wrapped" {
   expect parse("NEW ACME a BUY 1 {price}") fails :bad_price
 }
 
-test "an order that's shown can be entered as it's written" (order: Order) {
+test "an order that's shown can be entered as it's written" (
+  side: Side,
+  quantity: Quantity,
+  limit: Price,
+) {
+  order = Order { side, quantity, limit }
   line = order_line("ACME", "a", order).replace("OK ORDER", "NEW")
   expect parse(line) == :change("ACME", "a", :enter(order))
 }
