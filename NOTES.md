@@ -1,10 +1,7 @@
 # Notes
 
 ## Open questions
-1. **Should the window also refuse a new order that widens the imbalance?** SPEC.md restricts only
-   cancels and amendments, so it doesn't. But a broker whose cancel is refused can enter a much
-   larger order on the same side, and then cancel both, since each cancel now narrows the imbalance.
-2. **How many connections may one broker have?** SPEC.md gives no number, so there's no limit but
+1. **How many connections may one broker have?** SPEC.md gives no number, so there's no limit but
    the server's. One broker can take them all, and keep out any other that hasn't connected yet.
 
 ## Rules that must always hold
@@ -17,6 +14,8 @@
    connection sent them.
 5. An acknowledged message does just what it asked, and a refused one changes nothing.
 6. Nobody can see, amend or cancel another broker's order.
+7. From the start of the window, the absolute imbalance grows only by a firm order, and a firm order
+   is in the book, unchanged, at the close.
 
 ## Other rules
 - Every whole cent can be the indicative price, even if no order names it. So a bid at 10.10 and an
@@ -32,6 +31,8 @@
   allocated to orders.
 - A restart loses the books. The server won't start once the window has begun, so a restart can't
   reopen an auction or draw its closing moment again.
+- A firm order's AMEND or CANCEL gets `firm-order` even if it would narrow the imbalance or change
+  nothing. `closed` and `unknown-order` come before that, as does any fault in the line itself.
 - When memory runs low, a new order is refused with `server-full`, before any other check of its
   book. Room is kept for the live orders, so they can all still be amended, looked up and canceled.
 - A watcher that's behind on several symbols gets their updates in the order that they're listed.

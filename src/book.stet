@@ -71,6 +71,13 @@ pub fn Book.apply(edit self, key: OrderKey, change: Change, phase: Phase) fails 
     (old self).order(key) is none and @is_firm(key)
   }
 
+  // No other order is ever firm.
+  claim if succeeds and @is_firm(key) {
+    phase is :random_window
+      and change is :enter(_)
+      and (@indicative?.imbalance else 0).abs() > ((old @indicative)?.imbalance else 0).abs()
+  }
+
   // In the window, an accepted cancel or amendment never increases the absolute imbalance.
   claim if succeeds and phase is :random_window and change is not :enter(_) {
     (@indicative?.imbalance else 0).abs() <= ((old @indicative)?.imbalance else 0).abs()
@@ -86,11 +93,13 @@ pub fn Book.apply(edit self, key: OrderKey, change: Change, phase: Phase) fails 
     }
   }
 
-  // Until the close, a cancel or an amendment is refused only if there's no such order, or by the
-  // window's rule.
+  // Until the close, a cancel or an amendment is refused only if there's no such order, if it's
+  // firm, or by the window's rule.
   claim if phase is not :closed and change is not :enter(_) {
     if (old self).order(key) is none {
       fails :unknown_order
+    } else if (old self).is_firm(key) {
+      fails :firm_order
     } else if phase is :pre_open {
       succeeds
     } else {
@@ -105,10 +114,11 @@ pub fn Book.apply(edit self, key: OrderKey, change: Change, phase: Phase) fails 
       and to > from
   }
 
-  // Every change that wouldn't widen the imbalance is accepted.
+  // Unless the order is firm, every change that wouldn't widen the imbalance is accepted.
   claim if phase is :random_window
       and change is not :enter(_)
-      and (old self).order(key) is not none {
+      and (old self).order(key) is some(order)
+      and not order.is_firm {
     every shares: Int {
       if (old self).would_leave_over(key, change, shares) {
         succeeds == (shares <= ((old @indicative)?.imbalance else 0).abs())
@@ -116,9 +126,11 @@ pub fn Book.apply(edit self, key: OrderKey, change: Change, phase: Phase) fails 
     }
   }
 
-  // A broker is never held to an order that wouldn't trade at the indicative price.
+  // A broker is never held to an order that wouldn't trade at the indicative price, unless it's
+  // firm.
   claim if phase is not :closed and change is :cancel and (old self).order(key) is some(order) {
     succeeds
+      or order.is_firm
       or (old @indicative is some(stood)
         and order.demand(stood.price) + order.supply(stood.price) > 0)
   }
@@ -144,15 +156,25 @@ pub fn Book.apply(edit self, key: OrderKey, change: Change, phase: Phase) fails 
   if after is some(order) { depth.add(order.side, order.limit, order.quantity) }
   indicative = depth.indicative(@reference)
 
-  if phase is :random_window and change is not :enter(_) {
-    left_over = @left_over_in(depth, indicative)
-    if left_over > @left_over() { fail :widens_imbalance(@left_over(), left_over) }
+  var is_firm = false
+  if phase is :random_window {
+    if change is :enter(_) {
+      is_firm = (indicative?.imbalance else 0).abs() > @left_over()
+    } else {
+      left_over = @left_over_in(depth, indicative)
+      if left_over > @left_over() { fail :widens_imbalance(@left_over(), left_over) }
+    }
   }
 
   if before is none { @order_counts.get_or_insert(key.broker, 0) += 1 }
   if after is none { @order_counts.get_or_insert(key.broker, 0) -= 1 }
   if @order_counts.get(key.broker) == 0 { @order_counts.swap_remove(key.broker) }
-  if after is some(order) { @orders[key] = order } else { @orders.swap_remove(key) }
+  if after is some(order) {
+    @orders[key] = Order { ..order, is_firm }
+  } else {
+    @orders.swap_remove(key)
+  }
+
   @depth = depth
   @indicative = indicative
   @trim()
@@ -170,6 +192,7 @@ fn Book.trim(edit self) {
 
 // Returns the order that `change` would leave under `key`.
 fn Book.order_after(self, key: OrderKey, change: Change) -> Order? fails Refusal {
+  if change is not :enter(_) and @is_firm(key) { fail :firm_order }
   match change {
     :enter(order) => {
       if @orders.has(key) { fail :duplicate_order }
@@ -194,7 +217,9 @@ fn Book.left_over_in(self, depth: Depth, indicative: Indicative?) -> Int {
 
 spec fn is_outcome_of(change: Change, before: Order?, after: Order?) -> Bool {
   match change {
-    :enter(order) => before is none and after == order
+    :enter(order) => before is none
+      and after is some(live)
+      and live == Order { ..order, is_firm: live.is_firm }
     :amend(quantity, limit) => before is some(order) and after == Order { ..order, quantity, limit }
     :cancel => before is not none and after is none
   }

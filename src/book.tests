@@ -129,6 +129,7 @@ test "a book agrees with the plain model" (reference: Cents, early: List<Step>, 
     is_in_window = at >= early.size
     phase: Phase = if is_in_window { :random_window } else { :pre_open }
     expect refusal_of(edit book, step, phase) == auction.play(step, is_in_window)
+    expect book.is_firm(key_for(step)) == auction.is_firm(step)
     expect book.indicative.map(real => (Int(real.price), real.matched, real.imbalance))
       == auction.figures().map(plain => (plain.price, plain.matched, plain.imbalance))
   }

@@ -9,7 +9,8 @@ import server/scenarios {
 }
 import ./model { Auction, Broker, Move, Slot, Step }
 
-const brokers = "BROKERS=ann:token-for-ann-0123456789,bob:token-for-bob-0123456789"
+const brokers =
+  "BROKERS=ann:token-for-ann-0123456789,bob:token-for-bob-0123456789,cat:token-for-cat-0123456789"
 
 // For tests that act inside the window, so that the draw has no real chance of ending it first.
 const long_window = 24h * 36_500
@@ -286,6 +287,35 @@ test "a seller can't withdraw in the window by offering more first" with scenari
   })
 }
 
+test "an order is firm only if it's entered in the window and leaves more over" with scenarios {
+  in_window_after(["NEW ACME s1 SELL 70 10.00"], () => {
+    expect send("b", "NEW ACME s2 SELL 60 10.00\n") == "OK NEW ACME s2\n"
+    expect published("a", "ACME") == "price=10.00 matched=100 imbalance=-30"
+    expect send("b", "CANCEL ACME s1\n")
+      == "REFUSED widens-imbalance the imbalance would grow from 30 to 40 shares\n"
+    expect replies("b", ["CANCEL ACME s2", "NEW ACME s2 SELL 61 10.00", "ORDER ACME s1"])
+      == ["OK CANCEL ACME s2", "OK NEW ACME s2 firm", "OK ORDER ACME s1 SELL 70 10.00"]
+  })
+}
+
+test "an order that makes the first match is firm, even once it wouldn't trade" with scenarios {
+  in_window_after([], () => {
+    expect replies("b", ["NEW ACME s1 SELL 500 10.50", "CANCEL ACME s1"])
+      == ["OK NEW ACME s1", "OK CANCEL ACME s1"]
+    expect replies("b", ["NEW ACME s1 SELL 60 10.00", "NEW ACME s1 SELL 1 10.00"])
+      == ["OK NEW ACME s1 firm", "REFUSED duplicate-order"]
+
+    log_in("c", "cat")
+    expect send("c", "NEW ACME c1 SELL 100 9.90\n") == "OK NEW ACME c1\n"
+    expect published("a", "ACME") == "price=9.99 matched=100 imbalance=0"
+    expect replies("b", ["CANCEL ACME s1"]) == ["REFUSED firm-order"]
+
+    move_clock(long_window)
+    expect replies("b", ["CANCEL ACME s1", "ORDER ACME s1"])
+      == ["REFUSED closed", "OK ORDER ACME s1 SELL 60 10.00 firm"]
+  })
+}
+
 test "a watcher is sent the figures at once, and again whenever they move" with scenarios {
   with_server(_ => {
     log_in("a", "ann")
@@ -379,12 +409,14 @@ fn ask(connection: Str, asked: Asked) -> Text {
   }
 
   [reply] = replies(connection, [line]) else panic("a message gets exactly one reply")
-  if reply.starts_with("OK ") { "OK" } else { reply }
+  if not reply.starts_with("OK ") { return reply }
+  if reply.ends_with(" firm") { "OK firm" } else { "OK" }
 }
 
 fn model_reply(edit auction: Auction, asked: Asked, is_in_window: Bool) -> Text {
   if asked.step is some(step) {
-    return if auction.play(step, is_in_window) is some(code) { "REFUSED {code}" } else { "OK" }
+    if auction.play(step, is_in_window) is some(code) { return "REFUSED {code}" }
+    return if auction.is_firm(step) { "OK firm" } else { "OK" }
   }
 
   figures = auction.figures() else return "price=none matched=0 imbalance=0"
@@ -445,9 +477,10 @@ test "a race over the same orders has the results of some order" with scenarios 
 
 // 40 shares are bid and 60 offered, so each cancel is harmless alone, but not after another.
 test "cancels that race in the window can't widen the imbalance together" with scenarios {
-  with_callers(true, () => {
+  with_callers(false, () => {
     _ = replies("bob", ["NEW ACME bid BUY 40 10"])
     for (name, _) in callers { _ = replies(name, ["NEW ACME {name} SELL 20 10"]) }
+    wait(10m)  // Entered in the window, two of the offers would be firm.
     answers = simulate(
       only: [],
       () => tasks.map(callers, ((name, _)) => send(name, "CANCEL ACME {name}\n")),
@@ -566,7 +599,7 @@ fn bob_is_told(anns_orders: [Str]) -> Text {
 test "a broker is told the same however another's shares are split into orders" with scenarios {
   told = sim.in_own_run(() => bob_is_told(["NEW ACME x BUY 100 10"]).into_bytes()).utf8_lossy()
   expect bob_is_told(["NEW ACME y BUY 30 10", "NEW ACME z BUY 70 10"]) == told
-  for part in ["OK CANCEL", "REFUSED unknown-order", "REFUSED widens", "REFUSED closed"] {
+  for part in ["OK CANCEL", "REFUSED unknown-order", "REFUSED widens", "firm", "REFUSED closed"] {
     expect told.contains(part)
   }
 }

@@ -12,7 +12,15 @@ pub type Broker = ann | bob
 pub type Move = buy(Shares, Cents) | sell(Shares, Cents) | amend(Shares, Cents) | cancel
 pub data Step { broker: Broker, slot: Slot, move: Move }
 
-pub data Resting { broker: Broker, slot: Slot, is_buy: Bool, shares: Shares, limit: Cents }
+pub data Resting {
+  broker: Broker,
+  slot: Slot,
+  is_buy: Bool,
+  shares: Shares,
+  limit: Cents,
+  is_firm: Bool = false,
+}
+
 pub data Figures { price: Int, matched: Int, imbalance: Int }
 pub data Auction { reference: Cents, orders: List<Resting> = [] }
 
@@ -36,17 +44,26 @@ pub fn Auction.figures(self) -> Figures? {
   winner
 }
 
+// Whether the order that this step names is firm.
+pub fn Auction.is_firm(self, step: Step) -> Bool {
+  @orders.any(order => order.broker == step.broker and order.slot == step.slot and order.is_firm)
+}
+
 // Takes the step, or returns the code of its refusal.
 pub fn Auction.play(edit self, step: Step, is_in_window: Bool) -> Text? {
   Step { broker, slot, move } = step
   found = @orders.find_where(order => order.broker == broker and order.slot == slot)
+  before = @figures()
   if move is :buy(shares, limit) | :sell(shares, limit) {
     if found is not none { return "duplicate-order" }
     @orders.push(Resting { broker, slot, is_buy: move is :buy(_, _), shares, limit })
+    has_widened = (@figures()?.imbalance else 0).abs() > (before?.imbalance else 0).abs()
+    @orders[@orders.size - 1].is_firm = is_in_window and has_widened
     return none
   }
 
   at = found else return "unknown-order"
+  if @orders[at].is_firm { return "firm-order" }
   var next = copy self
   if move is :amend(shares, limit) {
     next.orders[at] = Resting { ..@orders[at], shares, limit }
@@ -54,7 +71,6 @@ pub fn Auction.play(edit self, step: Step, is_in_window: Bool) -> Text? {
     _ = next.orders.remove(at)
   }
 
-  before = @figures()
   after = next.figures() else before.map(figures => next.figures_at(figures.price))
   if is_in_window and (after?.imbalance else 0).abs() > (before?.imbalance else 0).abs() {
     return "widens-imbalance"

@@ -13,7 +13,7 @@ pub data Listing { symbol: Text, reference: Price }
 
 pub type Action = change(Change) | look_up
 pub data Call { symbol: Text, key: OrderKey, action: Action }
-pub type Answer = changed | found(Order) | refused(Refusal)
+pub type Answer = changed(is_firm: Bool) | found(Order) | refused(Refusal)
 
 pub shared port Calls = mailbox.Mailbox<Call, Answer>
 
@@ -93,8 +93,13 @@ fn answer(edit book: Book, call: Call) -> Answer fails Refusal {
 
   // A change is acknowledged if the book took it, and is refused if not.
   claim Book.apply.calls.size <= 1
-  claim (succeeds and result is :changed) == Book.apply returned _
+  claim (succeeds and result is :changed(_)) == Book.apply returned _
   claim if fails or call.action is :look_up { identical(book, old book) }
+
+  // The acknowledgement says whether the order is firm.
+  claim if succeeds and result is :changed(is_firm) {
+    is_firm == (book.order(call.key) is some(order) and order.is_firm)
+  }
 
   // A look-up shows the order under the caller's own key, and nothing else.
   claim if call.action is :look_up {
@@ -108,7 +113,7 @@ fn answer(edit book: Book, call: Call) -> Answer fails Refusal {
   // Figures are published for each change that a book takes, and never otherwise.
   claim before Market.publish(symbol, _) { symbol == call.symbol and Book.apply returned _ }
   claim if succeeds and call.action is :change(_) {
-    result is :changed and Market.publish(call.symbol, book.indicative) called
+    result is :changed(_) and Market.publish(call.symbol, book.indicative) called
   }
 
   // Every change reaches the book unless memory is short, and the book's refusal is passed on.
@@ -134,7 +139,7 @@ fn answer(edit book: Book, call: Call) -> Answer fails Refusal {
       }
 
       LiveOrders.add(book.order_count() - orders_before)
-      :changed
+      :changed(book.is_firm(call.key))
     }
   }
 }

@@ -28,8 +28,12 @@ pub fn hides_others_orders(
   refusal = refusal_from(edit one, key, change, phase)
   other_refusal = refusal_from(edit other, key, change, phase)
   prove refusal == other_refusal
-  prove look_alike(one, other, key.broker)
+
+  // Whether a new order is firm depends on the figures that it leaves, so those come first.
+  prove have_same_shares(one, other)
   proof same_figures(one, other)
+  prove one.order(key) == other.order(key)
+  prove look_alike(one, other, key.broker)
   refusal == other_refusal
     and one.order(key) == other.order(key)
     and one.indicative == other.indicative

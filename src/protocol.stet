@@ -79,19 +79,24 @@ pub fn parse_price(word: Str) -> Price fails Refusal {
 
 fn price_text(price: Price) -> Text { Money.units(price).text() }
 
-pub fn acknowledgement(symbol: Str, id: Str, change: Change) -> Text {
+pub fn acknowledgement(symbol: Str, id: Str, change: Change, is_firm: Bool) -> Text {
   command = match change {
     :enter(_) => "NEW"
     :amend(_, _) => "AMEND"
     :cancel => "CANCEL"
   }
 
-  "OK {command} {symbol} {id}\n"
+  "OK {command} {symbol} {id}{firm_mark(is_firm)}\n"
 }
 
 pub fn order_line(symbol: Str, id: Str, order: Order) -> Text {
   side = order.side.name.upper_ascii()
-  "OK ORDER {symbol} {id} {side} {order.quantity} {price_text(order.limit)}\n"
+  limit = price_text(order.limit)
+  "OK ORDER {symbol} {id} {side} {order.quantity} {limit}{firm_mark(order.is_firm)}\n"
+}
+
+fn firm_mark(is_firm: Bool) -> Text {
+  if is_firm { " firm" } else { "" }
 }
 
 pub fn refusal_line(refusal: Refusal) -> Text {

@@ -104,9 +104,10 @@ fn reply_to(broker: Str, watcher: WatcherKey, line: [u8]) -> Text {
   // An order message is acknowledged if its owner made the change, and otherwise gets the refusal.
   claim if succeeds and protocol.parse(line) returns :change(symbol, id, change) {
     any mailbox.call<Call, Answer>(_, _, _) returned answer {
-      result == match answer {
-        :refused(refusal) => protocol.refusal_line(refusal)
-        :changed | :found(_) => protocol.acknowledgement(symbol, id, change)
+      match answer {
+        :refused(refusal) => result == protocol.refusal_line(refusal)
+        :changed(is_firm) => result == protocol.acknowledgement(symbol, id, change, is_firm)
+        :found(_) => false
       }
     }
   }
@@ -129,8 +130,9 @@ spec fn asks_for(call: Call, request: protocol.Request) -> Bool {
 fn carry_out(request: protocol.Request, broker: Str, watcher: WatcherKey) -> Text {
   match request {
     :change(symbol, id, change) => {
-      _ = ask_owner(symbol, OrderKey { broker, id }, :change(change))
-      protocol.acknowledgement(symbol, id, change)
+      :changed(is_firm) = ask_owner(symbol, OrderKey { broker, id }, :change(change))
+        else panic("a change is made or refused")
+      protocol.acknowledgement(symbol, id, change, is_firm)
     }
     :look_up(symbol, id) => {
       :found(order) = ask_owner(symbol, OrderKey { broker, id }, :look_up)
