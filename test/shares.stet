@@ -1,0 +1,38 @@
+// Runs the built server with few connections, and has one broker try to take them all.
+import conns { Conns }
+import net
+import settings
+import ./harness { ask, connect, expect_line, log_in, with_server }
+
+const share = 28  // of the 85 connections that 64 MB allows, for each of three brokers
+
+const too_many = "REFUSED too-many-connections you have as many connections as one broker may"
+
+fn main() {
+  port = settings.port("PORT") else panic("PORT isn't set")
+  with_server(port, ["ACME"], 1h, "64M", () => take_more_than_a_share(port))
+}
+
+// Returns a new connection, whose LOGIN has to get this reply.
+fn try_login(port: net.Port, broker: Str, reply: Str) -> Conns<Int> {
+  var client = connect(port, 1)
+  expect_line(ask(edit client, log_in(broker)), reply)
+  client
+}
+
+fn take_more_than_a_share(port: net.Port) {
+  var anns = List.filled_by(share, _ => try_login(port, "ann", "OK LOGIN ann"))
+
+  // She keeps her end of these open, and they're more than the server has room for.
+  _refused = List.filled_by(100, _ => try_login(port, "ann", too_many))
+  _bobs = List.filled_by(share, _ => try_login(port, "bob", "OK LOGIN bob"))
+  expect_line(ask(edit anns[0], "NEW ACME a BUY 1 1\n"), "OK NEW ACME a")
+
+  anns[1].shutdown(0)
+  anns[1] = try_login(port, "ann", "OK LOGIN ann")
+  _ = try_login(port, "ann", too_many)
+
+  anns[2].abort(0)
+  anns[2] = try_login(port, "ann", "OK LOGIN ann")
+  _ = try_login(port, "ann", too_many)
+}
