@@ -16,8 +16,8 @@ const brokers =
 const long_window = 24h * 36_500
 
 // Starts the server, with a window that begins in ten minutes. The scenario is given that moment.
-fn with_server(window: Duration = 2m, scenario: fn(Moment)) {
-  scenarios.run(main, autostart: false, settings: [brokers], () => {
+fn with_server(window: Duration = 2m, tokens: Str = brokers, scenario: fn(Moment)) {
+  scenarios.run(main, autostart: false, settings: [tokens], () => {
     window_start = server_time() + 10m
     start([
       "--listen=127.0.0.1:8090",
@@ -613,5 +613,81 @@ test "brokers that look up the same id at once each get their own order" with sc
     ])))
     anns: List<Text> = ["OK ORDER ACME x BUY 1 10.00", "OK ORDER BOLT x BUY 2 10.00"]
     expect answers == [anns, anns, ["OK ORDER ACME x BUY 3 10.00", "OK ORDER BOLT x BUY 4 10.00"]]
+  })
+}
+
+// A scene's limit on connections is fixed, so a small share takes many brokers. Ann has a second
+// token, which mustn't bring her a second share.
+fn tokens_for_share(share: Int) -> Text {
+  others = talk.options(4).effective_max_connections() / share - 3
+  "{brokers},ann:spare-token-0123456789"
+    + List.filled_by(others, n => ",{n}:token-for-{n}-0123456789").join("")
+}
+
+const small_share = 3
+
+const too_many = "REFUSED too-many-connections you have as many connections as one broker may\n"
+
+type Ending = hang_up | hang_up_mid_line | hang_up_before_replies | stall_mid_line | stop_reading
+type Visit = arrive(Broker) | arrive_and_hang_up(Broker) | leave(Broker, Ending)
+type Visits = List<Visit> where it.size <= 8
+
+fn end_connection(connection: Str, ending: Ending) {
+  match ending {
+    :hang_up => {}
+    :hang_up_mid_line | :stall_mid_line => expect send(connection, "CANCEL AC") == ""
+    :hang_up_before_replies => _ = write_bytes(connection, "WATCH ACME\nORDER ACME x\n", 0s)
+    :stop_reading => _ = write_bytes(connection, "WATCH ACME\n".repeat(4000), 0s)
+  }
+
+  if ending is :stall_mid_line | :stop_reading { wait(70s) } else { close(connection) }
+  wait(1s)
+}
+
+// Each broker begins one short of its share, and ends by trying for more than all of it.
+fn check_visits(visits: [Visit]) {
+  arrivals = Broker.all.map(broker => Visit.arrive(broker))
+  first = List.filled(small_share - 1, arrivals).join([])
+  last = List.filled(small_share + 1, arrivals).join([])
+  var logged_in = Broker.all.map(_ => List<Text>())
+  for at, visit in first + visits + last {
+    match visit {
+      :arrive(broker) => if logged_in[Int(broker)].size < small_share {
+        log_in("{at}", broker.name)
+        logged_in[Int(broker)].push("{at}")
+      } else {
+        reply = write_bytes("{at}", "LOGIN token-for-{broker.name}-0123456789\n", 1s)
+        expect reply.bytes() == too_many and reply.is_closed()
+      }
+      :arrive_and_hang_up(broker) => {
+        _ = write_bytes("{at}", "LOGIN token-for-{broker.name}-0123456789\n", 0s)
+        end_connection("{at}", :hang_up)
+      }
+      :leave(broker, ending) => if logged_in[Int(broker)].pop() is some(connection) {
+        end_connection(connection, ending)
+      }
+    }
+  }
+
+  for connection in logged_in.join([]) {
+    expect send(connection, "UNWATCH ACME\n") == "OK UNWATCH ACME\n"
+  }
+}
+
+test "a LOGIN is refused just when its broker has its share, however the others ended" (
+  visits: Visits,
+) with scenarios {
+  with_server(tokens: tokens_for_share(small_share), _ => check_visits(visits))
+}
+
+test "logins that race for a broker's places get just its share" with scenarios {
+  with_server(tokens: tokens_for_share(small_share), _ => {
+    answers = simulate(only: [], () => tasks.map_index(small_share + 2, at => {
+      token = if at % 2 == 0 { "token-for-ann" } else { "spare-token" }
+      send("{at}", "LOGIN {token}-0123456789\n")
+    }))
+
+    expect answers.count(answer => answer == "OK LOGIN ann\n") == small_share
+    expect answers.count(answer => answer == too_many) == 2
   })
 }
