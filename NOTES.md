@@ -1,8 +1,7 @@
 # Notes
 
 ## Open questions
-1. **How many connections may one broker have?** SPEC.md gives no number, so there's no limit but
-   the server's. One broker can take them all, and keep out any other that hasn't connected yet.
+None.
 
 ## Rules that must always hold
 1. The indicative price matches the most shares. Ties go to the smaller imbalance, and then to the
@@ -16,6 +15,8 @@
 6. Nobody can see, amend or cancel another broker's order.
 7. From the start of the window, the absolute imbalance grows only by a firm order, and a firm order
    is in the book, unchanged, at the close.
+8. No broker ever has more than its share of connections logged in, and one with fewer is never
+   refused for having too many.
 
 ## Other rules
 - Every whole cent can be the indicative price, even if no order names it. So a bid at 10.10 and an
@@ -38,7 +39,9 @@
 - A watcher that's behind on several symbols gets their updates in the order that they're listed.
 - A connection is closed if it stops partway through a line for 60 seconds, or leaves the server
   unable to send for that long.
-- A refused login is logged with the address that it came from, and without the line.
+- A refused login is logged with the address that it came from, and without the line. One that's over
+  its broker's share is also logged with the broker's name, and doesn't count as a bad token.
+- A broker with several tokens counts once, and has one share of the connections.
 - One closing moment is drawn for all symbols. It's logged only once it has passed.
 - A message is judged at the moment that its book takes it up, and not when it was sent.
 - If the machine's clock is set back, the auction doesn't return to an earlier phase.

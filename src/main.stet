@@ -9,6 +9,7 @@ import server/mailbox
 import ./book
 import ./market { Market }
 import ./owners { Calls, Inboxes, Listing }
+import ./places { Places }
 import ./protocol
 import ./room { LiveOrders }
 import ./schedule { Schedule }
@@ -50,6 +51,8 @@ fn main() {
   Options { listen: address, symbols, window_start, window_end } = cli.read<Options>("preopen")
   listings = read_listings(symbols)
   brokers = config.tokens_from_env("BROKERS")
+  limits = talk.options(listings.size)
+  share = share_out(limits.effective_max_connections(), brokers.names().size)
 
   // A restart mustn't reopen an auction that has closed, or give it a second closing moment.
   if Clock.now() >= window_start { fail cli.invalid("preopen", "the window has already begun") }
@@ -58,12 +61,13 @@ fn main() {
 
   with Market = market.new(schedule, listings.map(listing => listing.symbol)),
       LiveOrders = room.new_tally(listings.size),
+      Places = places.new(share),
       Calls = mailbox.new(),
       Inboxes = owners.new_inboxes(listings) {
     has_listened = listener.serve(
       address.host,
       address.port,
-      talk.options(listings.size),
+      limits,
       port => Console.line("listening on {address.line_with_port(port)}"),
       connection => talk.handle_connection(edit connection, brokers),
       talk.send_goodbye,
@@ -71,6 +75,25 @@ fn main() {
     )
     if not has_listened { tasks.quit(1) }
   }
+}
+
+// Returns how many connections each broker may have logged in.
+fn share_out(connections: Size, brokers: Size) -> Size {
+  claim fails == (connections < max(brokers, 1))
+  claim if succeeds and brokers > 0 { result * brokers <= connections < (result + 1) * brokers }
+
+  share = connections / max(brokers, 1)  // `BROKERS={}` lists none.
+  if share == 0 {
+    fail cli.invalid("preopen", "{brokers} brokers need a connection each, so raise STET_MEMORY")
+  }
+
+  logging.info("shared out the connections", [
+    ("limit", "{connections}"),
+    ("brokers", "{brokers}"),
+    ("share", "{share}"),
+  ])
+
+  share
 }
 
 fn read_listings(symbols: [(Text, Text)]) -> List<Listing> {

@@ -680,6 +680,41 @@ test "a LOGIN is refused just when its broker has its share, however the others 
   with_server(tokens: tokens_for_share(small_share), _ => check_visits(visits))
 }
 
+test "the share is logged at the start, and so is a LOGIN beyond it, by name" with scenarios {
+  with_server(tokens: tokens_for_share(1), _ => {
+    since_start = scenarios.Checkpoint {}
+    expect since_start.log_lines().any(line => line.trim().ends_with(" share=1"))
+    log_in("a", "ann")
+    for n in 0..50 {
+      expect send("{n}", "LOGIN token-for-ann-0123456789\n") == too_many
+    }
+
+    expect since_start.log_lines().count(
+      line => line.contains(`refused broker="ann"`) and line.contains(`"too-many-connections"`)
+    ) == 50
+    expect not since_start.was_logged("token-for-ann")
+
+    // A short token isn't even tried from an address that has sent many bad ones.
+    expect replies("guess", ["LOGIN x"]) == ["REFUSED bad-token"]
+  })
+}
+
+test "a server with no brokers still starts" with scenarios {
+  with_server(tokens: `BROKERS={}`, _ => {
+    expect replies("a", ["LOGIN token-for-ann-0123456789"]) == ["REFUSED bad-token"]
+  })
+}
+
+test "the server won't start with more brokers than connections" with scenarios {
+  tokens = tokens_for_share(1) + ",extra:token-for-extra-0123456789"
+  scenarios.run(main, autostart: false, settings: [tokens], () => {
+    window = "--window-start {server_time() + 1h} --window-end {server_time() + 2h}"
+    ended = run_command("--listen 127.0.0.1:8090 --symbol A=1 {window}")
+    expect ended.exit_code == 2 and ended.stdout == ""
+    expect ended.stderr.contains("raise STET_MEMORY")
+  })
+}
+
 test "logins that race for a broker's places get just its share" with scenarios {
   with_server(tokens: tokens_for_share(small_share), _ => {
     answers = simulate(only: [], () => tasks.map_index(small_share + 2, at => {

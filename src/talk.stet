@@ -11,6 +11,7 @@ import ./feed { WatcherKey }
 import ./market { Market }
 import ./order { OrderKey }
 import ./owners { Action, Answer, Call, Calls }
+import ./places { Place, Places }
 import ./protocol
 import ./refusal { Refusal }
 import ./room
@@ -32,8 +33,9 @@ unique type Watcher { key: WatcherKey } cleanup Market.leave(key)
 
 pub fn handle_connection(edit connection: listener.Connection, brokers: config.Tokens) {
   // An owner is only asked about the orders of the broker that signed in on this connection.
+  claim log_in.calls.size <= 1
   claim before mailbox.call<Call, Answer>(_, call, _) {
-    last log_in returned some(name) and call.key.broker == name
+    any log_in(_, _) returned some(held) { call.key.broker == held.broker }
   }
 
   // Nothing else reads a line or sends one, so the replies keep the lines' order.
@@ -42,12 +44,16 @@ pub fn handle_connection(edit connection: listener.Connection, brokers: config.T
   // A connection that has ended doesn't stay on the feed.
   claim after log_in returned some(_) { Market.leave called }
 
-  broker = log_in(edit connection, brokers) else return
+  // It keeps its place for as long as it's served, and then gives it back.
+  claim before answer_next_line(_, _, _) { Places.give_back never called }
+  claim after Places.occupy returned some(_) { Places.give_back called }
+
+  place = log_in(edit connection, brokers) else return
   connection.idle_timeout = forever  // A broker may be quiet. TCP keepalive drops a dead one.
   watcher = Watcher { key: tasks.Notify.new() }
   loop {
     send_updates(edit connection, watcher.key)
-    answer_next_line(edit connection, broker, watcher.key)
+    answer_next_line(edit connection, place.broker, watcher.key)
   }
 }
 
@@ -174,11 +180,16 @@ fn refuse(broker: Str, line: [u8], refusal: Refusal) -> Text {
   protocol.refusal_line(refusal)
 }
 
-// Returns the broker's name, or none if the first line isn't a good LOGIN.
-fn log_in(edit connection: listener.Connection, brokers: config.Tokens) -> Text? {
-  claim if succeeds and result is some(name) {
-    auth_throttle.verify_token_text returned :valid(name)
+// Returns one of the broker's places, or none if the first line is refused.
+fn log_in(edit connection: listener.Connection, brokers: config.Tokens) -> Place? {
+  claim if succeeds and result is some(place) {
+    auth_throttle.verify_token_text returned :valid(place.broker)
   }
+
+  // A good token asks for one place, and is let in just if it gets it.
+  claim after auth_throttle.verify_token_text returned :valid(name) { Places.occupy(name) called }
+  claim Places.occupy.calls.size <= 1
+  claim if succeeds { (result is not none) == Places.occupy returned some(_) }
 
   // Nobody is turned away without a line in the log.
   claim if succeeds and result is none { logging.info called }
@@ -192,8 +203,14 @@ fn log_in(edit connection: listener.Connection, brokers: config.Tokens) -> Text?
 
   match auth_throttle.verify_token_text(connection.socket, token, brokers) {
     :valid(broker) => {
+      place = Places.occupy(broker) else {
+        explanation = "you have as many connections as one broker may"
+        refuse_login(edit connection, "too-many-connections", explanation, broker)
+        return none
+      }
+
       connection.send("OK LOGIN {broker}\n")
-      return broker
+      return place
     }
     :invalid => refuse_login(edit connection, "bad-token", "no broker has that token")
     :try_later =>
@@ -204,14 +221,21 @@ fn log_in(edit connection: listener.Connection, brokers: config.Tokens) -> Text?
 }
 
 // The log doesn't show the line, which could be a token with a slip in it.
-fn refuse_login(edit connection: listener.Connection, code: Str, explanation: Str) {
+fn refuse_login(
+  edit connection: listener.Connection,
+  code: Str,
+  explanation: Str,
+  broker: Str? = none,
+) {
   address = connection.address()?.text() else "unknown"
-  logging.info("refused", [
+  var fields: List<(LogLine, LogLine)> = [
     ("address", "{address}"),
     ("code", "{code}"),
     ("reason", "{explanation}"),
-  ])
+  ]
 
+  if broker is some(name) { fields.insert(0, ("broker", "{name}")) }
+  logging.info("refused", fields)
   connection.send("REFUSED {code} {explanation}\n")
 }
 

@@ -4,8 +4,7 @@ import conns { Conns }
 import exec
 import net
 
-const tokens: Setting =
-  "ann:token-for-ann-0123456789,bob:token-for-bob-0123456789,cy:token-for-cy-0123456789"
+pub const three_brokers: List<Text> = ["ann", "bob", "cy"]
 
 // The window begins after `delay`, and lasts a second.
 pub fn with_server<E>(
@@ -13,9 +12,10 @@ pub fn with_server<E>(
   listed: [Text],
   delay: Duration,
   memory: Setting,
+  brokers: [Text] = three_brokers,
   body: fn() fails E,
 ) {
-  if not with_server_if_it_starts(port, listed, delay, memory, body) {
+  if not with_server_if_it_starts(port, listed, delay, memory, brokers, body) {
     panic("the server refused its settings")
   }
 }
@@ -26,6 +26,7 @@ pub fn with_server_if_it_starts<E>(
   listed: [Text],
   delay: Duration,
   memory: Setting,
+  brokers: [Text] = three_brokers,
   body: fn() fails E,
 ) -> Bool {
   program = Env.get("PROGRAM") else panic("PROGRAM isn't set")
@@ -39,9 +40,9 @@ pub fn with_server_if_it_starts<E>(
     ],
   )
 
-  brokers = exec.EnvVar { name: "BROKERS", value: tokens }
+  tokens = exec.any_env("BROKERS", brokers.map(broker => "{broker}:{token_for(broker)}").join(","))
   limit = exec.EnvVar { name: "STET_MEMORY", value: memory }
-  start = exec.Start { output: :pipe, error: :inherit, settings: [brokers, limit] }
+  start = exec.Start { output: :pipe, error: :inherit, settings: [tokens, limit] }
   :started(server) = exec.start(command, start) else panic("the server didn't start")
   if Exec.stream(server, :output)?.next() is none {
     if Exec.wait(server) is not :exited(2) { panic("the server didn't start") }
@@ -53,7 +54,9 @@ pub fn with_server_if_it_starts<E>(
   true
 }
 
-pub fn log_in(broker: Str) -> Text { "LOGIN token-for-{broker}-0123456789\n" }
+fn token_for(broker: Str) -> Text { "token-for-{broker}-0123456789" }
+
+pub fn log_in(broker: Str) -> Text { "LOGIN {token_for(broker)}\n" }
 
 pub fn price_text(cents: Int) -> Text { "{cents / 100}.{(cents % 100).zero_pad(2)}" }
 
@@ -140,6 +143,13 @@ pub fn read_lines(edit client: Conns<Int>, count: Size) -> Text {
   }
 
   replies
+}
+
+// Closes the sending side of the only connection in `client`, and waits for the server to close
+// too.
+pub fn hang_up(edit client: Conns<Int>) {
+  client.shutdown(0)
+  while not client.is_empty() { _ = receive(edit client) }
 }
 
 // Waits, and returns what has arrived on each connection.

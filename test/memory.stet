@@ -5,7 +5,7 @@ import settings
 import tasks
 import ./harness {
   ask, connect, converse, converse_in_step, converse_until, expect_line, log_in, price_text,
-  read_lines, send, with_server, with_server_if_it_starts,
+  read_lines, send, three_brokers, with_server, with_server_if_it_starts,
 }
 
 const symbols: List<Text> = ["ACME", "BOLT", "CORK", "DYNE"]
@@ -18,16 +18,22 @@ fn main() {
   with_server(port, symbols + small_market, 1h, "16M", () => fill_the_memory(port, small_market))
   for count in [1500, 2000, 2300, 3000, 8000] { fill_a_market_of(port, count) }
   with_server(port, small_market, 1h, "16M", () => enter_and_cancel(port, market[..10]))
-  with_server(port, market, 5s, "32M", () => watch_everything(port, market))
-  with_server(port, market, 1h, "32M", () => look_up_in_bursts(port, market))
+
+  // With only one broker, its share is every connection.
+  with_server(port, market, 5s, "32M", ["ann"], () => watch_everything(port, market))
+  with_server(port, market, 1h, "32M", ["ann"], () => look_up_in_bursts(port, market))
 }
 
 // The orders from `first` up to `end` that a broker has for one symbol.
 data Batch { broker: Text, symbol: Text, first: Int, end: Int }
 
 // Enters orders at one price until there's no room, and then amends each to a price of its own,
-// which is the most memory that they can come to take.
+// which is the most memory that they can come to take. First each broker gets one to look up.
 fn fill_and_spread(port: net.Port) -> List<Batch> {
+  for broker in three_brokers {
+    expect_line(converse(port, [log_in(broker) + "NEW S0 x BUY 1 1\n"])[0], "OK NEW S0 x")
+  }
+
   batches = enter_until_full(port)
   for at, batch in batches {
     expect_accepted(
@@ -81,7 +87,10 @@ fn serve_every_connection(port: net.Port, market: [Text]) {
   var clients = List<Conns<Int>>()
   loop {
     var client = connect(port, 1)
-    if ask(edit client, log_in("ann")) == "BYE the server has too many connections\n" { break }
+    broker = three_brokers[clients.size % three_brokers.size]
+    greeting = ask(edit client, log_in(broker))
+    if greeting == "BYE the server has too many connections\n" { break }
+    expect_line(greeting, "OK LOGIN {broker}")
     send(edit client, 0, watches)
     replies = read_lines(edit client, 2 * market.size)  // Each WATCH brings an update too.
     if replies.count("OK WATCH") != market.size { panic("a WATCH wasn't acknowledged") }
@@ -89,7 +98,7 @@ fn serve_every_connection(port: net.Port, market: [Text]) {
   }
 
   if clients.size < 18 { panic("it turned a connection away too soon") }
-  long_line = "ORDER ACME 0".pad_end(256) + "\n"
+  long_line = "ORDER S0 x".pad_end(256) + "\n"
   for edit client in clients { send(edit client, 0, long_line.repeat(500)) }
   for edit client in clients {
     if read_lines(edit client, 500).count("OK ORDER") != 500 { panic("a look-up failed") }
@@ -114,7 +123,7 @@ fn cancel_among_strangers(port: net.Port) {
 fn enter_until_full(port: net.Port) -> List<Batch> {
   batch_size = 250  // Each refusal is logged, so this keeps them few.
   var batches = List<Batch>()
-  for broker in ["ann", "bob", "cy"] {
+  for broker in three_brokers {
     for symbol in symbols {
       for first in 0..10_000 by batch_size {
         batch = Batch { broker, symbol, first, end: first + batch_size }
@@ -182,5 +191,5 @@ fn look_up_in_bursts(port: net.Port, market: [Text]) {
     if replies.count("OK ORDER") != 6 * market.size { panic("a look-up got no reply") }
   }
 
-  expect_line(converse(port, [log_in("bob") + "NEW S0 x BUY 1 1\n"])[0], "OK NEW S0 x")
+  expect_line(converse(port, [log_in("ann") + "NEW S0 y BUY 1 1\n"])[0], "OK NEW S0 y")
 }

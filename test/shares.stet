@@ -2,7 +2,9 @@
 import conns { Conns }
 import net
 import settings
-import ./harness { ask, connect, expect_line, log_in, with_server }
+import ./harness {
+  ask, connect, expect_line, hang_up, log_in, with_server, with_server_if_it_starts,
+}
 
 const share = 28  // of the 85 connections that 64 MB allows, for each of three brokers
 
@@ -11,6 +13,16 @@ const too_many = "REFUSED too-many-connections you have as many connections as o
 fn main() {
   port = settings.port("PORT") else panic("PORT isn't set")
   with_server(port, ["ACME"], 1h, "64M", () => take_more_than_a_share(port))
+
+  // 16 MB allows 21 connections.
+  for (count, should_start) in [(21, true), (22, false), (30, false)] {
+    brokers = List.filled_by(count, n => "broker-{n}")
+    has_started = with_server_if_it_starts(port, ["ACME"], 1h, "16M", brokers, () => {
+      _clients = brokers.map(broker => try_login(port, broker, "OK LOGIN {broker}"))
+    })
+
+    if has_started != should_start { panic("the server was wrong about {count} brokers") }
+  }
 }
 
 // Returns a new connection, whose LOGIN has to get this reply.
@@ -28,7 +40,7 @@ fn take_more_than_a_share(port: net.Port) {
   _bobs = List.filled_by(share, _ => try_login(port, "bob", "OK LOGIN bob"))
   expect_line(ask(edit anns[0], "NEW ACME a BUY 1 1\n"), "OK NEW ACME a")
 
-  anns[1].shutdown(0)
+  hang_up(edit anns[1])
   anns[1] = try_login(port, "ann", "OK LOGIN ann")
   _ = try_login(port, "ann", too_many)
 
