@@ -13,6 +13,7 @@ const too_many = "REFUSED too-many-connections you have as many connections as o
 fn main() {
   port = settings.port("PORT") else panic("PORT isn't set")
   with_server(port, ["ACME"], 1h, "64M", () => take_more_than_a_share(port))
+  with_server(port, ["ACME"], 1h, "64M", () => reconnect_at_once(port))
 
   // 16 MB allows 21 connections.
   for (count, should_start) in [(21, true), (22, false), (30, false)] {
@@ -47,4 +48,13 @@ fn take_more_than_a_share(port: net.Port) {
   anns[2].abort(0)
   anns[2] = try_login(port, "ann", "OK LOGIN ann")
   _ = try_login(port, "ann", too_many)
+}
+
+// The server can find a reset and the next LOGIN both waiting. That's rare, so this tries often.
+fn reconnect_at_once(port: net.Port) {
+  var anns = List.filled_by(share, _ => try_login(port, "ann", "OK LOGIN ann"))
+  for round in 0..10_000 {
+    anns[round % share].abort(0)
+    anns[round % share] = try_login(port, "ann", "OK LOGIN ann")
+  }
 }
