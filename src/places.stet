@@ -1,4 +1,5 @@
 // Shares the server's connections out among the brokers, so that one can't keep the others out.
+import tasks
 
 pub port Places {
   // Returns none if the broker already has its share.
@@ -32,6 +33,14 @@ pub fn new(share: Size) -> Holdings {
   claim result.share == share and every broker: Text { result.count(broker) == 0 }
 
   Holdings { share }
+}
+
+// Returns none if the broker has its share. A broker may close a connection and open another at
+// once, so this first gives the closed one's task a moment to notice.
+pub fn find(broker: Str) -> Place? {
+  if Places.occupy(broker) is some(place) { return place }
+  _ = tasks.sleep(5ms)
+  Places.occupy(broker)
 }
 
 pub Holdings is Places {
