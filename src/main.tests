@@ -147,6 +147,20 @@ test "refusals are logged, and tokens aren't" with scenarios {
   })
 }
 
+test "a LOGIN that's run into an order line isn't logged" with scenarios {
+  with_server(_ => {
+    since = checkpoint()
+    log_in("a", "ann")
+    expect replies("a", [
+      "NEW ACME x BUY 1 1.00LOGIN token-for-ann-0123456789",
+      "CANCEL ACMELOGIN token-for-ann-0123456789",
+    ]) == ["REFUSED bad-message", "REFUSED unknown-symbol"]
+    expect not since.was_logged("token-for-ann")
+    expect since.was_logged(`message="NEW ACME x BUY 1 1.00"`)
+    expect since.was_logged(`message="CANCEL ACME"`)
+  })
+}
+
 test "a refused login is logged, without what was sent" with scenarios {
   (line, code) = each(
     ("LOGIN token-for-ann-012345678", "bad-token"),
