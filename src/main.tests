@@ -161,6 +161,43 @@ test "a LOGIN that's run into an order line isn't logged" with scenarios {
   })
 }
 
+// What's left of a line that has lost its ending, and perhaps more, or has picked up stray bytes.
+table Opening | line: Str {
+  new         | "NEW ACME x BUY 1 1.00"
+  amend       | "AMEND ACME x 1 1.00"
+  cancel      | "CANCEL ACME x"
+  order       | "ORDER ACME x"
+  watch       | "WATCH ACME"
+  login       | "LOGIN token-for-bob-0123456789"
+}
+
+type Cut = Int where 0 <= it <= 30
+type Stray = List<u8> where it.size <= 3 and not it.has('\n')
+data Fragment { opening: Opening, bytes_lost: Cut, stray: Stray }
+type Fragments = List<Fragment> where it.size <= 3
+
+test "no token is logged, whatever its LOGIN is run into" (
+  before: Fragments,
+  after: Fragments,
+  is_logged_in: Bool,
+) with scenarios {
+  line = concat([run_together(before), "LOGIN token-for-ann-0123456789", run_together(after), "\n"])
+  with_server(_ => {
+    if is_logged_in { log_in("a", "ann") }
+    since = checkpoint()
+    reply = write_bytes("a", line, 1s).bytes()
+    expect since.was_logged("refused") == reply.starts_with("REFUSED ")
+    expect not since.was_logged("token-for-")
+  })
+}
+
+fn run_together(fragments: [Fragment]) -> List<u8> {
+  fragments.flat_map(fragment => {
+    line = fragment.opening.line
+    concat([line[..max(line.size - fragment.bytes_lost, 0)], fragment.stray])
+  })
+}
+
 test "a refused login is logged, without what was sent" with scenarios {
   (line, code) = each(
     ("LOGIN token-for-ann-012345678", "bad-token"),

@@ -43,6 +43,9 @@ pub fn parse(line: [u8]) -> Request fails Refusal {
 // Returns what the log may show of a line. Anything but an order message could hold a token, as a
 // repeated LOGIN does.
 pub fn loggable(line: [u8]) -> Text {
+  // A token comes after the word LOGIN, which is nowhere in what's shown.
+  claim not result.contains("LOGIN")
+
   text = line.utf8_lossy()
   if text.words().list() is ["NEW" | "AMEND" | "CANCEL" | "ORDER", ..] { text } else { "" }
 }
