@@ -42,6 +42,8 @@ None.
 - A refused login is logged with the address that it came from, and without the line. One that's over
   its broker's share is also logged with the broker's name, and doesn't count as a bad token.
 - A broker with several tokens counts once, and has one share of the connections.
+- Any other refusal is logged with its line only if that's a NEW, AMEND, CANCEL or ORDER within the
+  length limit, and then only up to the first `LOGIN` in it, even one that's part of an id.
 - One closing moment is drawn for all symbols. It's logged only once it has passed.
 - A message is judged at the moment that its book takes it up, and not when it was sent.
 - If the machine's clock is set back, the auction doesn't return to an earlier phase.

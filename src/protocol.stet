@@ -41,12 +41,13 @@ pub fn parse(line: [u8]) -> Request fails Refusal {
 }
 
 // Returns what the log may show of a line. Anything but an order message could hold a token, as a
-// repeated LOGIN does.
+// repeated LOGIN does, and so could an order message that has lost its line ending.
 pub fn loggable(line: [u8]) -> Text {
   // A token comes after the word LOGIN, which is nowhere in what's shown.
   claim not result.contains("LOGIN")
 
-  text = line.utf8_lossy()
+  whole = line.utf8_lossy()
+  (text, _) = whole.cut_text("LOGIN")
   if text.words().list() is ["NEW" | "AMEND" | "CANCEL" | "ORDER", ..] { text } else { "" }
 }
 
