@@ -1,7 +1,11 @@
 # Notes
 
 ## Open questions
-None.
+1. **Should connections that aren't logged in be limited too?** A share counts only those that are.
+   After a refused LOGIN, the server reads on for up to 8 seconds while the client keeps sending, so
+   that the refusal isn't lost to a reset. Many such connections, which need no token, can fill the
+   server for that long, and a broker that connects then gets `BYE`. Resetting them at once would
+   stop that, but a client that sends ahead might never learn why it was refused.
 
 ## Rules that must always hold
 1. The indicative price matches the most shares. Ties go to the smaller imbalance, and then to the
