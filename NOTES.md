@@ -43,9 +43,9 @@
 - A watcher that's behind on several symbols gets their updates in the order that they're listed.
 - A connection is closed if it stops partway through a line for 60 seconds, or leaves the server
   unable to send for that long.
+- A broker with several tokens counts once, and has one share of the connections.
 - A refused login is logged with the address that it came from, and without the line. One that's
   over its broker's share is also logged with the broker's name, and doesn't count as a bad token.
-- A broker with several tokens counts once, and has one share of the connections.
 - Any other refusal is logged with its line only if that's a NEW, AMEND, CANCEL or ORDER within the
   length limit, and then only up to the first `LOGIN` in it, even one that's part of an id.
 - One closing moment is drawn for all symbols. It's logged only once it has passed.
