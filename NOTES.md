@@ -1,11 +1,7 @@
 # Notes
 
 ## Open questions
-1. **Should connections that aren't logged in be limited too?** A share counts only those that are.
-   After a refused LOGIN, the server reads on for up to 8 seconds while the client keeps sending, so
-   that the refusal isn't lost to a reset. Many such connections, which need no token, can fill the
-   server for that long, and a broker that connects then gets `BYE`. Resetting them at once would
-   stop that, but a client that sends ahead might never learn why it was refused.
+None.
 
 ## Rules that must always hold
 1. The indicative price matches the most shares. Ties go to the smaller imbalance, and then to the
@@ -21,6 +17,10 @@
    is in the book, unchanged, at the close.
 8. No broker ever has more than its share of connections logged in, and one with fewer is never
    refused for having too many.
+9. The fills on each side add up to exactly the matched shares, and no order trades beyond its
+   quantity or its limit.
+10. No order gets a share while one ahead of it on its side is left short.
+11. Nobody is told a fill before the close, or another broker's fill, and a fill never changes.
 
 ## Other rules
 - Every whole cent can be the indicative price, even if no order names it. So a bid at 10.10 and an
@@ -32,22 +32,28 @@
 - The total shares at each price aren't secret. A refusal gives the imbalance that a change would
   have left, so refused amendments can show the totals at other prices. In a thin book a total may
   be a single order, though its owner and id stay hidden.
-- At the close the books freeze, and their last figures stand as the opening figures. No shares are
-  allocated to orders.
+- At the close the books freeze, and their last figures stand as the opening figures.
+- A fill can show how many shares stood ahead of an order, but never whose they were, their ids or
+  how they were split. Before the close, no reply shows an order's place.
+- Once anyone has been sent `phase=closed` or refused with `closed`, a line that's sent later never
+  gets `not-closed`. Faults in the line and `unknown-symbol` come before that refusal, and
+  `unknown-order` after it.
 - A restart loses the books. The server won't start once the window has begun, so a restart can't
   reopen an auction or draw its closing moment again.
 - A firm order's AMEND or CANCEL gets `firm-order` even if it would narrow the imbalance or change
   nothing. `closed` and `unknown-order` come before that, as does any fault in the line itself.
 - When memory runs low, a new order is refused with `server-full`, before any other check of its
   book. Room is kept for the live orders, so they can all still be amended, looked up and canceled.
+  A full server also answers every FILL, TRADED and LIST.
 - A watcher that's behind on several symbols gets their updates in the order that they're listed.
 - A connection is closed if it stops partway through a line for 60 seconds, or leaves the server
   unable to send for that long.
 - A broker with several tokens counts once, and has one share of the connections.
 - A refused login is logged with the address that it came from, and without the line. One that's
   over its broker's share is also logged with the broker's name, and doesn't count as a bad token.
-- Any other refusal is logged with its line only if that's a NEW, AMEND, CANCEL or ORDER within the
-  length limit, and then only up to the first `LOGIN` in it, even one that's part of an id.
+- Any other refusal is logged with its line only if that's a NEW, AMEND, CANCEL, ORDER, FILL, TRADED
+  or LIST within the length limit, and then only up to the first `LOGIN` in it, even one that's part
+  of an id.
 - One closing moment is drawn for all symbols. It's logged only once it has passed.
 - A message is judged at the moment that its book takes it up, and not when it was sent.
 - If the machine's clock is set back, the auction doesn't return to an earlier phase.
