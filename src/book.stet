@@ -2,6 +2,7 @@
 part privacy
 
 import ./depth { Depth, Indicative }
+import ./ledger { Ledger }
 import ./order { Order, OrderKey, Price, Quantity, max_price }
 import ./refusal { Refusal }
 import ./schedule { Phase }
@@ -13,22 +14,16 @@ pub type Change = enter(Order) | amend(quantity: Quantity, limit: Price) | cance
 pub type Book {
   pub readonly reference: Price,
   pub readonly indicative: Indicative? = none,
-  orders: Map<OrderKey, Order> = Map(),
-  order_counts: Map<Text, Int> = Map(),  // by broker, for those that have any
-  peak_orders: Size = 0,                 // the most that there have been since the last trim
+  orders: Ledger = Ledger.new(),
   depth: Depth = Depth.new(),
 }
   // The depth holds exactly the shares of the live orders.
   claim every price: Int {
-    @depth.demand(price) == @orders.values().sum(order => order.demand(price))
-      and @depth.supply(price) == @orders.values().sum(order => order.supply(price))
+    @depth.demand(price) == @orders.sum(order => order.demand(price))
+      and @depth.supply(price) == @orders.sum(order => order.supply(price))
   }
   // The indicative figures are never out of date.
   claim @depth.opens_at(@indicative, @reference)
-  // Each broker's count is the number of its live orders.
-  claim every broker: Text {
-    (@order_counts.get(broker) else 0) == live_orders(@orders, broker)
-  }
   // A firm order stays in the book, unchanged.
   claim every method {
     every key: OrderKey {
@@ -36,12 +31,8 @@ pub type Book {
     }
   }
 
-spec fn live_orders(orders: Map<OrderKey, Order>, broker: Text) -> Int {
-  orders.entry_list().count(entry => entry.key.broker == broker)
-}
-
 pub fn Book.new(reference: Price) -> Book {
-  claim result.reference == reference and result.orders.is_empty()
+  claim result.reference == reference and result.orders.size == 0
 
   Book { reference }
 }
@@ -140,7 +131,7 @@ pub fn Book.apply(edit self, key: OrderKey, change: Change, phase: Phase) fails 
   claim if phase is not :closed and change is :enter(_) {
     if (old self).order(key) is not none {
       fails :duplicate_order
-    } else if live_orders(old @orders, key.broker) >= 10_000 {
+    } else if (old @orders).count(key.broker) >= 10_000 {
       fails :too_many_orders
     } else {
       succeeds
@@ -166,28 +157,14 @@ pub fn Book.apply(edit self, key: OrderKey, change: Change, phase: Phase) fails 
     }
   }
 
-  if before is none { @order_counts.get_or_insert(key.broker, 0) += 1 }
-  if after is none { @order_counts.get_or_insert(key.broker, 0) -= 1 }
-  if @order_counts.get(key.broker) == 0 { @order_counts.swap_remove(key.broker) }
   if after is some(order) {
-    @orders[key] = Order { ..order, is_firm }
+    @orders.put(key, Order { ..order, is_firm })
   } else {
-    @orders.swap_remove(key)
+    @orders.remove(key)
   }
 
   @depth = depth
   @indicative = indicative
-  @trim()
-}
-
-// A map keeps the room of what's removed from it, which no other book could then use. Waiting until
-// half of the orders have gone keeps the cost for each cancel constant.
-fn Book.trim(edit self) {
-  @peak_orders = max(@peak_orders, @orders.size)
-  if @orders.size > @peak_orders / 2 { return }
-  @orders.shrink_to_fit()
-  @order_counts.shrink_to_fit()
-  @peak_orders = @orders.size
 }
 
 // Returns the order that `change` would leave under `key`.
@@ -195,15 +172,15 @@ fn Book.order_after(self, key: OrderKey, change: Change) -> Order? fails Refusal
   if change is not :enter(_) and @is_firm(key) { fail :firm_order }
   match change {
     :enter(order) => {
-      if @orders.has(key) { fail :duplicate_order }
-      if (@order_counts.get(key.broker) else 0) >= max_orders_per_broker { fail :too_many_orders }
+      if @order(key) is not none { fail :duplicate_order }
+      if @orders.count(key.broker) >= max_orders_per_broker { fail :too_many_orders }
       order
     }
     :amend(quantity, limit) => {
       order = @order(key) else fail :unknown_order
       Order { side: order.side, quantity, limit }
     }
-    :cancel => if @orders.has(key) { none } else { fail :unknown_order }
+    :cancel => if @order(key) is none { fail :unknown_order } else { none }
   }
 }
 

@@ -49,7 +49,7 @@ proof fn same_figures(one: Book, other: Book) {
 
 spec fn look_alike(one: Book, other: Book, broker: Text) -> Bool {
   have_same_shares(one, other)
-    and live_orders(one.orders, broker) == live_orders(other.orders, broker)
+    and one.orders.count(broker) == other.orders.count(broker)
     and every key: OrderKey {
       key.broker != broker or one.orders.get(key) == other.orders.get(key)
     }

@@ -1,0 +1,60 @@
+// A book's live orders. Each broker's are kept apart, so that going through them takes no longer
+// for all that the others have.
+import ./order { Order, OrderKey }
+
+// One broker's orders, by id, and the most that it has had since the last trim.
+data Account { orders: Map<Text, Order> = Map(), peak: Size = 0 }
+
+pub type Ledger {
+  pub readonly size: Size = 0,
+  accounts: Map<Text, Account> = Map(),  // by broker, for those that have any orders
+  peak_accounts: Size = 0,
+}
+  claim @size == @sum(_ => 1)
+
+pub fn Ledger.new() -> Ledger { Ledger {} }
+
+// Adds up `f` of every live order.
+pub spec fn Ledger.sum(self, f: fn(Order) -> Int) -> Int {
+  @accounts.values().sum(account => account.orders.values().sum(f))
+}
+
+pub fn Ledger.get(self, key: OrderKey) -> Order? {
+  account = try @accounts.get(key.broker)
+  account.orders.get(key.id)
+}
+
+// The number of live orders that a broker has.
+pub fn Ledger.count(self, broker: Str) -> Size {
+  account = @accounts.get(broker) else return 0
+  account.orders.size
+}
+
+// Adds an order, or replaces the one that has this key.
+pub fn Ledger.put(edit self, key: OrderKey, order: Order) {
+  edit account = @accounts.get_or_insert(key.broker, Account {})
+  if not account.orders.has(key.id) { @size += 1 }
+  account.orders[key.id] = order
+}
+
+pub fn Ledger.remove(edit self, key: OrderKey) {
+  require @get(key) is not none
+
+  edit account = @accounts[key.broker]
+  remove_and_trim(edit account.orders, edit account.peak, key.id)
+  if account.orders.is_empty() {
+    remove_and_trim(edit @accounts, edit @peak_accounts, key.broker)
+  }
+
+  @size -= 1
+}
+
+// A map keeps the room of what's removed from it, which nothing else could then use. Waiting until
+// half of the entries have gone keeps the cost for each cancel constant.
+fn remove_and_trim<V>(edit map: Map<Text, V>, edit peak: Size, key: Str) {
+  peak = max(peak, map.size)
+  _ = map.swap_remove(key)
+  if map.size > peak / 2 { return }
+  map.shrink_to_fit()
+  peak = map.size
+}
