@@ -1,5 +1,5 @@
 // One symbol's pre-open book, and the rules for changing it.
-part privacy
+part privacy, reports
 
 import ./depth { Depth, Indicative }
 import ./ledger { Ledger }

@@ -30,6 +30,23 @@ pub fn Ledger.count(self, broker: Str) -> Size {
   account.orders.size
 }
 
+// Returns the first `most` of a broker's ids that sort after `after`, and how many more there are.
+// It never holds more ids than that, since a full server has no room to sort them all.
+pub fn Ledger.ids_after(self, broker: Str, after: Str, most: Size) -> (List<Str>, Size) {
+  account = @accounts.get(broker) else return ([], 0)
+  var ids = List<Str>(), more: Size = 0
+  for id, _ in account.orders {
+    if id <= after { continue }
+    ids.insert(ids.partition_point(other => other < id), id)
+    if ids.size > most {
+      _ = ids.pop()
+      more += 1
+    }
+  }
+
+  (ids, more)
+}
+
 // Adds an order, or replaces the one that has this key.
 pub fn Ledger.put(edit self, key: OrderKey, order: Order) {
   edit account = @accounts.get_or_insert(key.broker, Account {})

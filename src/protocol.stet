@@ -1,5 +1,5 @@
 // Reads the lines that a broker sends after LOGIN, and words the replies. README.md lists them.
-import ./book { Change }
+import ./book { Change, Item, Page }
 import ./depth { Indicative }
 import ./market { Update }
 import ./order { Order, Price, Quantity, Side }
@@ -15,6 +15,7 @@ type Money = Decimal(2)
 pub type Request =
   | change(symbol: Text, id: Text, change: Change)
   | look_up(symbol: Text, id: Text)
+  | list(symbol: Text, after: Text)
   | watch(symbol: Text)
   | unwatch(symbol: Text)
 
@@ -34,6 +35,8 @@ pub fn parse(line: [u8]) -> Request fails Refusal {
       :change(symbol, parse_id(id), :amend(parse_quantity(quantity), parse_price(limit)))
     ["CANCEL", symbol, id] => :change(symbol, parse_id(id), :cancel)
     ["ORDER", symbol, id] => :look_up(symbol, parse_id(id))
+    ["LIST", symbol] => :list(symbol, "")
+    ["LIST", symbol, id] => :list(symbol, parse_id(id))
     ["WATCH", symbol] => :watch(symbol)
     ["UNWATCH", symbol] => :unwatch(symbol)
     else => fail :bad_message
@@ -48,7 +51,7 @@ pub fn loggable(line: [u8]) -> Text {
 
   whole = line.utf8_lossy()
   (text, _) = whole.cut_text("LOGIN")
-  if text.words().list() is ["NEW" | "AMEND" | "CANCEL" | "ORDER", ..] { text } else { "" }
+  if text.words().list() is ["NEW" | "AMEND" | "CANCEL" | "ORDER" | "LIST", ..] { text } else { "" }
 }
 
 // Whether this can be a symbol or an order's id. Both are repeated in replies.
@@ -94,9 +97,20 @@ pub fn acknowledgement(symbol: Str, id: Str, change: Change, is_firm: Bool) -> T
 }
 
 pub fn order_line(symbol: Str, id: Str, order: Order) -> Text {
-  side = order.side.name.upper_ascii()
-  limit = price_text(order.limit)
-  "OK ORDER {symbol} {id} {side} {order.quantity} {limit}{firm_mark(order.is_firm)}\n"
+  "OK ORDER {symbol} {id} {terms(order)}{firm_mark(order.is_firm)}\n"
+}
+
+pub fn page_lines(symbol: Str, page: Page) -> Text {
+  var lines = "OK LIST {symbol} count={page.items.size} more={page.more}\n"
+  for Item { id, order } in page.items {
+    lines.add("ITEM {symbol} {id} {terms(order)}{firm_mark(order.is_firm)}\n")
+  }
+
+  lines
+}
+
+fn terms(order: Order) -> Text {
+  "{order.side.name.upper_ascii()} {order.quantity} {price_text(order.limit)}"
 }
 
 fn firm_mark(is_firm: Bool) -> Text {

@@ -6,6 +6,8 @@ test "each command is read" {
   expect parse("AMEND ACME a-1 5 10.5") == :change("ACME", "a-1", :amend(5, 1050))
   expect parse(" CANCEL  ACME a-1 ") == :change("ACME", "a-1", :cancel)
   expect parse("ORDER ACME a-1") == :look_up("ACME", "a-1")
+  expect parse("LIST ACME") == :list("ACME", "")
+  expect parse("LIST ACME a-1") == :list("ACME", "a-1")
   expect parse("WATCH ACME") == :watch("ACME")
   expect parse("UNWATCH ACME") == :unwatch("ACME")
 }

@@ -113,7 +113,7 @@ fn reply_to(broker: Str, watcher: WatcherKey, line: [u8]) -> Text {
       match answer {
         :refused(refusal) => result == protocol.refusal_line(refusal)
         :changed(is_firm) => result == protocol.acknowledgement(symbol, id, change, is_firm)
-        :found(_) => false
+        :found(_) | :listed(_) => false
       }
     }
   }
@@ -128,6 +128,7 @@ spec fn asks_for(call: Call, request: protocol.Request) -> Bool {
     :change(symbol, id, change) =>
       call.symbol == symbol and call.key.id == id and call.action == :change(change)
     :look_up(symbol, id) => call.symbol == symbol and call.key.id == id and call.action is :look_up
+    :list(symbol, after) => call.symbol == symbol and call.key.id == after and call.action is :list
     :watch(_) | :unwatch(_) => false
   }
 }
@@ -144,6 +145,11 @@ fn carry_out(request: protocol.Request, broker: Str, watcher: WatcherKey) -> Tex
       :found(order) = ask_owner(symbol, OrderKey { broker, id }, :look_up)
         else panic("a look-up finds its order or is refused")
       protocol.order_line(symbol, id, order)
+    }
+    :list(symbol, after) => {
+      :listed(page) = ask_owner(symbol, OrderKey { broker, id: after }, :list)
+        else panic("a list is given or refused")
+      protocol.page_lines(symbol, page)
     }
     :watch(symbol) => {
       Market.watch(watcher, symbol)
