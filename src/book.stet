@@ -1,6 +1,7 @@
 // One symbol's pre-open book, and the rules for changing it.
 part privacy, reports
 
+import ./allocation { Allocation }
 import ./depth { Depth, Indicative }
 import ./ledger { Ledger }
 import ./order { Order, OrderKey, Price, Quantity, max_price }
@@ -16,11 +17,12 @@ pub type Book {
   pub readonly indicative: Indicative? = none,
   orders: Ledger = Ledger.new(),
   depth: Depth = Depth.new(),
+  allocation: Allocation? = none,  // worked out when it's first needed, after the close
 }
   // The depth holds exactly the shares of the live orders.
   claim every price: Int {
-    @depth.demand(price) == @orders.sum(order => order.demand(price))
-      and @depth.supply(price) == @orders.sum(order => order.supply(price))
+    @depth.demand(price) == @orders.sum(entry => entry.order.demand(price))
+      and @depth.supply(price) == @orders.sum(entry => entry.order.supply(price))
   }
   // The indicative figures are never out of date.
   claim @depth.opens_at(@indicative, @reference)
@@ -165,6 +167,7 @@ pub fn Book.apply(edit self, key: OrderKey, change: Change, phase: Phase) fails 
 
   @depth = depth
   @indicative = indicative
+  @allocation = none
 }
 
 // Returns the order that `change` would leave under `key`.

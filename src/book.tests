@@ -1,4 +1,5 @@
 import ./model { Auction, Cents, Step }
+import ./order { Side, max_quantity }
 
 fn ann(id: Str) -> OrderKey { OrderKey { broker: "ann", id } }
 
@@ -123,6 +124,14 @@ fn refusal_of(edit book: Book, step: Step, phase: Phase) -> Text? {
   none
 }
 
+// Closes a copy of the book.
+fn expect_same_fills(take book: Book, auction: Auction) {
+  for (order, shares) in auction.fills() {
+    key = OrderKey { broker: order.broker.name, id: "{order.slot}" }
+    expect book.fill(key, :closed).shares == shares
+  }
+}
+
 test "a book agrees with the plain model" (reference: Cents, early: List<Step>, late: List<Step>) {
   var book = Book.new(reference), auction = Auction { reference }
   for at, step in early + late {
@@ -132,6 +141,7 @@ test "a book agrees with the plain model" (reference: Cents, early: List<Step>, 
     expect book.is_firm(key_for(step)) == auction.is_firm(step)
     expect book.indicative.map(real => (Int(real.price), real.matched, real.imbalance))
       == auction.figures().map(plain => (plain.price, plain.matched, plain.imbalance))
+    expect_same_fills(book, auction)
   }
 }
 
@@ -149,4 +159,47 @@ test "whatever widens the imbalance in the window is in the book, unchanged, at 
   }
 
   for (key, order) in widened { expect order is not none and book.order(key) == order }
+}
+
+// With only one price, nearly every order's fill depends on its time.
+test "the earlier order is filled first, as in the plain model" (steps: List<Step>) {
+  var book = Book.new(5), auction = Auction { reference: 5 }
+  for drawn in steps {
+    step = Step {
+      ..drawn,
+      move: match drawn.move {
+        :buy(shares, _) => :buy(shares, 5)
+        :sell(shares, _) => :sell(shares, 5)
+        :amend(shares, _) => :amend(shares, 5)
+        :cancel => :cancel
+      },
+    }
+
+    expect refusal_of(edit book, step, :pre_open) == auction.play(step, false)
+    expect_same_fills(book, auction)
+  }
+}
+
+test "there's no fill before the close, even for an order that isn't there" {
+  var book = crossed_book()
+  expect book.fill(ann(each("bid", "none")), each(Phase.pre_open, :random_window)) fails :not_closed
+  expect book == crossed_book()
+  expect book.fill(bob("bid"), :closed) fails :unknown_order
+}
+
+test "the largest orders are filled at the lowest and highest prices" {
+  price = each(1, max_price)
+  side = each(Side.all)
+  other: Side = if side is :buy { :sell } else { :buy }
+  var book = Book.new(1000)
+  for id in ["c", "b", "a"] {
+    book.apply(ann(id), :enter(Order { side, quantity: max_quantity, limit: price }), :pre_open)
+  }
+
+  for (id, quantity) in [("x", max_quantity), ("y", 1)] {
+    book.apply(bob(id), :enter(Order { side: other, quantity, limit: price }), :pre_open)
+  }
+
+  keys = [ann("c"), ann("b"), ann("a"), bob("x"), bob("y")]
+  expect keys.map(key => book.fill(key, :closed).shares) == [max_quantity, 1, 0, max_quantity, 1]
 }

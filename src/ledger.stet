@@ -2,11 +2,15 @@
 // for all that the others have.
 import ./order { Order, OrderKey }
 
+// An order, and when it took its place, counted in the orders and amendments before that.
+pub data Entry { order: Order, time: Int }
+
 // One broker's orders, by id, and the most that it has had since the last trim.
-data Account { orders: Map<Text, Order> = Map(), peak: Size = 0 }
+data Account { orders: Map<Text, Entry> = Map(), peak: Size = 0 }
 
 pub type Ledger {
   pub readonly size: Size = 0,
+  pub readonly next_time: Int = 0,
   accounts: Map<Text, Account> = Map(),  // by broker, for those that have any orders
   peak_accounts: Size = 0,
 }
@@ -15,14 +19,26 @@ pub type Ledger {
 pub fn Ledger.new() -> Ledger { Ledger {} }
 
 // Adds up `f` of every live order.
-pub spec fn Ledger.sum(self, f: fn(Order) -> Int) -> Int {
+pub spec fn Ledger.sum(self, f: fn(Entry) -> Int) -> Int {
   @accounts.values().sum(account => account.orders.values().sum(f))
 }
 
-pub fn Ledger.get(self, key: OrderKey) -> Order? {
+// Works out such a sum without copying the orders.
+pub fn Ledger.add_up(self, f: fn(Entry) -> Int) -> Int {
+  var total = 0
+  for _, account in @accounts {
+    for _, entry in account.orders { total += f(entry) }
+  }
+
+  total
+}
+
+pub fn Ledger.entry(self, key: OrderKey) -> Entry? {
   account = try @accounts.get(key.broker)
   account.orders.get(key.id)
 }
+
+pub fn Ledger.get(self, key: OrderKey) -> Order? { @entry(key)?.order }
 
 // The number of live orders that a broker has.
 pub fn Ledger.count(self, broker: Str) -> Size {
@@ -47,11 +63,19 @@ pub fn Ledger.ids_after(self, broker: Str, after: Str, most: Size) -> (List<Str>
   (ids, more)
 }
 
-// Adds an order, or replaces the one that has this key.
+// Adds an order, or amends the one that has this key. It takes a new time unless it keeps its price
+// and asks for no more shares.
 pub fn Ledger.put(edit self, key: OrderKey, order: Order) {
   edit account = @accounts.get_or_insert(key.broker, Account {})
-  if not account.orders.has(key.id) { @size += 1 }
-  account.orders[key.id] = order
+  var time = @next_time
+  if account.orders.get(key.id) is some(was) {
+    if order.limit == was.order.limit and order.quantity <= was.order.quantity { time = was.time }
+  } else {
+    @size += 1
+  }
+
+  account.orders[key.id] = Entry { order, time }
+  @next_time += 1
 }
 
 pub fn Ledger.remove(edit self, key: OrderKey) {

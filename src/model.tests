@@ -22,7 +22,7 @@ pub data Resting {
 }
 
 pub data Figures { price: Int, matched: Int, imbalance: Int }
-pub data Auction { reference: Cents, orders: List<Resting> = [] }
+pub data Auction { reference: Cents, orders: List<Resting> = [] }  // the earliest order first
 
 fn Auction.figures_at(self, price: Int) -> Figures {
   buying = @orders.filter(order => order.is_buy and order.limit >= price).sum(order => order.shares)
@@ -42,6 +42,24 @@ pub fn Auction.figures(self) -> Figures? {
   left.retain(figures => (figures.price - @reference).abs() == nearest)
   [winner] = left else panic("the three tests left a tie")
   winner
+}
+
+// Returns each order with the shares that it would trade, if the auction closed now.
+pub fn Auction.fills(self) -> List<(Resting, Int)> {
+  figures = @figures() else return @orders.map(order => (order, 0))
+  var fills = List<(Resting, Int)>()
+  for is_buy in [true, false] {
+    var left = figures.matched
+    side = @orders.filter(order => order.is_buy == is_buy)
+    for order in side.sorted_by(order => if is_buy { -order.limit } else { order.limit }) {
+      may_trade = if is_buy { order.limit >= figures.price } else { order.limit <= figures.price }
+      shares = if may_trade { min(left, order.shares) } else { 0 }
+      fills.push((order, shares))
+      left -= shares
+    }
+  }
+
+  fills
 }
 
 // Whether the order that this step names is firm.
@@ -67,6 +85,10 @@ pub fn Auction.play(edit self, step: Step, is_in_window: Bool) -> Text? {
   var next = copy self
   if move is :amend(shares, limit) {
     next.orders[at] = Resting { ..@orders[at], shares, limit }
+    if limit != @orders[at].limit or shares > @orders[at].shares {
+      amended = next.orders.remove(at)
+      next.orders.push(amended)
+    }
   } else {
     _ = next.orders.remove(at)
   }

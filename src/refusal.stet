@@ -9,6 +9,7 @@ pub type Refusal =
   | bad_price
   | unknown_symbol
   | closed
+  | not_closed
   | duplicate_order
   | unknown_order
   | firm_order
@@ -28,6 +29,7 @@ pub fn Refusal.explanation(self) -> Text {
     :bad_price => "a price is a whole number of cents from 0.01 to 1000000000.00"
     :unknown_symbol => "that symbol isn't in this auction"
     :closed => "the auction has closed"
+    :not_closed => "the auction hasn't closed yet"
     :duplicate_order => "you already have an order with that id"
     :unknown_order => "you have no order with that id"
     :firm_order => "that order widened the imbalance in the window, so it can't be changed"
