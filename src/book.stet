@@ -4,7 +4,7 @@ part privacy, reports
 import ./allocation { Allocation }
 import ./depth { Depth, Indicative }
 import ./ledger { Ledger }
-import ./order { Order, OrderKey, Price, Quantity, max_price }
+import ./order { Order, OrderKey, Price, Quantity, Side, max_price }
 import ./refusal { Refusal }
 import ./schedule { Phase }
 

@@ -1,5 +1,5 @@
 import ./model { Auction, Cents, Step }
-import ./order { Side, max_quantity }
+import ./order { max_quantity }
 
 fn ann(id: Str) -> OrderKey { OrderKey { broker: "ann", id } }
 
@@ -129,6 +129,15 @@ fn expect_same_fills(take book: Book, auction: Auction) {
   for (order, shares) in auction.fills() {
     key = OrderKey { broker: order.broker.name, id: "{order.slot}" }
     expect book.fill(key, :closed).shares == shares
+    page = book.list(OrderKey { broker: key.broker, id: "" }, :closed)
+    expect page.items.any(item => item.id == key.id and item.filled == shares)
+  }
+
+  for broker in model.Broker.all {
+    own = auction.fills().filter(((order, _)) => order.broker == broker)
+    traded = book.traded(broker.name, :closed)
+    expect traded.bought == own.sum(((order, shares)) => if order.is_buy { shares } else { 0 })
+    expect traded.sold == own.sum(((order, shares)) => if order.is_buy { 0 } else { shares })
   }
 }
 

@@ -46,6 +46,14 @@ pub fn Ledger.count(self, broker: Str) -> Size {
   account.orders.size
 }
 
+// Adds up `f` of one broker's orders.
+pub fn Ledger.add_up_for(self, broker: Str, f: fn(Entry) -> Int) -> Int {
+  account = @accounts.get(broker) else return 0
+  var total = 0
+  for _, entry in account.orders { total += f(entry) }
+  total
+}
+
 // Returns the first `most` of a broker's ids that sort after `after`, and how many more there are.
 // It never holds more ids than that, since a full server has no room to sort them all.
 pub fn Ledger.ids_after(self, broker: Str, after: Str, most: Size) -> (List<Str>, Size) {

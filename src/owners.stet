@@ -3,7 +3,7 @@
 // Calls go to a single mailbox, and `route` hands each to its owner, which replies through it.
 import tasks
 import server/mailbox
-import ./book { Book, Change, Page }
+import ./book { Book, Change, Fill, Page, Traded }
 import ./market { Market }
 import ./order { Order, OrderKey, Price }
 import ./refusal { Refusal }
@@ -11,12 +11,18 @@ import ./room { LiveOrders }
 
 pub data Listing { symbol: Text, reference: Price }
 
-pub type Action = change(Change) | look_up | list
+pub type Action = change(Change) | look_up | list | fill | traded
 
-// A list begins after the key's id, which is empty if the line names none.
+// The key's id is empty if the line names none. A list begins after it.
 pub data Call { symbol: Text, key: OrderKey, action: Action }
 
-pub type Answer = changed(is_firm: Bool) | found(Order) | listed(Page) | refused(Refusal)
+pub type Answer =
+  | changed(is_firm: Bool)
+  | found(Order)
+  | listed(Page)
+  | filled(Fill)
+  | traded(Traded)
+  | refused(Refusal)
 
 pub shared port Calls = mailbox.Mailbox<Call, Answer>
 
@@ -131,7 +137,9 @@ fn answer(edit book: Book, call: Call) -> Answer fails Refusal {
 
   match call.action {
     :look_up => :found(book.order(call.key) else fail :unknown_order)
-    :list => :listed(book.list(call.key))
+    :list => :listed(book.list(call.key, Market.phase_at(Clock.now())))
+    :fill => :filled(book.fill(call.key, Market.phase_at(Clock.now())))
+    :traded => :traded(book.traded(call.key.broker, Market.phase_at(Clock.now())))
     :change(change) => {
       if change is :enter(_) and not room.has_room_for_an_order() { fail :server_full }
       orders_before = book.order_count()

@@ -1,5 +1,5 @@
 // Reads the lines that a broker sends after LOGIN, and words the replies. README.md lists them.
-import ./book { Change, Item, Page }
+import ./book { Change, Fill, Item, Page, Traded }
 import ./depth { Indicative }
 import ./market { Update }
 import ./order { Order, Price, Quantity, Side }
@@ -16,6 +16,8 @@ pub type Request =
   | change(symbol: Text, id: Text, change: Change)
   | look_up(symbol: Text, id: Text)
   | list(symbol: Text, after: Text)
+  | fill(symbol: Text, id: Text)
+  | traded(symbol: Text)
   | watch(symbol: Text)
   | unwatch(symbol: Text)
 
@@ -37,6 +39,8 @@ pub fn parse(line: [u8]) -> Request fails Refusal {
     ["ORDER", symbol, id] => :look_up(symbol, parse_id(id))
     ["LIST", symbol] => :list(symbol, "")
     ["LIST", symbol, id] => :list(symbol, parse_id(id))
+    ["FILL", symbol, id] => :fill(symbol, parse_id(id))
+    ["TRADED", symbol] => :traded(symbol)
     ["WATCH", symbol] => :watch(symbol)
     ["UNWATCH", symbol] => :unwatch(symbol)
     else => fail :bad_message
@@ -51,7 +55,10 @@ pub fn loggable(line: [u8]) -> Text {
 
   whole = line.utf8_lossy()
   (text, _) = whole.cut_text("LOGIN")
-  if text.words().list() is ["NEW" | "AMEND" | "CANCEL" | "ORDER" | "LIST", ..] { text } else { "" }
+  match text.words().list() {
+    ["NEW" | "AMEND" | "CANCEL" | "ORDER" | "LIST" | "FILL" | "TRADED", ..] => text
+    else => ""
+  }
 }
 
 // Whether this can be a symbol or an order's id. Both are repeated in replies.
@@ -102,15 +109,32 @@ pub fn order_line(symbol: Str, id: Str, order: Order) -> Text {
 
 pub fn page_lines(symbol: Str, page: Page) -> Text {
   var lines = "OK LIST {symbol} count={page.items.size} more={page.more}\n"
-  for Item { id, order } in page.items {
-    lines.add("ITEM {symbol} {id} {terms(order)}{firm_mark(order.is_firm)}\n")
+  for Item { id, order, filled } in page.items {
+    fill = if filled is some(shares) { " filled={shares}" } else { "" }
+    lines.add("ITEM {symbol} {id} {terms(order)}{fill}{firm_mark(order.is_firm)}\n")
   }
 
   lines
 }
 
+pub fn fill_line(symbol: Str, id: Str, fill: Fill) -> Text {
+  shares = "filled={fill.shares} left={fill.order.quantity - fill.shares}"
+  "OK FILL {symbol} {id} {side_text(fill.order.side)} {shares} price={opening_text(fill.price)}\n"
+}
+
+pub fn traded_line(symbol: Str, traded: Traded) -> Text {
+  Traded { bought, sold, price } = traded
+  "OK TRADED {symbol} bought={bought} sold={sold} price={opening_text(price)}\n"
+}
+
 fn terms(order: Order) -> Text {
-  "{order.side.name.upper_ascii()} {order.quantity} {price_text(order.limit)}"
+  "{side_text(order.side)} {order.quantity} {price_text(order.limit)}"
+}
+
+fn side_text(side: Side) -> Text { side.name.upper_ascii() }
+
+fn opening_text(price: Price?) -> Text {
+  if price is some(cents) { price_text(cents) } else { "none" }
 }
 
 fn firm_mark(is_firm: Bool) -> Text {

@@ -8,6 +8,8 @@ test "each command is read" {
   expect parse("ORDER ACME a-1") == :look_up("ACME", "a-1")
   expect parse("LIST ACME") == :list("ACME", "")
   expect parse("LIST ACME a-1") == :list("ACME", "a-1")
+  expect parse("FILL ACME a-1") == :fill("ACME", "a-1")
+  expect parse("TRADED ACME") == :traded("ACME")
   expect parse("WATCH ACME") == :watch("ACME")
   expect parse("UNWATCH ACME") == :unwatch("ACME")
 }

@@ -113,7 +113,7 @@ fn reply_to(broker: Str, watcher: WatcherKey, line: [u8]) -> Text {
       match answer {
         :refused(refusal) => result == protocol.refusal_line(refusal)
         :changed(is_firm) => result == protocol.acknowledgement(symbol, id, change, is_firm)
-        :found(_) | :listed(_) => false
+        :found(_) | :listed(_) | :filled(_) | :traded(_) => false
       }
     }
   }
@@ -129,6 +129,8 @@ spec fn asks_for(call: Call, request: protocol.Request) -> Bool {
       call.symbol == symbol and call.key.id == id and call.action == :change(change)
     :look_up(symbol, id) => call.symbol == symbol and call.key.id == id and call.action is :look_up
     :list(symbol, after) => call.symbol == symbol and call.key.id == after and call.action is :list
+    :fill(symbol, id) => call.symbol == symbol and call.key.id == id and call.action is :fill
+    :traded(symbol) => call.symbol == symbol and call.action is :traded
     :watch(_) | :unwatch(_) => false
   }
 }
@@ -150,6 +152,16 @@ fn carry_out(request: protocol.Request, broker: Str, watcher: WatcherKey) -> Tex
       :listed(page) = ask_owner(symbol, OrderKey { broker, id: after }, :list)
         else panic("a list is given or refused")
       protocol.page_lines(symbol, page)
+    }
+    :fill(symbol, id) => {
+      :filled(fill) =
+        ask_owner(symbol, OrderKey { broker, id }, :fill) else panic("a fill is given or refused")
+      protocol.fill_line(symbol, id, fill)
+    }
+    :traded(symbol) => {
+      :traded(traded) = ask_owner(symbol, OrderKey { broker, id: "" }, :traded)
+        else panic("totals are given or refused")
+      protocol.traded_line(symbol, traded)
     }
     :watch(symbol) => {
       Market.watch(watcher, symbol)
