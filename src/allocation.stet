@@ -2,7 +2,7 @@
 //
 // A full server has no room to sort a book's orders, or to store a fill for each. So this finds the
 // last order to trade on each side. Those ahead of it are filled, and those behind it get nothing.
-import ./depth { Indicative }
+import ./depth { Depth, Indicative }
 import ./ledger { Entry, Ledger }
 import ./order { Side, max_price }
 
@@ -14,9 +14,12 @@ data Cutoff { place: Place, shares: Int }
 
 pub type Allocation { buy: Cutoff, sell: Cutoff }
 
-pub fn Allocation.new(orders: Ledger, opening: Indicative?) -> Allocation {
+pub fn Allocation.new(orders: Ledger, depth: Depth, opening: Indicative?) -> Allocation {
   matched = opening?.matched else 0
-  Allocation { buy: find_cutoff(orders, :buy, matched), sell: find_cutoff(orders, :sell, matched) }
+  Allocation {
+    buy: find_cutoff(orders, depth, :buy, matched),
+    sell: find_cutoff(orders, depth, :sell, matched),
+  }
 }
 
 // The shares that one of the book's orders trades.
@@ -26,22 +29,34 @@ pub fn Allocation.filled(self, entry: Entry) -> Int {
   if place_of(entry) == cutoff.place { cutoff.shares } else { 0 }
 }
 
-fn place_of(entry: Entry) -> Place {
-  limit = entry.order.limit
-  (if entry.order.side is :buy { max_price - limit } else { limit - 1 }, entry.time)
+fn place_of(entry: Entry) -> Place { (rank_of(entry.order.side, entry.order.limit), entry.time) }
+
+// The best limit that there could be has rank 0.
+fn rank_of(side: Side, limit: Int) -> Int {
+  if side is :buy { max_price - limit } else { limit - 1 }
 }
 
-// Each step of these two binary searches goes through the orders once.
-fn find_cutoff(orders: Ledger, side: Side, matched: Int) -> Cutoff {
-  rank = max_price.partition_point(rank => shares_before(orders, side, (rank + 1, 0)) < matched)
-  time = orders.next_time.partition_point(
-    time => shares_before(orders, side, (rank, time + 1)) < matched
-  )
-  Cutoff { place: (rank, time), shares: matched - shares_before(orders, side, (rank, time)) }
+fn limit_of(side: Side, rank: Int) -> Int {
+  if side is :buy { max_price - rank } else { rank + 1 }
 }
 
-fn shares_before(orders: Ledger, side: Side, place: Place) -> Int {
+// One binary search finds the last order's limit, and another finds its time.
+fn find_cutoff(orders: Ledger, depth: Depth, side: Side, matched: Int) -> Cutoff {
+  rank = max_price.partition_point(rank => depth.shares_for(side, limit_of(side, rank)) < matched)
+  limit = limit_of(side, rank)
+  left = matched - depth.shares_for(side, limit_of(side, rank - 1))
+  time = orders.next_time.partition_point(time => queued(orders, side, limit, time + 1) < left)
+  Cutoff { place: (rank, time), shares: left - queued(orders, side, limit, time) }
+}
+
+// The shares at just this limit whose orders came before `time`.
+fn queued(orders: Ledger, side: Side, limit: Int, time: Int) -> Int {
   orders.add_up(entry => {
-    if entry.order.side == side and place_of(entry) < place { entry.order.quantity } else { 0 }
+    order = entry.order
+    if order.limit == limit and order.side == side and entry.time < time {
+      order.quantity
+    } else {
+      0
+    }
   })
 }

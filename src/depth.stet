@@ -50,12 +50,21 @@ pub fn Depth.add(edit self, side: Side, limit: Price, shares: Int) {
   if @levels[at].bid == 0 and @levels[at].offered == 0 { _ = @levels.remove(at) }
 }
 
+// Returns the shares on one side whose limits allow this price.
+pub fn Depth.shares_for(self, side: Side, price: Int) -> Int {
+  claim result == if side is :buy { @demand(price) } else { @supply(price) }
+
+  match side {
+    :buy => @levels.sum(level => if level.price >= price { level.bid } else { 0 })
+    :sell => @levels.sum(level => if level.price <= price { level.offered } else { 0 })
+  }
+}
+
 // Returns the shares that would be left over at this price, signed as in Indicative.
 pub fn Depth.imbalance_at(self, price: Price) -> Int {
   claim result == @demand(price) - @supply(price)
 
-  demand = @levels.sum(level => if level.price >= price { level.bid } else { 0 })
-  demand - @levels.sum(level => if level.price <= price { level.offered } else { 0 })
+  @shares_for(:buy, price) - @shares_for(:sell, price)
 }
 
 // Whether an auction at `rival` would be better than one at `price`, by SPEC.md's three tests.

@@ -61,11 +61,13 @@ pub fn Ledger.ids_after(self, broker: Str, after: Str, most: Size) -> (List<Str>
   var ids = List<Str>(), more: Size = 0
   for id, _ in account.orders {
     if id <= after { continue }
-    ids.insert(ids.partition_point(other => other < id), id)
-    if ids.size > most {
-      _ = ids.pop()
+    if ids.size == most {
       more += 1
+      if most == 0 or ids[most - 1] < id { continue }
+      _ = ids.pop()
     }
+
+    ids.insert(ids.partition_point(other => other < id), id)
   }
 
   (ids, more)

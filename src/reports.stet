@@ -41,7 +41,7 @@ fn Book.total_filled(self, allocation: Allocation, broker: Str, side: Side) -> I
 // Every fill comes from here, so there's none before the close.
 fn Book.allocation_in(edit self, phase: Phase) -> Allocation? {
   if phase is not :closed { return none }
-  if @allocation is none { @allocation = Allocation.new(@orders, @indicative) }
+  if @allocation is none { @allocation = Allocation.new(@orders, @depth, @indicative) }
   @allocation
 }
 
