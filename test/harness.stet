@@ -136,10 +136,13 @@ pub fn ask(edit client: Conns<Int>, line: Str) -> Text {
 }
 
 pub fn read_lines(edit client: Conns<Int>, count: Size) -> Text {
-  var replies = ""
-  while replies.count("\n") < count {
+  var replies = "", lines_owed: Int = count
+  while lines_owed > 0 {
     if client.is_empty() { panic("a line got no reply") }
-    for (_, text) in receive(edit client) { replies.add(text) }
+    for (_, text) in receive(edit client) {
+      replies.add(text)
+      lines_owed -= text.count("\n")
+    }
   }
 
   replies

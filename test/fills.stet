@@ -1,0 +1,184 @@
+// Asks the built server for every order's fill: when it's full, and in a book of 100,000 orders.
+import conns { Conns }
+import net
+import settings
+import tasks
+import ./harness {
+  ask, connect, converse, expect_line, log_in, price_text, read_lines, send, with_server,
+}
+
+const time_to_enter = 12s
+
+fn main() {
+  port = settings.port("PORT") else panic("PORT isn't set")
+  brokers = List.filled_by(21, n => "broker-{n}")
+  with_server(
+    port,
+    ["ACME"],
+    time_to_enter,
+    "16M",
+    brokers[..12],
+    () => ask_when_full(port, brokers[..12]),
+  )
+  with_server(
+    port,
+    ["ACME"],
+    time_to_enter,
+    "1G",
+    brokers[..10],
+    () => time_the_fills(port, brokers[..10]),
+  )
+
+  // 16 MB allows 21 connections.
+  symbols = List.filled_by(8, n => longest_name(n))
+  with_server(port, symbols, 1h, "16M", brokers, () => list_the_longest(port, brokers, symbols))
+}
+
+// Buys and sells take turns, and their limits overlap.
+fn crossing_order(id: Int) -> Text {
+  "NEW ACME {id} {if id % 2 == 0 { "BUY" } else { "SELL" }} {1 + id % 97} {price_text(9995 + id % 11)}\n"
+}
+
+// The brokers all enter orders at once, until one is refused or each has 10,000. Returns the
+// numbers of each broker's orders that were accepted.
+fn enter_orders(port: net.Port, brokers: [Text], line_for: fn(Int) -> Text) -> List<List<Int>> {
+  batch_size = 50  // Each refusal is logged, so this keeps them few.
+  var accepted = brokers.map(_ => List<Int>()), is_full = false
+  for first in 0..10_000 by batch_size {
+    lines = List.filled_by(batch_size, n => line_for(first + n)).join("")
+    for at, replies in converse(port, brokers.map(broker => log_in(broker) + lines)) {
+      for n, reply in replies.lines()[1..] {
+        if reply.starts_with("OK NEW ") {
+          accepted[at].push(first + n)
+        } else {
+          expect_line(reply, "REFUSED server-full ")
+          is_full = true
+        }
+      }
+    }
+
+    if is_full { break }
+  }
+
+  accepted
+}
+
+// Returns the last figures.
+fn wait_for_the_close(port: net.Port, broker: Str) -> Text {
+  loop {
+    replies = converse(port, [log_in(broker) + "WATCH ACME\nUNWATCH ACME\n"])[0]
+    if replies.contains("phase=closed") { return replies }
+    _ = tasks.sleep(100ms)
+  }
+}
+
+fn number_in(line: Str, name: Str) -> Int {
+  value = line.words().filter_map(word => word.strip_prefix("{name}=")).first()
+  value?.to_int() else panic("no {name} in {line}")
+}
+
+fn ask_when_full(port: net.Port, brokers: [Text]) {
+  ids = enter_orders(port, brokers, crossing_order).map(own => own.map(n => "{n}").sorted())
+  if not (30_000 <= ids.sum(own => own.size) < 120_000) { panic("it was full too soon, or never") }
+  matched = number_in(wait_for_the_close(port, brokers[0]), "matched")
+
+  scripts = List.filled_by(brokers.size, at => log_in(brokers[at]) + questions_about(ids[at]))
+  var bought = 0, sold = 0
+  for at, replies in converse(port, scripts) {
+    totals = agreed_totals(ids[at], replies)
+    bought += totals.0
+    sold += totals.1
+  }
+
+  if matched == 0 or bought != matched or sold != matched {
+    panic("{bought} shares were bought and {sold} sold, of {matched}")
+  }
+}
+
+fn questions_about(ids: [Text]) -> Text {
+  var script = "LIST ACME\n"
+  for end in 100..ids.size by 100 { script.add("LIST ACME {ids[end - 1]}\n") }
+  script + ids.map(id => "FILL ACME {id}\n").join("") + "TRADED ACME\n"
+}
+
+// Returns the shares that a broker bought and sold, if LIST, FILL and TRADED all say the same.
+fn agreed_totals(ids: [Text], replies: Str) -> (Int, Int) {
+  lines = replies.lines()
+  items = lines.filter(line => line.starts_with("ITEM "))
+  fills = lines.filter(line => line.starts_with("OK FILL "))
+  if replies.contains("REFUSED") or items.size != ids.size or fills.size != ids.size {
+    panic("a question wasn't answered")
+  }
+
+  var bought = 0, sold = 0
+  for at, item in items {
+    ["ITEM", "ACME", id, side, quantity, _, _] = item.words().list() else panic("what's {item}?")
+    if id != ids[at] { panic("{item} is out of order") }
+    filled = number_in(item, "filled")
+    left = (quantity.to_int() else panic("what's {item}?")) - filled
+    expect_line(fills[at], "OK FILL ACME {id} {side} filled={filled} left={left} ")
+    if side == "BUY" { bought += filled } else { sold += filled }
+  }
+
+  expect_line(lines[lines.size - 1], "OK TRADED ACME bought={bought} sold={sold} ")
+  (bought, sold)
+}
+
+// The first FILL has the book's fills worked out, which counts toward the time.
+fn time_the_fills(port: net.Port, brokers: [Text]) {
+  if enter_orders(port, brokers, crossing_order).sum(own => own.size) != 100_000 {
+    panic("the book isn't full")
+  }
+
+  _ = wait_for_the_close(port, brokers[0])
+  fills = time_to_ask(port, brokers, "FILL")
+  look_ups = time_to_ask(port, brokers, "ORDER")
+
+  // Going through even one broker's orders for each fill would take ten times as long.
+  if fills > 3 * look_ups + 1s { panic("FILL took {fills}, and ORDER {look_ups}") }
+}
+
+fn time_to_ask(port: net.Port, brokers: [Text], command: Str) -> Duration {
+  lines = List.filled_by(10_000, id => "{command} ACME {id}\n").join("")
+  started = Clock.monotonic()
+  for replies in converse(port, brokers.map(broker => log_in(broker) + lines)) {
+    if replies.count("OK {command} ") != 10_000 { panic("a {command} wasn't answered") }
+  }
+
+  Clock.monotonic() - started
+}
+
+fn longest_name(n: Int) -> Text { n.zero_pad(40) }
+
+// The orders take all the memory that they can, with the longest names and each at its own price.
+// Then every connection asks for more pages than its socket can hold, before any of them reads.
+fn list_the_longest(port: net.Port, brokers: [Text], symbols: [Text]) {
+  name_of = List.filled_by(10_000, n => "{symbols[n % symbols.size]} {longest_name(n)}")
+  accepted = enter_orders(port, brokers, n => "NEW {name_of[n]} SELL 1000000000 1\n")
+  scripts = List.filled_by(
+    brokers.size,
+    at => log_in(brokers[at])
+      + accepted[at]
+        .map(n => {
+          "AMEND {name_of[n]} 1000000000 {price_text(99_000_000_000 + at * 10_000 + n)}\n"
+        })
+        .join(""),
+  )
+  for at, replies in converse(port, scripts) {
+    if replies.count("OK AMEND") != accepted[at].size { panic("an amendment wasn't accepted") }
+  }
+
+  pages = 600
+  var clients = List<Conns<Int>>()
+  for broker in brokers {
+    var client = connect(port, 1)
+    expect_line(ask(edit client, log_in(broker)), "OK LOGIN {broker}")
+    send(edit client, 0, ("LIST {symbols[0]}".pad_end(256) + "\n").repeat(pages))
+    clients.push(client)
+  }
+
+  _ = tasks.sleep(3s)
+  for edit client in clients {
+    if read_lines(edit client, 101 * pages).count("ITEM ") != 100 * pages { panic("a LIST failed") }
+  }
+}
