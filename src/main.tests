@@ -586,6 +586,9 @@ fn all_that_is_told(closes_after: Duration) -> Text {
         "NEW ACME {id} SELL 1 10",
         "AMEND ACME {id} 2 10",
         "ORDER ACME {id}",
+        "LIST ACME",
+        "FILL ACME {id}",
+        "TRADED ACME",
         "CANCEL ACME {id}",
         "WATCH BOLT",
         "UNWATCH BOLT",
@@ -643,6 +646,7 @@ fn bob_is_told(anns_orders: [Str]) -> Text {
       for id in ["x", "y"] {
         told.add(send("b", "ORDER ACME {id}\nAMEND ACME {id} 1 10\nCANCEL ACME {id}\n"))
         told.add(send("b", "NEW ACME {id} SELL 7 10\nCANCEL ACME {id}\n"))
+        told.add(send("b", "FILL ACME {id}\nLIST ACME\nTRADED ACME\n"))
       }
     }
   })
@@ -973,5 +977,73 @@ test "fills are refused until the close, and given from then on, even with no ma
     expect send("ann", "FILL ACME b1\n") == "OK FILL ACME b1 BUY filled=0 left=100 price=none\n"
     expect replies("bob", ["TRADED ACME", "LIST ACME"])
       == ["OK TRADED ACME bought=0 sold=0 price=none", "OK LIST ACME count=0 more=0"]
+  })
+}
+
+// Bob bids for 50 shares between Ann's earlier and later bids, and Cat offers 120. Returns all that
+// Bob is told of his order in the window, and then all that he's told after the close.
+fn bob_is_told_behind(earlier: [Str], later: [Str]) -> Text {
+  var told = ""
+  with_three_brokers(window_start => {
+    expect_accepted("ann", earlier)
+    expect_accepted("bob", ["NEW ACME b BUY 50 10"])
+    expect_accepted("ann", later)
+    expect_accepted("cat", ["NEW ACME s SELL 120 10"])
+    for time_in_window in [0s, 1m] {
+      wait(window_start + time_in_window - server_time())
+      told.add(
+        send("bob", "ORDER ACME b\nLIST ACME\nFILL ACME b\nFILL ACME x\nTRADED ACME\n") + "|"
+      )
+    }
+  })
+
+  told
+}
+
+test "only a fill shows the shares that stood ahead, and not how they were split" with scenarios {
+  whole = sim
+    .in_own_run(() => {
+      bob_is_told_behind(["NEW ACME x BUY 100 10"], ["NEW ACME y BUY 9 10"]).into_bytes()
+    })
+    .utf8_lossy()
+  split = sim
+    .in_own_run(() => {
+      earlier = ["NEW ACME b BUY 30 10", "NEW ACME z BUY 70 10"]
+      bob_is_told_behind(earlier, ["NEW ACME v BUY 4 10", "NEW ACME w BUY 5 10"]).into_bytes()
+    })
+    .utf8_lossy()
+  expect whole == split and whole.contains("filled=20 left=30")
+
+  nearer = bob_is_told_behind(["NEW ACME y BUY 9 10"], ["NEW ACME x BUY 100 10"])
+  expect nearer.cut('|').0 == whole.cut('|').0 and nearer.contains("filled=50 left=0")
+}
+
+// Each caller bids for a share just before the close, on the moment or just after, and at once asks
+// for its fill. The offer is enough for them all.
+test "a fill that races the close is refused or final, and agrees with the figures" with scenarios {
+  with_server(1us, window_start => {
+    for (connection, broker) in callers { log_in(connection, broker.name) }
+    expect_accepted("bob", ["NEW ACME s SELL 100 10", "NEW ACME b BUY 1 10"])
+    wait(window_start - server_time() - 2ms)
+
+    answers = simulate(only: [], () => tasks.map_index(callers.size, at => {
+      _ = tasks.sleep(1ms * Sim.below(4))
+      replies(callers[at].0, ["NEW ACME {at} BUY 1 10", "FILL ACME {at}"])
+    }))
+
+    for at, answer in answers {
+      final = replies(callers[at].0, ["FILL ACME {at}"])[0]
+      if answer[0] == "REFUSED closed" {
+        expect answer[1] == "REFUSED unknown-order" and final == answer[1]
+      } else {
+        expect final == "OK FILL ACME {at} BUY filled=1 left=0 price=10.00"
+        expect answer[1] == final or answer[1] == "REFUSED not-closed"
+      }
+    }
+
+    matched = 1 + answers.count(answer => answer[0] != "REFUSED closed")
+    expect published("bob", "ACME").contains(" matched={matched} ")
+    expect replies("bob", ["FILL ACME s"])
+      == ["OK FILL ACME s SELL filled={matched} left={100 - matched} price=10.00"]
   })
 }
