@@ -3,7 +3,7 @@ part privacy, reports
 
 import ./allocation { Allocation }
 import ./depth { Depth, Indicative }
-import ./ledger { Ledger }
+import ./ledger { Entry, Ledger }
 import ./order { Order, OrderKey, Price, Quantity, Side, max_price }
 import ./refusal { Refusal }
 import ./schedule { Phase }
@@ -21,11 +21,12 @@ pub type Book {
 }
   // The depth holds exactly the shares of the live orders.
   claim every price: Int {
-    @depth.demand(price) == @orders.sum(entry => entry.order.demand(price))
-      and @depth.supply(price) == @orders.sum(entry => entry.order.supply(price))
+    @depth.demand(price) == @orders.demand(price) and @depth.supply(price) == @orders.supply(price)
   }
   // The indicative figures are never out of date.
   claim @depth.opens_at(@indicative, @reference)
+  // Nor are the fills, once they've been worked out.
+  claim if @allocation is some(made) { made.is_fair(@orders.entries(), @indicative) }
   // A firm order stays in the book, unchanged.
   claim every method {
     every key: OrderKey {
@@ -57,6 +58,22 @@ pub fn Book.apply(edit self, key: OrderKey, change: Change, phase: Phase) fails 
   claim every other: OrderKey { other == key or @order(other) == (old self).order(other) }
   claim @reference == old @reference
   claim if phase is :closed { fails :closed }
+
+  // Its order goes behind all the others in time, unless it's an amendment that keeps the price and
+  // doesn't raise the quantity. No other order's time changes.
+  claim if succeeds and @orders.entry(key) is some(entry) {
+    if (old @orders).entry(key) is some(was)
+        and entry.order.limit == was.order.limit
+        and entry.order.quantity <= was.order.quantity {
+      entry.time == was.time
+    } else {
+      every earlier in (old @orders).entries() { earlier.time < entry.time }
+    }
+  }
+
+  claim every other: OrderKey {
+    other == key or @orders.entry(other) == (old @orders).entry(other)
+  }
 
   // From the start of the window, the absolute imbalance grows only by a firm order.
   claim if phase is not :pre_open

@@ -15,8 +15,18 @@ pub type Ledger {
   peak_accounts: Size = 0,
 }
   claim @size == @sum(_ => 1)
+  // No two orders have the same time, and none has one that's still to come.
+  claim every time: Int {
+    @sum(entry => if entry.time == time { 1 } else { 0 })
+      <= if 0 <= time < @next_time { 1 } else { 0 }
+  }
+  claim @next_time >= 0
 
 pub fn Ledger.new() -> Ledger { Ledger {} }
+
+pub spec fn Ledger.entries(self) -> [Entry] {
+  @accounts.values().flat_map(account => account.orders.values())
+}
 
 // Adds up `f` of every live order.
 pub spec fn Ledger.sum(self, f: fn(Entry) -> Int) -> Int {
@@ -25,6 +35,8 @@ pub spec fn Ledger.sum(self, f: fn(Entry) -> Int) -> Int {
 
 // Works out such a sum without copying the orders.
 pub fn Ledger.add_up(self, f: fn(Entry) -> Int) -> Int {
+  claim result == @sum(f)
+
   var total = 0
   for _, account in @accounts {
     for _, entry in account.orders { total += f(entry) }
@@ -33,9 +45,19 @@ pub fn Ledger.add_up(self, f: fn(Entry) -> Int) -> Int {
   total
 }
 
+// The shares that the live orders would buy at a price, and those that they would sell.
+pub spec fn Ledger.demand(self, price: Int) -> Int { @sum(entry => entry.order.demand(price)) }
+
+pub spec fn Ledger.supply(self, price: Int) -> Int { @sum(entry => entry.order.supply(price)) }
+
 pub fn Ledger.entry(self, key: OrderKey) -> Entry? {
   account = try @accounts.get(key.broker)
   account.orders.get(key.id)
+}
+
+pub spec fn Ledger.entries_of(self, broker: Str) -> [Entry] {
+  account = @accounts.get(broker) else return []
+  account.orders.values()
 }
 
 pub fn Ledger.get(self, key: OrderKey) -> Order? { @entry(key)?.order }
@@ -48,18 +70,55 @@ pub fn Ledger.count(self, broker: Str) -> Size {
 
 // Adds up `f` of one broker's orders.
 pub fn Ledger.add_up_for(self, broker: Str, f: fn(Entry) -> Int) -> Int {
+  claim result == @entries_of(broker).sum(f)
+
   account = @accounts.get(broker) else return 0
   var total = 0
   for _, entry in account.orders { total += f(entry) }
   total
 }
 
+pub spec fn Ledger.count_after(self, broker: Str, after: Str) -> Int {
+  account = @accounts.get(broker) else return 0
+  account.orders.entry_list().count(entry => entry.key > after)
+}
+
 // Returns the first `most` of a broker's ids that sort after `after`, and how many more there are.
 // It never holds more ids than that, since a full server has no room to sort them all.
 pub fn Ledger.ids_after(self, broker: Str, after: Str, most: Size) -> (List<Str>, Size) {
+  claim result.0.size == min(most, @count_after(broker, after))
+    and result.0.size + result.1 == @count_after(broker, after)
+  claim every id in result.0 { id > after and @get(OrderKey { broker, id }) is not none }
+  claim every i in 0..result.0.size {
+    every j in i + 1..result.0.size { result.0[i] < result.0[j] }
+  }
+
+  claim every id: Text {
+    if id > after and @get(OrderKey { broker, id }) is not none {
+      result.0.has(id) or (result.0.size == most and every listed in result.0 { listed < id })
+    }
+  }
+
   account = @accounts.get(broker) else return ([], 0)
   var ids = List<Str>(), more: Size = 0
   for id, _ in account.orders {
+    invariant ids.size + more + _rest.entry_list().count(entry => entry.key > after)
+      == @count_after(broker, after)
+    invariant ids.size <= most and (more == 0 or ids.size == most)
+    invariant every listed in ids {
+      listed > after and account.orders.has(listed) and not _rest.has(listed)
+    }
+
+    invariant every i in 0..ids.size {
+      every j in i + 1..ids.size { ids[i] < ids[j] }
+    }
+
+    invariant every other: Text {
+      if other > after and account.orders.has(other) and not _rest.has(other) {
+        ids.has(other) or (ids.size == most and every listed in ids { listed < other })
+      }
+    }
+
     if id <= after { continue }
     if ids.size == most {
       more += 1
@@ -76,20 +135,75 @@ pub fn Ledger.ids_after(self, broker: Str, after: Str, most: Size) -> (List<Str>
 // Adds an order, or amends the one that has this key. It takes a new time unless it keeps its price
 // and asks for no more shares.
 pub fn Ledger.put(edit self, key: OrderKey, order: Order) {
-  edit account = @accounts.get_or_insert(key.broker, Account {})
+  claim @get(key) == order
+  claim if @entry(key) is some(entry) {
+    if (old self).entry(key) is some(was)
+        and order.limit == was.order.limit
+        and order.quantity <= was.order.quantity {
+      entry.time == was.time
+    } else {
+      every earlier in (old self).entries() { earlier.time < entry.time }
+    }
+  }
+
+  claim every other: OrderKey { other == key or @entry(other) == (old self).entry(other) }
+  claim every broker: Text {
+    @count(broker)
+      == (old self).count(broker)
+        + if broker == key.broker and (old self).get(key) is none { 1 } else { 0 }
+  }
+
+  claim every price: Int {
+    @demand(price)
+        == (old self).demand(price)
+          + order.demand(price)
+          - ((old self).get(key)?.demand(price) else 0)
+      and @supply(price)
+        == (old self).supply(price)
+          + order.supply(price)
+          - ((old self).get(key)?.supply(price) else 0)
+  }
+
+  proof times_differ(self)
   var time = @next_time
-  if account.orders.get(key.id) is some(was) {
+  if @entry(key) is some(was) {
     if order.limit == was.order.limit and order.quantity <= was.order.quantity { time = was.time }
   } else {
     @size += 1
   }
 
+  edit account = @accounts.get_or_insert(key.broker, Account {})
+  spec before = account.orders
   account.orders[key.id] = Entry { order, time }
+  prove every price: Int {
+    account.orders.values().sum(entry => entry.order.demand(price))
+      == before.values().sum(entry => entry.order.demand(price))
+        + order.demand(price)
+        - ((old self).get(key)?.demand(price) else 0)
+  }
+
+  prove every price: Int {
+    account.orders.values().sum(entry => entry.order.supply(price))
+      == before.values().sum(entry => entry.order.supply(price))
+        + order.supply(price)
+        - ((old self).get(key)?.supply(price) else 0)
+  }
+
   @next_time += 1
 }
 
 pub fn Ledger.remove(edit self, key: OrderKey) {
   require @get(key) is not none
+  claim @entry(key) is none
+  claim every other: OrderKey { other == key or @entry(other) == (old self).entry(other) }
+  claim every broker: Text {
+    @count(broker) == (old self).count(broker) - if broker == key.broker { 1 } else { 0 }
+  }
+
+  claim every price: Int {
+    @demand(price) == (old self).demand(price) - ((old self).get(key)?.demand(price) else 0)
+      and @supply(price) == (old self).supply(price) - ((old self).get(key)?.supply(price) else 0)
+  }
 
   edit account = @accounts[key.broker]
   remove_and_trim(edit account.orders, edit account.peak, key.id)
@@ -108,4 +222,61 @@ fn remove_and_trim<V>(edit map: Map<Text, V>, edit peak: Size, key: Str) {
   if map.size > peak / 2 { return }
   map.shrink_to_fit()
   peak = map.size
+}
+
+pub proof fn sums_entries(ledger: Ledger, f: fn(Entry) -> Int) {
+  claim ledger.sum(f) == ledger.entries().sum(f)
+
+  sums_accounts(ledger.accounts.values(), f)
+}
+
+proof fn sums_accounts(accounts: [Account], f: fn(Entry) -> Int) {
+  claim accounts.sum(account => account.orders.values().sum(f))
+    == accounts.flat_map(account => account.orders.values()).sum(f)
+}
+
+pub proof fn holds_entries_of(ledger: Ledger, broker: Str) {
+  claim every entry in ledger.entries_of(broker) { ledger.entries().has(entry) }
+}
+
+pub proof fn holds_entry(ledger: Ledger, key: OrderKey) {
+  claim if ledger.entry(key) is some(entry) { ledger.entries().has(entry) }
+
+  holds_entries_of(ledger, key.broker)
+}
+
+pub spec fn have_own_times(entries: [Entry], end: Int) -> Bool {
+  every i in 0..entries.size {
+    0 <= entries[i].time < end
+      and every j in 0..entries.size { i == j or entries[i].time != entries[j].time }
+  }
+}
+
+pub proof fn times_differ(ledger: Ledger) {
+  claim have_own_times(ledger.entries(), ledger.next_time)
+
+  spec entries = ledger.entries()
+  prove every i in 0..entries.size {
+    every j in 0..entries.size {
+      0 <= entries[i].time < ledger.next_time and (i == j or entries[i].time != entries[j].time)
+    }
+  } by {
+    two_times_differ(ledger, i, j)
+  }
+}
+
+proof fn two_times_differ(ledger: Ledger, i: Int, j: Int) {
+  require 0 <= i < ledger.entries().size, 0 <= j < ledger.entries().size
+  claim 0 <= ledger.entries()[i].time < ledger.next_time
+  claim i == j or ledger.entries()[i].time != ledger.entries()[j].time
+
+  time = ledger.entries()[i].time
+  sums_entries(ledger, entry => if entry.time == time { 1 } else { 0 })
+  counts_both(ledger.entries(), time, i, j)
+}
+
+proof fn counts_both(entries: [Entry], time: Int, i: Int, j: Int) {
+  require 0 <= i < entries.size, 0 <= j < entries.size, entries[i].time == time
+  claim entries.sum(entry => if entry.time == time { 1 } else { 0 })
+    >= if i != j and entries[j].time == time { 2 } else { 1 }
 }

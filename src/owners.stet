@@ -103,7 +103,12 @@ fn answer(edit book: Book, call: Call) -> Answer fails Refusal {
   // A change is acknowledged if the book took it, and is refused if not.
   claim Book.apply.calls.size <= 1
   claim (succeeds and result is :changed(_)) == Book.apply returned _
-  claim if fails or call.action is :look_up { identical(book, old book) }
+  claim if call.action is :look_up or (fails and call.action is :change(_)) {
+    identical(book, old book)
+  }
+
+  // A report may have the fills worked out, but it changes nothing else.
+  claim if call.action is not :change(_) { book.is_as_it_was(old book) }
 
   // The acknowledgement says whether the order is firm.
   claim if succeeds and result is :changed(is_firm) {
@@ -119,6 +124,27 @@ fn answer(edit book: Book, call: Call) -> Answer fails Refusal {
     }
   }
 
+  // A report is the book's own, on the caller's orders, in the phase that the clock has just given.
+  claim before Book.list(_, start, phase) {
+    start == call.key and last Market.phase_at returned phase
+  }
+
+  claim before Book.fill(_, key, phase) { key == call.key and last Market.phase_at returned phase }
+  claim before Book.traded(_, broker, phase) {
+    broker == call.key.broker and last Market.phase_at returned phase
+  }
+
+  claim if succeeds {
+    match result {
+      :listed(page) => call.action is :list and Book.list returned page
+      :filled(fill) => call.action is :fill and Book.fill returned fill
+      :traded(traded) => call.action is :traded and Book.traded returned traded
+      :changed(_) | :found(_) | :refused(_) => call.action is :change(_) | :look_up
+    }
+  }
+
+  claim if fails :not_closed { last Market.phase_at returned phase and phase is not :closed }
+
   // Figures are published for each change that a book takes, and never otherwise.
   claim before Market.publish(symbol, _) { symbol == call.symbol and Book.apply returned _ }
   claim if succeeds and call.action is :change(_) {
@@ -132,7 +158,7 @@ fn answer(edit book: Book, call: Call) -> Answer fails Refusal {
 
   claim every Book.apply(_, _, _, _) failed refusal { fails given and given == refusal }
 
-  // Lack of memory never stops a cancel, an amendment or a look-up.
+  // Lack of memory never stops anything but a new order.
   claim if call.action is not :change(:enter(_)) { never fails :server_full }
 
   match call.action {

@@ -1,0 +1,236 @@
+// The rules for fills, in the ticket's terms, and the proof that a cutoff on each side keeps them.
+part of allocation
+
+// The better limit is ahead, and then the earlier order.
+pub spec fn is_ahead(one: Entry, other: Entry) -> Bool {
+  if one.order.side != other.order.side { return false }
+  if one.order.limit == other.order.limit { return one.time < other.time }
+  (one.order.limit > other.order.limit) == (one.order.side is :buy)
+}
+
+spec fn allows(order: Order, price: Int) -> Bool {
+  if order.side is :buy { price <= order.limit } else { price >= order.limit }
+}
+
+// An order gets what's left of the matched shares after those ahead of it, up to its quantity. So
+// its fill shows nothing of the other orders but the number of shares that stood ahead.
+pub spec fn fill_due(entry: Entry, entries: [Entry], opening: Indicative?) -> Int {
+  figures = opening else return 0
+  if not allows(entry.order, figures.price) { return 0 }
+  ahead = entries.sum(other => if is_ahead(other, entry) { other.order.quantity } else { 0 })
+  min(max(figures.matched - ahead, 0), entry.order.quantity)
+}
+
+// No order trades beyond its quantity or its limit.
+pub proof fn keeps_to_terms(entry: Entry, entries: [Entry], opening: Indicative?) {
+  claim 0 <= fill_due(entry, entries, opening) <= entry.order.quantity
+  claim if fill_due(entry, entries, opening) > 0 {
+    opening is some(figures)
+      and entry.order.demand(figures.price) + entry.order.supply(figures.price) > 0
+  }
+}
+
+// No order gets a share while one ahead of it on its side is left short.
+pub proof fn nobody_jumps_the_queue(
+  first: Entry,
+  later: Entry,
+  entries: [Entry],
+  opening: Indicative?,
+) {
+  require entries.has(first), is_ahead(first, later)
+  claim if fill_due(later, entries, opening) > 0 {
+    fill_due(first, entries, opening) == first.order.quantity
+  }
+
+  if entries.find(first) is some(at) {
+    sum_without(entries, at, other => if is_ahead(other, first) { other.order.quantity } else { 0 })
+    sum_without(entries, at, other => if is_ahead(other, later) { other.order.quantity } else { 0 })
+    sum_le(
+      entries.without(at),
+      other => if is_ahead(other, first) { other.order.quantity } else { 0 },
+      other => if is_ahead(other, later) { other.order.quantity } else { 0 },
+    )
+  }
+}
+
+pub spec fn Allocation.is_fair(self, entries: [Entry], opening: Indicative?) -> Bool {
+  (every entry in entries { @filled(entry) == fill_due(entry, entries, opening) })
+    and @total(entries, :buy) == (opening?.matched else 0)
+    and @total(entries, :sell) == (opening?.matched else 0)
+}
+
+pub spec fn Allocation.total(self, entries: [Entry], side: Side) -> Int {
+  entries.sum(entry => if entry.order.side == side { @filled(entry) } else { 0 })
+}
+
+pub spec fn agree(orders: Ledger, depth: Depth) -> Bool {
+  every price: Int {
+    depth.demand(price) == orders.demand(price) and depth.supply(price) == orders.supply(price)
+  }
+}
+
+spec fn allowing(entries: [Entry], side: Side, price: Int) -> Int {
+  entries.sum(entry => if entry.order.side == side and allows(entry.order, price) {
+    entry.order.quantity
+  } else {
+    0
+  })
+}
+
+spec fn before(entries: [Entry], side: Side, rank: Int, time: Int) -> Int {
+  entries.sum(entry => if stands_before(entry, side, rank, time) {
+    entry.order.quantity
+  } else {
+    0
+  })
+}
+
+spec fn stands_before(entry: Entry, side: Side, rank: Int, time: Int) -> Bool {
+  own = if side is :buy { max_price - entry.order.limit } else { entry.order.limit - 1 }
+  entry.order.side == side and (own < rank or (own == rank and entry.time < time))
+}
+
+// Whether the matched shares run out at just this cutoff.
+spec fn Cutoff.ends(self, entries: [Entry], side: Side, matched: Int) -> Bool {
+  (rank, time) = @place
+  if matched == 0 { return rank == 0 and time == 0 and @shares == 0 }
+  before(entries, side, rank, time) < matched <= before(entries, side, rank, time + 1)
+    and @shares == matched - before(entries, side, rank, time)
+}
+
+proof fn depth_shows(orders: Ledger, depth: Depth, side: Side, price: Int) {
+  require agree(orders, depth)
+  claim allowing(orders.entries(), side, price)
+    == if side is :buy { depth.demand(price) } else { depth.supply(price) }
+
+  ledger.sums_entries(orders, entry => entry.order.demand(price))
+  ledger.sums_entries(orders, entry => entry.order.supply(price))
+}
+
+proof fn splits_at_limit(entries: [Entry], end: Int, side: Side, rank: Int, time: Int) {
+  require ledger.have_own_times(entries, end), 0 <= rank <= max_price, -1 < time < 1 << 63
+  claim before(entries, side, rank, time)
+    == allowing(entries, side, limit_of(side, rank - 1))
+      + entries.sum(entry => queued_shares(entry, side, limit_of(side, rank), time))
+  claim if time == 0 {
+    before(entries, side, rank, time) == allowing(entries, side, limit_of(side, rank - 1))
+  }
+
+  claim if time >= end {
+    before(entries, side, rank, time) == allowing(entries, side, limit_of(side, rank))
+  }
+}
+
+proof fn cutoffs_are_fair(
+  allocation: Allocation,
+  entries: [Entry],
+  end: Int,
+  opening: Indicative?,
+) {
+  require ledger.have_own_times(entries, end)
+  require if opening is some(figures) {
+    0
+      < figures.matched
+      <= min(allowing(entries, :buy, figures.price), allowing(entries, :sell, figures.price))
+  }
+
+  require allocation.buy.ends(entries, :buy, opening?.matched else 0)
+  require allocation.sell.ends(entries, :sell, opening?.matched else 0)
+  claim allocation.is_fair(entries, opening)
+
+  if opening is some(figures) {
+    prove every at in 0..entries.size {
+      allocation.filled(entries[at]) == fill_due(entries[at], entries, opening)
+    } by {
+      gets_its_due(allocation, entries, end, figures, at)
+    }
+
+    adds_up(allocation, entries, end, figures.matched, :buy)
+    adds_up(allocation, entries, end, figures.matched, :sell)
+  } else {
+    prove every entry in entries { allocation.filled(entry) == 0 }
+  }
+}
+
+spec fn Allocation.cutoff(self, side: Side) -> Cutoff {
+  if side is :buy { @buy } else { @sell }
+}
+
+proof fn gets_its_due(
+  allocation: Allocation,
+  entries: [Entry],
+  end: Int,
+  figures: Indicative,
+  at: Int,
+) {
+  require ledger.have_own_times(entries, end), 0 <= at < entries.size
+  require 0 < figures.matched <= allowing(entries, entries[at].order.side, figures.price)
+  require allocation.cutoff(entries[at].order.side)
+    .ends(entries, entries[at].order.side, figures.matched)
+  claim allocation.filled(entries[at]) == fill_due(entries[at], entries, figures)
+
+  spec entry = entries[at]
+  spec side = entry.order.side
+  (rank, time) = place_of(entry)
+  (last_rank, last_time) = allocation.cutoff(side).place
+  prove entries.sum(other => if is_ahead(other, entry) { other.order.quantity } else { 0 })
+    == before(entries, side, rank, time)
+  stands_alone(entries, end, at)
+  before_grows(entries, side, rank, time + 1, last_rank, last_time)
+  before_grows(entries, side, last_rank, last_time + 1, rank, time)
+  prove if not allows(entry.order, figures.price) {
+    allowing(entries, side, figures.price) <= before(entries, side, rank, time)
+  }
+}
+
+proof fn before_grows(
+  entries: [Entry],
+  side: Side,
+  rank: Int,
+  time: Int,
+  later_rank: Int,
+  later_time: Int,
+) {
+  claim if rank < later_rank or (rank == later_rank and time <= later_time) {
+    before(entries, side, rank, time) <= before(entries, side, later_rank, later_time)
+  }
+}
+
+proof fn stands_alone(entries: [Entry], end: Int, at: Int) {
+  require ledger.have_own_times(entries, end), 0 <= at < entries.size
+  claim before(entries, entries[at].order.side, place_of(entries[at]).0, entries[at].time + 1)
+    == before(entries, entries[at].order.side, place_of(entries[at]).0, entries[at].time)
+      + entries[at].order.quantity
+
+  spec side = entries[at].order.side
+  (rank, time) = place_of(entries[at])
+  sum_differs_at(
+    entries,
+    at,
+    entry => if stands_before(entry, side, rank, time + 1) { entry.order.quantity } else { 0 },
+    entry => if stands_before(entry, side, rank, time) { entry.order.quantity } else { 0 },
+  )
+}
+
+proof fn adds_up(allocation: Allocation, entries: [Entry], end: Int, matched: Int, side: Side) {
+  require ledger.have_own_times(entries, end), matched > 0
+  require allocation.cutoff(side).ends(entries, side, matched)
+  claim allocation.total(entries, side) == matched
+
+  (rank, time) = allocation.cutoff(side).place
+  if entries.find_where(entry => entry.order.side == side and place_of(entry) == (rank, time))
+      is some(at) {
+    sum_differs_at(
+      entries,
+      at,
+      entry => if entry.order.side == side { allocation.filled(entry) } else { 0 },
+      entry => if stands_before(entry, side, rank, time) { entry.order.quantity } else { 0 },
+    )
+  } else {
+    prove before(entries, side, rank, time) == before(entries, side, rank, time + 1)
+  }
+}
+
+proof fn allowing_is_positive(entries: [Entry], side: Side, price: Int) {
+  claim allowing(entries, side, price) >= 0
+}
