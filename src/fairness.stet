@@ -41,16 +41,6 @@ pub proof fn nobody_jumps_the_queue(
   claim if fill_due(later, entries, opening) > 0 {
     fill_due(first, entries, opening) == first.order.quantity
   }
-
-  if entries.find(first) is some(at) {
-    sum_without(entries, at, other => if is_ahead(other, first) { other.order.quantity } else { 0 })
-    sum_without(entries, at, other => if is_ahead(other, later) { other.order.quantity } else { 0 })
-    sum_le(
-      entries.without(at),
-      other => if is_ahead(other, first) { other.order.quantity } else { 0 },
-      other => if is_ahead(other, later) { other.order.quantity } else { 0 },
-    )
-  }
 }
 
 pub spec fn Allocation.is_fair(self, entries: [Entry], opening: Indicative?) -> Bool {
@@ -147,8 +137,6 @@ proof fn cutoffs_are_fair(
 
     adds_up(allocation, entries, end, figures.matched, :buy)
     adds_up(allocation, entries, end, figures.matched, :sell)
-  } else {
-    prove every entry in entries { allocation.filled(entry) == 0 }
   }
 }
 
@@ -177,10 +165,6 @@ proof fn gets_its_due(
     == before(entries, side, rank, time)
   stands_alone(entries, end, at)
   before_grows(entries, side, rank, time + 1, last_rank, last_time)
-  before_grows(entries, side, last_rank, last_time + 1, rank, time)
-  prove if not allows(entry.order, figures.price) {
-    allowing(entries, side, figures.price) <= before(entries, side, rank, time)
-  }
 }
 
 proof fn before_grows(
@@ -201,34 +185,12 @@ proof fn stands_alone(entries: [Entry], end: Int, at: Int) {
   claim before(entries, entries[at].order.side, place_of(entries[at]).0, entries[at].time + 1)
     == before(entries, entries[at].order.side, place_of(entries[at]).0, entries[at].time)
       + entries[at].order.quantity
-
-  spec side = entries[at].order.side
-  (rank, time) = place_of(entries[at])
-  sum_differs_at(
-    entries,
-    at,
-    entry => if stands_before(entry, side, rank, time + 1) { entry.order.quantity } else { 0 },
-    entry => if stands_before(entry, side, rank, time) { entry.order.quantity } else { 0 },
-  )
 }
 
 proof fn adds_up(allocation: Allocation, entries: [Entry], end: Int, matched: Int, side: Side) {
   require ledger.have_own_times(entries, end), matched > 0
   require allocation.cutoff(side).ends(entries, side, matched)
   claim allocation.total(entries, side) == matched
-
-  (rank, time) = allocation.cutoff(side).place
-  if entries.find_where(entry => entry.order.side == side and place_of(entry) == (rank, time))
-      is some(at) {
-    sum_differs_at(
-      entries,
-      at,
-      entry => if entry.order.side == side { allocation.filled(entry) } else { 0 },
-      entry => if stands_before(entry, side, rank, time) { entry.order.quantity } else { 0 },
-    )
-  } else {
-    prove before(entries, side, rank, time) == before(entries, side, rank, time + 1)
-  }
 }
 
 proof fn allowing_is_positive(entries: [Entry], side: Side, price: Int) {

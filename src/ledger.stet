@@ -241,8 +241,6 @@ pub proof fn holds_entries_of(ledger: Ledger, broker: Str) {
 
 pub proof fn holds_entry(ledger: Ledger, key: OrderKey) {
   claim if ledger.entry(key) is some(entry) { ledger.entries().has(entry) }
-
-  holds_entries_of(ledger, key.broker)
 }
 
 pub spec fn have_own_times(entries: [Entry], end: Int) -> Bool {
@@ -272,11 +270,4 @@ proof fn two_times_differ(ledger: Ledger, i: Int, j: Int) {
 
   time = ledger.entries()[i].time
   sums_entries(ledger, entry => if entry.time == time { 1 } else { 0 })
-  counts_both(ledger.entries(), time, i, j)
-}
-
-proof fn counts_both(entries: [Entry], time: Int, i: Int, j: Int) {
-  require 0 <= i < entries.size, 0 <= j < entries.size, entries[i].time == time
-  claim entries.sum(entry => if entry.time == time { 1 } else { 0 })
-    >= if i != j and entries[j].time == time { 2 } else { 1 }
 }

@@ -131,8 +131,6 @@ pub fn Book.list(edit self, start: OrderKey, phase: Phase) -> Page {
 
   prove every key: OrderKey {
     if @orders.entry(key) is some(entry) { @orders.entries().has(entry) }
-  } by {
-    ledger.holds_entry(@orders, key)
   }
 
   allocation = @allocation_in(phase)
