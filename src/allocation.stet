@@ -18,20 +18,21 @@ pub type Allocation { buy: Cutoff, sell: Cutoff }
 
 pub fn Allocation.new(orders: Ledger, depth: Depth, opening: Indicative?) -> Allocation {
   proved require agree(orders, depth)
-  proved require opening is none
-    or (opening is some(figures)
-      and 0 < figures.matched <= min(depth.demand(figures.price), depth.supply(figures.price)))
+  proved require if opening is some(figures) {
+    0 < figures.matched <= min(depth.demand(figures.price), depth.supply(figures.price))
+  }
+
   claim result.is_fair(orders.entries(), opening)
 
   matched = opening?.matched else 0
+  proof depth_shows(orders, depth, :buy, opening?.price else 1)
+  proof depth_shows(orders, depth, :sell, opening?.price else 1)
   allocation = Allocation {
     buy: find_cutoff(orders, depth, :buy, matched),
     sell: find_cutoff(orders, depth, :sell, matched),
   }
 
   proof ledger.times_differ(orders)
-  proof depth_shows(orders, depth, :buy, opening?.price else 0)
-  proof depth_shows(orders, depth, :sell, opening?.price else 0)
   proof cutoffs_are_fair(allocation, orders.entries(), orders.next_time, opening)
   allocation
 }
@@ -56,54 +57,24 @@ fn limit_of(side: Side, rank: Int) -> Int {
 
 // One binary search finds the last order's limit, and another finds its time.
 fn find_cutoff(orders: Ledger, depth: Depth, side: Side, matched: Int) -> Cutoff {
-  proved require agree(orders, depth), matched >= 0
-  claim if matched == 0
-      or (any price in 1..max_price + 1 { matched <= allowing(orders.entries(), side, price) }) {
-    result.ends(orders.entries(), side, matched)
-  }
+  proved require agree(orders, depth), can_trade(orders.entries(), side, matched)
+  claim result.ends(orders.entries(), side, matched)
 
   rank = max_price.partition_point(rank => depth.shares_for(side, limit_of(side, rank)) < matched)
   limit = limit_of(side, rank)
   left = matched - depth.shares_for(side, limit_of(side, rank - 1))
   time = orders.next_time.partition_point(time => queued(orders, side, limit, time + 1) < left)
+
   proof ledger.times_differ(orders)
   proof depth_shows(orders, depth, side, limit)
   proof depth_shows(orders, depth, side, limit_of(side, rank - 1))
-  proof splits_at_limit(orders.entries(), orders.next_time, side, rank, time)
-  proof splits_at_limit(
-    orders.entries(),
-    orders.next_time,
-    side,
-    rank,
-    min(time + 1, orders.next_time),
-  )
-  prove matched == 0 or rank == max_price or time < orders.next_time
-  prove every price in 1..max_price + 1 {
-    allowing(orders.entries(), side, price)
-      <= allowing(orders.entries(), side, limit_of(side, max_price - 1))
-  }
-
-  proof splits_at_limit(orders.entries(), orders.next_time, side, rank, 0)
-  prove if rank == 0 { allowing(orders.entries(), side, limit_of(side, -1)) == 0 }
-  prove if matched == 0 { rank == 0 } by {
-    allowing_is_positive(orders.entries(), side, limit_of(side, rank - 1))
-  }
-
-  prove if matched == 0 { left == 0 }
-  prove if matched == 0 { time == 0 } by {
-    before_grows(orders.entries(), side, rank, 0, rank, time)
-  }
-
-  prove if matched > 0 and rank < max_price {
-    matched <= before(orders.entries(), side, rank, time + 1)
-  }
-
+  proof searches_meet(orders.entries(), orders.next_time, side, matched, rank, time)
   Cutoff { place: (rank, time), shares: left - queued(orders, side, limit, time) }
 }
 
 // The shares at just this limit whose orders came before `time`.
 fn queued(orders: Ledger, side: Side, limit: Int, time: Int) -> Int {
-  claim result == orders.entries().sum(entry => queued_shares(entry, side, limit, time))
+  claim result == queued_in(orders.entries(), side, limit, time)
 
   proof ledger.sums_entries(orders, entry => queued_shares(entry, side, limit, time))
   orders.add_up(entry => queued_shares(entry, side, limit, time))

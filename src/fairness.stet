@@ -43,6 +43,7 @@ pub proof fn nobody_jumps_the_queue(
   }
 }
 
+// Whether every order gets its due, and each side's fills add up to the matched shares.
 pub spec fn Allocation.is_fair(self, entries: [Entry], opening: Indicative?) -> Bool {
   (every entry in entries { @filled(entry) == fill_due(entry, entries, opening) })
     and @total(entries, :buy) == (opening?.matched else 0)
@@ -59,6 +60,7 @@ pub spec fn agree(orders: Ledger, depth: Depth) -> Bool {
   }
 }
 
+// The shares on a side whose limits allow a price.
 spec fn allowing(entries: [Entry], side: Side, price: Int) -> Int {
   entries.sum(entry => if entry.order.side == side and allows(entry.order, price) {
     entry.order.quantity
@@ -67,6 +69,21 @@ spec fn allowing(entries: [Entry], side: Side, price: Int) -> Int {
   })
 }
 
+spec fn can_trade(entries: [Entry], side: Side, shares: Int) -> Bool {
+  shares == 0 or any price in 1..max_price + 1 { 0 < shares <= allowing(entries, side, price) }
+}
+
+spec fn queued_in(entries: [Entry], side: Side, limit: Int, time: Int) -> Int {
+  entries.sum(
+    entry => if entry.order.side == side and entry.order.limit == limit and entry.time < time {
+      entry.order.quantity
+    } else {
+      0
+    }
+  )
+}
+
+// The shares on a side that stand before a place.
 spec fn before(entries: [Entry], side: Side, rank: Int, time: Int) -> Int {
   entries.sum(entry => if stands_before(entry, side, rank, time) {
     entry.order.quantity
@@ -98,16 +115,44 @@ proof fn depth_shows(orders: Ledger, depth: Depth, side: Side, price: Int) {
 }
 
 proof fn splits_at_limit(entries: [Entry], end: Int, side: Side, rank: Int, time: Int) {
-  require ledger.have_own_times(entries, end), 0 <= rank <= max_price, -1 < time < 1 << 63
+  require ledger.have_own_times(entries, end), 0 <= rank <= max_price
   claim before(entries, side, rank, time)
     == allowing(entries, side, limit_of(side, rank - 1))
-      + entries.sum(entry => queued_shares(entry, side, limit_of(side, rank), time))
+      + queued_in(entries, side, limit_of(side, rank), time)
   claim if time == 0 {
     before(entries, side, rank, time) == allowing(entries, side, limit_of(side, rank - 1))
   }
 
   claim if time >= end {
     before(entries, side, rank, time) == allowing(entries, side, limit_of(side, rank))
+  }
+}
+
+// What's required here is where the two searches of `find_cutoff` stop.
+proof fn searches_meet(entries: [Entry], end: Int, side: Side, matched: Int, rank: Int, time: Int) {
+  require ledger.have_own_times(entries, end), can_trade(entries, side, matched)
+  require 0 <= rank <= max_price, 0 <= time <= end
+
+  spec limit = limit_of(side, rank)
+  spec left = matched - allowing(entries, side, limit_of(side, rank - 1))
+
+  require rank == 0 or left > 0, rank == max_price or allowing(entries, side, limit) >= matched
+  require time == 0 or queued_in(entries, side, limit, time) < left
+  require time == end or queued_in(entries, side, limit, time + 1) >= left
+
+  claim left - queued_in(entries, side, limit, time) == matched - before(entries, side, rank, time)
+  claim if matched == 0 {
+    rank == 0 and time == 0 and before(entries, side, rank, time) == 0
+  } else {
+    before(entries, side, rank, time) < matched <= before(entries, side, rank, time + 1)
+  }
+
+  splits_at_limit(entries, end, side, rank, time)
+  splits_at_limit(entries, end, side, rank, time + 1)
+  prove allowing(entries, side, limit_of(side, -1)) == 0
+  prove left <= matched and queued_in(entries, side, limit, time) >= 0
+  prove every price in 1..max_price + 1 {
+    allowing(entries, side, price) <= allowing(entries, side, limit_of(side, max_price - 1))
   }
 }
 
@@ -191,8 +236,4 @@ proof fn adds_up(allocation: Allocation, entries: [Entry], end: Int, matched: In
   require ledger.have_own_times(entries, end), matched > 0
   require allocation.cutoff(side).ends(entries, side, matched)
   claim allocation.total(entries, side) == matched
-}
-
-proof fn allowing_is_positive(entries: [Entry], side: Side, price: Int) {
-  claim allowing(entries, side, price) >= 0
 }

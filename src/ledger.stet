@@ -1,5 +1,7 @@
 // A book's live orders. Each broker's are kept apart, so that going through them takes no longer
 // for all that the others have.
+part ledger_lemmas
+
 import ./order { Order, OrderKey }
 
 // An order, and when it took its place, counted in the orders and amendments before that.
@@ -222,52 +224,4 @@ fn remove_and_trim<V>(edit map: Map<Text, V>, edit peak: Size, key: Str) {
   if map.size > peak / 2 { return }
   map.shrink_to_fit()
   peak = map.size
-}
-
-pub proof fn sums_entries(ledger: Ledger, f: fn(Entry) -> Int) {
-  claim ledger.sum(f) == ledger.entries().sum(f)
-
-  sums_accounts(ledger.accounts.values(), f)
-}
-
-proof fn sums_accounts(accounts: [Account], f: fn(Entry) -> Int) {
-  claim accounts.sum(account => account.orders.values().sum(f))
-    == accounts.flat_map(account => account.orders.values()).sum(f)
-}
-
-pub proof fn holds_entries_of(ledger: Ledger, broker: Str) {
-  claim every entry in ledger.entries_of(broker) { ledger.entries().has(entry) }
-}
-
-pub proof fn holds_entry(ledger: Ledger, key: OrderKey) {
-  claim if ledger.entry(key) is some(entry) { ledger.entries().has(entry) }
-}
-
-pub spec fn have_own_times(entries: [Entry], end: Int) -> Bool {
-  every i in 0..entries.size {
-    0 <= entries[i].time < end
-      and every j in 0..entries.size { i == j or entries[i].time != entries[j].time }
-  }
-}
-
-pub proof fn times_differ(ledger: Ledger) {
-  claim have_own_times(ledger.entries(), ledger.next_time)
-
-  spec entries = ledger.entries()
-  prove every i in 0..entries.size {
-    every j in 0..entries.size {
-      0 <= entries[i].time < ledger.next_time and (i == j or entries[i].time != entries[j].time)
-    }
-  } by {
-    two_times_differ(ledger, i, j)
-  }
-}
-
-proof fn two_times_differ(ledger: Ledger, i: Int, j: Int) {
-  require 0 <= i < ledger.entries().size, 0 <= j < ledger.entries().size
-  claim 0 <= ledger.entries()[i].time < ledger.next_time
-  claim i == j or ledger.entries()[i].time != ledger.entries()[j].time
-
-  time = ledger.entries()[i].time
-  sums_entries(ledger, entry => if entry.time == time { 1 } else { 0 })
 }

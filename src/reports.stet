@@ -65,24 +65,8 @@ fn Book.total_filled(self, allocation: Allocation, broker: Str, side: Side) -> I
   })
 }
 
-// The shares that one of this book's orders is due at the close.
-pub spec fn Book.fill_due(self, entry: Entry) -> Int {
-  allocation.fill_due(entry, @orders.entries(), @indicative)
-}
-
-spec fn Book.total_due(self, entries: [Entry], side: Side) -> Int {
-  entries.sum(entry => if entry.order.side == side { @fill_due(entry) } else { 0 })
-}
-
-// Whether nothing has changed, except that the fills may have been worked out.
-pub spec fn Book.is_as_it_was(self, before: Book) -> Bool {
-  identical(@orders, before.orders)
-    and identical(@depth, before.depth)
-    and @indicative == before.indicative
-    and @reference == before.reference
-}
-
-// Every fill comes from here, so there's none before the close.
+// Every fill comes from here, so there's none before the close. A closed book can't change, so the
+// work is only done once.
 fn Book.allocation_in(edit self, phase: Phase) -> Allocation? {
   claim @is_as_it_was(old self)
   claim (result is not none) == (phase is :closed)
@@ -141,4 +125,21 @@ pub fn Book.list(edit self, start: OrderKey, phase: Phase) -> Page {
   })
 
   Page { items, more }
+}
+
+// The shares that one of this book's orders is due at the close.
+pub spec fn Book.fill_due(self, entry: Entry) -> Int {
+  allocation.fill_due(entry, @orders.entries(), @indicative)
+}
+
+spec fn Book.total_due(self, entries: [Entry], side: Side) -> Int {
+  entries.sum(entry => if entry.order.side == side { @fill_due(entry) } else { 0 })
+}
+
+// Whether nothing has changed, except that the fills may have been worked out.
+pub spec fn Book.is_as_it_was(self, before: Book) -> Bool {
+  identical(@orders, before.orders)
+    and identical(@depth, before.depth)
+    and @indicative == before.indicative
+    and @reference == before.reference
 }
