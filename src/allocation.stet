@@ -66,7 +66,6 @@ fn find_cutoff(orders: Ledger, depth: Depth, side: Side, matched: Int) -> Cutoff
   time = orders.next_time.partition_point(time => queued(orders, side, limit, time + 1) < left)
 
   proof ledger.times_differ(orders)
-  proof depth_shows(orders, depth, side, limit)
   proof depth_shows(orders, depth, side, limit_of(side, rank - 1))
   proof searches_meet(orders.entries(), orders.next_time, side, matched, rank, time)
   Cutoff { place: (rank, time), shares: left - queued(orders, side, limit, time) }

@@ -149,11 +149,6 @@ proof fn searches_meet(entries: [Entry], end: Int, side: Side, matched: Int, ran
 
   splits_at_limit(entries, end, side, rank, time)
   splits_at_limit(entries, end, side, rank, time + 1)
-  prove allowing(entries, side, limit_of(side, -1)) == 0
-  prove left <= matched and queued_in(entries, side, limit, time) >= 0
-  prove every price in 1..max_price + 1 {
-    allowing(entries, side, price) <= allowing(entries, side, limit_of(side, max_price - 1))
-  }
 }
 
 proof fn cutoffs_are_fair(
