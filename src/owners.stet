@@ -143,6 +143,11 @@ fn answer(edit book: Book, call: Call) -> Answer fails Refusal {
     }
   }
 
+  // It's only refused if the book refuses it, and as not closed only before the close.
+  claim if fails and call.action is :list | :fill | :traded {
+    Book.fill failed _ or Book.traded failed _
+  }
+
   claim if fails :not_closed { last Market.phase_at returned phase and phase is not :closed }
 
   // Figures are published for each change that a book takes, and never otherwise.
