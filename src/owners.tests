@@ -70,8 +70,8 @@ fn bytes_held_after(waves: [Wave]) -> Int {
   }
 }
 
-// A slot in a book's two maps takes 160 bytes. They grow by doubling and are trimmed once half of
-// the orders have gone, so an order can have four slots, and its price level besides.
+// This allows 160 bytes for a slot in a book's maps. They grow by doubling and are trimmed once
+// half of their entries have gone, so an order can have four slots, and its price level besides.
 const most_bytes_per_order = 4 * 160 + 48
 
 // The last wave cancels the orders of the first brokers, which may be all of them.

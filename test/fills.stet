@@ -36,7 +36,8 @@ fn main() {
 
 // Buys and sells take turns, and their limits overlap.
 fn crossing_order(id: Int) -> Text {
-  "NEW ACME {id} {if id % 2 == 0 { "BUY" } else { "SELL" }} {1 + id % 97} {price_text(9995 + id % 11)}\n"
+  side = if id % 2 == 0 { "BUY" } else { "SELL" }
+  "NEW ACME {id} {side} {1 + id % 97} {price_text(9995 + id % 11)}\n"
 }
 
 // The brokers all enter orders at once, until one is refused or each has 10,000. Returns the
