@@ -1,12 +1,16 @@
 # Notes
 
 ## Open questions
-None.
+- Should CANCELALL be let off the window's rules? Its ticket says that brokers can send it until the
+  close, and names neither the imbalance nor firm orders. Rules 2 and 7 outrank it, so in the window
+  it's refused whole if it would break either. A broker with a firm order then has to cancel its
+  other orders one by one, since taking only those would break rule 12.
 
 ## Rules that must always hold
 1. The indicative price matches the most shares. Ties go to the smaller imbalance, and then to the
    price nearest the reference.
 2. During the random window, an accepted cancel or amendment never increases the absolute imbalance.
+   A CANCELALL counts as one cancel, here and below.
 3. The auction closes inside the configured window, nobody learns the moment beforehand, and no book
    changes after it.
 4. Each order message gets exactly one acknowledgement or one refusal, in the order that its
@@ -21,6 +25,9 @@ None.
    quantity or its limit.
 10. No order gets a share while one ahead of it on its side is left short.
 11. Nobody is told a fill before the close, or another broker's fill, and a fill never changes.
+12. An acknowledged CANCELALL leaves its broker with no order for that symbol. It's one change, which
+    nobody sees half done and the close can't fall inside.
+13. A CANCELALL never touches another broker's orders or their places, or another symbol.
 
 ## Other rules
 - Every whole cent can be the indicative price, even if no order names it. So a bid at 10.10 and an
@@ -42,18 +49,20 @@ None.
   reopen an auction or draw its closing moment again.
 - A firm order's AMEND or CANCEL gets `firm-order` even if it would narrow the imbalance or change
   nothing. `closed` and `unknown-order` come before that, as does any fault in the line itself.
+- A CANCELALL gets `firm-order` if any of its orders is firm. That comes after `closed`, and before
+  `widens-imbalance`.
 - When memory runs low, a new order is refused with `server-full`, before any other check of its
   book. Room is kept for the live orders, so they can all still be amended, looked up and canceled.
-  A full server also answers every FILL, TRADED and LIST.
+  A full server also answers every CANCELALL, FILL, TRADED and LIST.
 - A watcher that's behind on several symbols gets their updates in the order that they're listed.
 - A connection is closed if it stops partway through a line for 60 seconds, or leaves the server
   unable to send for that long.
 - A broker with several tokens counts once, and has one share of the connections.
 - A refused login is logged with the address that it came from, and without the line. One that's
   over its broker's share is also logged with the broker's name, and doesn't count as a bad token.
-- Any other refusal is logged with its line only if that's a NEW, AMEND, CANCEL, ORDER, FILL, TRADED
-  or LIST within the length limit, and then only up to the first `LOGIN` in it, even one that's part
-  of an id.
+- Any other refusal is logged with its line only if that's a NEW, AMEND, CANCEL, CANCELALL, ORDER,
+  FILL, TRADED or LIST within the length limit, and then only up to the first `LOGIN` in it, even
+  one that's part of an id.
 - One closing moment is drawn for all symbols. It's logged only once it has passed.
 - A message is judged at the moment that its book takes it up, and not when it was sent.
 - If the machine's clock is set back, the auction doesn't return to an earlier phase.
