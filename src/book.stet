@@ -1,5 +1,5 @@
 // One symbol's pre-open book, and the rules for changing it.
-part privacy, reports
+part privacy, reports, withdrawal
 
 import ./allocation { Allocation }
 import ./depth { Depth, Indicative }
@@ -171,8 +171,7 @@ pub fn Book.apply(edit self, key: OrderKey, change: Change, phase: Phase) fails 
     if change is :enter(_) {
       is_firm = (indicative?.imbalance else 0).abs() > @left_over()
     } else {
-      left_over = @left_over_in(depth, indicative)
-      if left_over > @left_over() { fail :widens_imbalance(@left_over(), left_over) }
+      @refuse_if_wider(depth, indicative)
     }
   }
 
@@ -202,6 +201,12 @@ fn Book.order_after(self, key: OrderKey, change: Change) -> Order? fails Refusal
     }
     :cancel => if @order(key) is none { fail :unknown_order } else { none }
   }
+}
+
+// The window's rule, for a change that would leave this depth and these figures.
+fn Book.refuse_if_wider(self, depth: Depth, indicative: Indicative?) fails Refusal {
+  left_over = @left_over_in(depth, indicative)
+  if left_over > @left_over() { fail :widens_imbalance(@left_over(), left_over) }
 }
 
 // Returns the absolute imbalance that a change is judged by, given the depth and the figures that

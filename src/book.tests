@@ -108,6 +108,68 @@ test "in the window, an amendment may make the first match only if it leaves not
   book.apply(bob("offer"), :amend(100, 1000), :random_window)
 }
 
+test "canceling all takes a broker's orders on both sides, and frees their ids" {
+  var book = crossed_book()
+  book.apply(ann("offer"), sell(30, 995), :pre_open)
+  book.apply(bob("bid"), buy(40, 1000), :pre_open)
+  expect book.cancel_all("ann", :pre_open) == 2
+  expect book.indicative == Indicative { price: 1000, matched: 40, imbalance: -20 }
+  expect book.order_count() == 2
+  expect book.cancel_all("ann", :pre_open) == 0
+  book.apply(ann("bid"), buy(1, 1000), :pre_open)
+}
+
+test "canceling all leaves no empty levels behind" {
+  var book = crossed_book()
+  for price in 990..1010 {
+    book.apply(OrderKey { broker: "cat", id: "{price}" }, buy(1, price), :pre_open)
+  }
+
+  expect book.cancel_all("cat", :pre_open) == 20
+  expect book.depth == crossed_book().depth
+}
+
+test "a closed book won't cancel all, even for a broker with no orders" {
+  var book = crossed_book()
+  expect book.cancel_all(each("ann", "cat"), :closed) fails :closed
+}
+
+test "in the window, canceling all is judged by what it leaves, and not order by order" {
+  var book = crossed_book()
+  cat = OrderKey { broker: "cat", id: "offer" }
+  book.apply(cat, sell(500, 1000), :pre_open)
+  book.apply(OrderKey { ..cat, id: "bid" }, buy(500, 1000), :pre_open)
+  for id in ["offer", "bid"] {
+    expect book.apply(OrderKey { ..cat, id }, :cancel, :random_window) fails :widens_imbalance(
+      40,
+      _,
+    )
+  }
+
+  expect book.cancel_all("cat", :random_window) == 2
+  expect book.indicative == crossed_book().indicative
+}
+
+// Bob's offer of 80 could go alone, but without both there's no match until Ann offers a share.
+test "in the window, canceling all can't widen the imbalance, even by taking the last match" {
+  var book = crossed_book()
+  book.apply(bob("more"), sell(80, 1000), :pre_open)
+  before = copy book
+  expect book.cancel_all("bob", :random_window) fails :widens_imbalance(40, 100)
+  expect book == before
+
+  book.apply(ann("offer"), sell(1, 1000), :pre_open)
+  expect book.cancel_all("bob", :random_window) fails :widens_imbalance(41, 99)
+}
+
+test "a broker with a firm order can't cancel all, even if that would narrow the imbalance" {
+  var book = crossed_book()
+  book.apply(ann("firm"), buy(500, 1000), :random_window)
+  before = copy book
+  expect book.cancel_all("ann", :random_window) fails :firm_order
+  expect book == before
+}
+
 fn change_for(move: model.Move) -> Change {
   match move {
     :buy(shares, limit) => buy(shares, limit)

@@ -7,6 +7,8 @@ pub data Indicative { price: Price, matched: Int, imbalance: Int }
 
 data Level { price: Price, bid: Size = 0, offered: Size = 0 }
 
+fn Level.is_empty(self) -> Bool { @bid == 0 and @offered == 0 }
+
 pub type Depth { levels: List<Level> = [] }
   claim every i in 0..@levels.size {
     every j in i + 1..@levels.size { @levels[i].price < @levels[j].price }
@@ -40,6 +42,12 @@ pub fn Depth.add(edit self, side: Side, limit: Price, shares: Int) {
       == (old self).supply(price) + if side is :sell and limit <= price { shares } else { 0 }
   }
 
+  at = @add_to_level(side, limit, shares)
+  if @levels[at].is_empty() { _ = @levels.remove(at) }
+}
+
+// The same, but the level stays even if it's left empty. Returns its position.
+pub fn Depth.add_to_level(edit self, side: Side, limit: Price, shares: Int) -> Size {
   at = @levels.partition_point(level => level.price < limit)
   if at == @levels.size or @levels[at].price != limit { @levels.insert(at, Level { price: limit }) }
   match side {
@@ -47,7 +55,13 @@ pub fn Depth.add(edit self, side: Side, limit: Price, shares: Int) {
     :sell => @levels[at].offered += shares
   }
 
-  if @levels[at].bid == 0 and @levels[at].offered == 0 { _ = @levels.remove(at) }
+  at
+}
+
+// Removes the levels that have no shares, and gives their memory back.
+pub fn Depth.drop_empty_levels(edit self) {
+  @levels.retain(level => not level.is_empty())
+  @levels.shrink_to_fit()
 }
 
 // Returns the shares on one side whose limits allow this price.

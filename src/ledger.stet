@@ -64,6 +64,12 @@ pub spec fn Ledger.entries_of(self, broker: Str) -> [Entry] {
 
 pub fn Ledger.get(self, key: OrderKey) -> Order? { @entry(key)?.order }
 
+// A broker's live orders, by id, if it has any.
+pub fn Ledger.orders_of(self, broker: Str) -> read Map<Text, Entry>? {
+  account = try @accounts.get(broker)
+  account.orders
+}
+
 // The number of live orders that a broker has.
 pub fn Ledger.count(self, broker: Str) -> Size {
   account = @accounts.get(broker) else return 0
@@ -214,6 +220,11 @@ pub fn Ledger.remove(edit self, key: OrderKey) {
   }
 
   @size -= 1
+}
+
+pub fn Ledger.remove_all(edit self, broker: Str) {
+  @size -= @count(broker)
+  remove_and_trim(edit @accounts, edit @peak_accounts, broker)
 }
 
 // A map keeps the room of what's removed from it, which nothing else could then use. Waiting until
