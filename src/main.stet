@@ -17,6 +17,7 @@ import ./talk
 
 // owners.answer is the only way to change a book or its published figures.
 claim never uses book.Book.apply except [owners.answer]
+claim never uses book.Book.cancel_all except [owners.answer]
 claim never uses Market.publish except [owners.answer]
 
 // talk.refuse logs each refusal, and is the only way to word one after LOGIN.

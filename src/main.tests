@@ -166,6 +166,7 @@ table Opening | line: Str {
   new         | "NEW ACME x BUY 1 1.00"
   amend       | "AMEND ACME x 1 1.00"
   cancel      | "CANCEL ACME x"
+  cancel_all  | "CANCELALL ACME"
   order       | "ORDER ACME x"
   list        | "LIST ACME x"
   fill        | "FILL ACME x"
@@ -1045,5 +1046,104 @@ test "a fill that races the close is refused or final, and agrees with the figur
     expect published("bob", "ACME").contains(" matched={matched} ")
     expect replies("bob", ["FILL ACME s"])
       == ["OK FILL ACME s SELL filled={matched} left={100 - matched} price=10.00"]
+  })
+}
+
+test "CANCELALL takes both sides in one update, and leaves other brokers and symbols alone"
+    with scenarios {
+  with_three_brokers(_ => {
+    expect_accepted("ann", [
+      "NEW ACME b1 BUY 100 10.00",
+      "NEW ACME s1 SELL 30 9.95",
+      "NEW BOLT b1 BUY 10 2.50",
+    ])
+    expect_accepted("bob", ["NEW ACME b1 BUY 40 10.00", "NEW ACME s1 SELL 50 10.00"])
+    expect replies("cat", ["WATCH ACME"])
+      == ["OK WATCH ACME", "INDICATIVE ACME phase=pre-open price=10.00 matched=80 imbalance=60"]
+
+    expect send("ann", "CANCELALL ACME\n") == "OK CANCELALL ACME canceled=2\n"
+    expect send("cat", "")
+      == "INDICATIVE ACME phase=pre-open price=10.00 matched=40 imbalance=-10\n"
+    expect replies("ann", ["LIST ACME", "ORDER BOLT b1"])
+      == ["OK LIST ACME count=0 more=0", "OK ORDER BOLT b1 BUY 10 2.50"]
+    expect replies("bob", ["LIST ACME"])
+      == ["OK LIST ACME count=2 more=0", "ITEM ACME b1 BUY 40 10.00", "ITEM ACME s1 SELL 50 10.00"]
+  })
+}
+
+test "CANCELALL with no orders is acknowledged, and watchers are sent nothing" with scenarios {
+  with_three_brokers(window_start => {
+    expect_accepted("bob", ["NEW ACME b1 BUY 40 10.00"])
+    if each(false, true) { wait(window_start - server_time()) }
+    _ = replies("cat", ["WATCH ACME"])
+    expect send("ann", "CANCELALL ACME\n") == "OK CANCELALL ACME canceled=0\n"
+    expect send("cat", "") == ""
+  })
+}
+
+test "CANCELALL takes another connection's orders, and an id that's used again goes last"
+    with scenarios {
+  with_three_brokers(window_start => {
+    for broker in ["ann", "bob"] { expect_accepted(broker, ["NEW ACME b1 BUY 100 10.00"]) }
+    expect_accepted("cat", ["NEW ACME s1 SELL 150 10.00"])
+    log_in("ann-2", "ann")
+    expect send("ann-2", "CANCELALL ACME\n") == "OK CANCELALL ACME canceled=1\n"
+    expect_accepted("ann", ["NEW ACME b1 BUY 100 10.00"])
+    wait_for_the_close(window_start)
+
+    expect send("bob", "FILL ACME b1\n") == "OK FILL ACME b1 BUY filled=100 left=0 price=10.00\n"
+    expect send("ann", "FILL ACME b1\n") == "OK FILL ACME b1 BUY filled=50 left=50 price=10.00\n"
+  })
+}
+
+test "in the window, CANCELALL takes orders that wouldn't trade" with scenarios {
+  with_three_brokers(window_start => {
+    expect_accepted("bob", ["NEW ACME b1 BUY 100 10.00"])
+    expect_accepted("cat", ["NEW ACME s1 SELL 60 10.00"])
+    expect_accepted("ann", ["NEW ACME b1 BUY 10 9.00", "NEW ACME s1 SELL 10 11.00"])
+    wait(window_start - server_time())
+    expect send("ann", "CANCELALL ACME\n") == "OK CANCELALL ACME canceled=2\n"
+
+    wait_for_the_close(window_start)
+    expect published("ann", "ACME") == "price=10.00 matched=60 imbalance=40"
+  })
+}
+
+fn expect_logged_refusal(connection: Str, line: Str, code: Str) {
+  since = checkpoint()
+  expect replies(connection, [line]) == ["REFUSED {code}"]
+  expect since.log_lines()
+    .any(logged => logged.contains("code=\"{code}\"") and logged.contains("message=\"{line}\""))
+}
+
+test "a CANCELALL that's malformed or late is refused and logged" with scenarios {
+  with_three_brokers(window_start => {
+    expect_accepted("ann", ["NEW ACME b1 BUY 100 10.00"])
+    expect_accepted("bob", ["NEW ACME s1 SELL 60 10.00"])
+    expect_logged_refusal("ann", "CANCELALL", "bad-message")
+    expect_logged_refusal("ann", "CANCELALL ACME b1", "bad-message")
+    expect_logged_refusal("ann", "CANCELALL NOPE", "unknown-symbol")
+
+    wait_for_the_close(window_start)
+    for broker in ["ann", "cat"] { expect_logged_refusal(broker, "CANCELALL ACME", "closed") }
+    expect send("ann", "FILL ACME b1\n") == "OK FILL ACME b1 BUY filled=60 left=40 price=10.00\n"
+  })
+}
+
+test "CANCELALL is no way around the window's rules, and a refused one cancels nothing"
+    with scenarios {
+  in_window_after(["NEW ACME s1 SELL 60 10.00"], () => {
+    expect replies("b", ["NEW ACME far SELL 5 11.00"]) == ["OK NEW ACME far"]
+    expect send("b", "CANCELALL ACME\n")
+      == "REFUSED widens-imbalance the imbalance would grow from 40 to 100 shares\n"
+    expect replies("a", ["NEW ACME b2 BUY 10 10.00"]) == ["OK NEW ACME b2 firm"]
+    expect_logged_refusal("a", "CANCELALL ACME", "firm-order")
+
+    expect listed("a", "LIST ACME").1 == ["b1", "b2"]
+    expect listed("b", "LIST ACME").1 == ["far", "s1"]
+    expect published("a", "ACME") == "price=10.00 matched=60 imbalance=50"
+
+    move_clock(long_window)
+    expect replies("a", ["CANCELALL ACME"]) == ["REFUSED closed"]
   })
 }

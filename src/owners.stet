@@ -11,13 +11,14 @@ import ./room { LiveOrders }
 
 pub data Listing { symbol: Text, reference: Price }
 
-pub type Action = change(Change) | look_up | list | fill | traded
+pub type Action = change(Change) | cancel_all | look_up | list | fill | traded
 
 // The key's id is empty if the line names none. A list begins after it.
 pub data Call { symbol: Text, key: OrderKey, action: Action }
 
 pub type Answer =
   | changed(is_firm: Bool)
+  | canceled(count: Size)
   | found(Order)
   | listed(Page)
   | filled(Fill)
@@ -108,7 +109,7 @@ fn answer(edit book: Book, call: Call) -> Answer fails Refusal {
   }
 
   // A report may have the fills worked out, but it changes nothing else.
-  claim if call.action is not :change(_) { book.is_as_it_was(old book) }
+  claim if call.action is not :change(_) | :cancel_all { book.is_as_it_was(old book) }
 
   // The acknowledgement says whether the order is firm.
   claim if succeeds and result is :changed(is_firm) {
@@ -136,6 +137,7 @@ fn answer(edit book: Book, call: Call) -> Answer fails Refusal {
 
   claim if succeeds {
     match result {
+      :canceled(count) => call.action is :cancel_all and Book.cancel_all returned count
       :listed(page) => call.action is :list and Book.list returned page
       :filled(fill) => call.action is :fill and Book.fill returned fill
       :traded(traded) => call.action is :traded and Book.traded returned traded
@@ -151,7 +153,10 @@ fn answer(edit book: Book, call: Call) -> Answer fails Refusal {
   claim if fails :not_closed { last Market.phase_at returned phase and phase is not :closed }
 
   // Figures are published for each change that a book takes, and never otherwise.
-  claim before Market.publish(symbol, _) { symbol == call.symbol and Book.apply returned _ }
+  claim before Market.publish(symbol, _) {
+    symbol == call.symbol and (Book.apply returned _ or Book.cancel_all returned _)
+  }
+
   claim if succeeds and call.action is :change(_) {
     result is :changed(_) and Market.publish(call.symbol, book.indicative) called
   }
@@ -183,6 +188,16 @@ fn answer(edit book: Book, call: Call) -> Answer fails Refusal {
 
       LiveOrders.add(book.order_count() - orders_before)
       :changed(book.is_firm(call.key))
+    }
+    :cancel_all => {
+      count = atomic Market {
+        canceled = book.cancel_all(call.key.broker, Market.phase_at(Clock.now()))
+        Market.publish(call.symbol, book.indicative)
+        canceled
+      }
+
+      LiveOrders.add(-count)
+      :canceled(count)
     }
   }
 }

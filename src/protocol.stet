@@ -14,6 +14,7 @@ type Money = Decimal(2)
 
 pub type Request =
   | change(symbol: Text, id: Text, change: Change)
+  | cancel_all(symbol: Text)
   | look_up(symbol: Text, id: Text)
   | list(symbol: Text, after: Text)
   | fill(symbol: Text, id: Text)
@@ -36,6 +37,7 @@ pub fn parse(line: [u8]) -> Request fails Refusal {
     ["AMEND", symbol, id, quantity, limit] =>
       :change(symbol, parse_id(id), :amend(parse_quantity(quantity), parse_price(limit)))
     ["CANCEL", symbol, id] => :change(symbol, parse_id(id), :cancel)
+    ["CANCELALL", symbol] => :cancel_all(symbol)
     ["ORDER", symbol, id] => :look_up(symbol, parse_id(id))
     ["LIST", symbol] => :list(symbol, "")
     ["LIST", symbol, id] => :list(symbol, parse_id(id))
@@ -56,7 +58,7 @@ pub fn loggable(line: [u8]) -> Text {
   whole = line.utf8_lossy()
   (text, _) = whole.cut_text("LOGIN")
   match text.words().list() {
-    ["NEW" | "AMEND" | "CANCEL" | "ORDER" | "LIST" | "FILL" | "TRADED", ..] => text
+    ["NEW" | "AMEND" | "CANCEL" | "CANCELALL" | "ORDER" | "LIST" | "FILL" | "TRADED", ..] => text
     else => ""
   }
 }
@@ -101,6 +103,10 @@ pub fn acknowledgement(symbol: Str, id: Str, change: Change, is_firm: Bool) -> T
   }
 
   "OK {command} {symbol} {id}{firm_mark(is_firm)}\n"
+}
+
+pub fn canceled_line(symbol: Str, count: Size) -> Text {
+  "OK CANCELALL {symbol} canceled={count}\n"
 }
 
 pub fn order_line(symbol: Str, id: Str, order: Order) -> Text {

@@ -5,6 +5,7 @@ test "each command is read" {
   expect parse("NEW ACME a-1 SELL 100 10.05") == :change("ACME", "a-1", :enter(order))
   expect parse("AMEND ACME a-1 5 10.5") == :change("ACME", "a-1", :amend(5, 1050))
   expect parse(" CANCEL  ACME a-1 ") == :change("ACME", "a-1", :cancel)
+  expect parse("CANCELALL ACME") == :cancel_all("ACME")
   expect parse("ORDER ACME a-1") == :look_up("ACME", "a-1")
   expect parse("LIST ACME") == :list("ACME", "")
   expect parse("LIST ACME a-1") == :list("ACME", "a-1")

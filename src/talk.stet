@@ -113,7 +113,7 @@ fn reply_to(broker: Str, watcher: WatcherKey, line: [u8]) -> Text {
       match answer {
         :refused(refusal) => result == protocol.refusal_line(refusal)
         :changed(is_firm) => result == protocol.acknowledgement(symbol, id, change, is_firm)
-        :found(_) | :listed(_) | :filled(_) | :traded(_) => false
+        :canceled(_) | :found(_) | :listed(_) | :filled(_) | :traded(_) => false
       }
     }
   }
@@ -127,6 +127,7 @@ spec fn asks_for(call: Call, request: protocol.Request) -> Bool {
   match request {
     :change(symbol, id, change) =>
       call.symbol == symbol and call.key.id == id and call.action == :change(change)
+    :cancel_all(symbol) => call.symbol == symbol and call.action is :cancel_all
     :look_up(symbol, id) => call.symbol == symbol and call.key.id == id and call.action is :look_up
     :list(symbol, after) => call.symbol == symbol and call.key.id == after and call.action is :list
     :fill(symbol, id) => call.symbol == symbol and call.key.id == id and call.action is :fill
@@ -142,6 +143,11 @@ fn carry_out(request: protocol.Request, broker: Str, watcher: WatcherKey) -> Tex
       :changed(is_firm) = ask_owner(symbol, OrderKey { broker, id }, :change(change))
         else panic("a change is made or refused")
       protocol.acknowledgement(symbol, id, change, is_firm)
+    }
+    :cancel_all(symbol) => {
+      :canceled(count) = ask_owner(symbol, OrderKey { broker, id: "" }, :cancel_all)
+        else panic("the orders are canceled, or that's refused")
+      protocol.canceled_line(symbol, count)
     }
     :look_up(symbol, id) => {
       :found(order) = ask_owner(symbol, OrderKey { broker, id }, :look_up)
