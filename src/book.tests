@@ -170,19 +170,21 @@ test "a broker with a firm order can't cancel all, even if that would narrow the
   expect book == before
 }
 
-fn change_for(move: model.Move) -> Change {
-  match move {
-    :buy(shares, limit) => buy(shares, limit)
-    :sell(shares, limit) => sell(shares, limit)
-    :amend(shares, limit) => :amend(shares, limit)
-    :cancel => :cancel
+fn key_for(step: Step) -> OrderKey { OrderKey { broker: step.broker.name, id: "{step.slot}" } }
+
+fn take_step(edit book: Book, step: Step, phase: Phase) {
+  key = key_for(step)
+  match step.move {
+    :buy(shares, limit) => book.apply(key, buy(shares, limit), phase)
+    :sell(shares, limit) => book.apply(key, sell(shares, limit), phase)
+    :amend(shares, limit) => book.apply(key, :amend(shares, limit), phase)
+    :cancel => book.apply(key, :cancel, phase)
+    :cancel_all => _ = book.cancel_all(key.broker, phase)
   }
 }
 
-fn key_for(step: Step) -> OrderKey { OrderKey { broker: step.broker.name, id: "{step.slot}" } }
-
 fn refusal_of(edit book: Book, step: Step, phase: Phase) -> Text? {
-  book.apply(key_for(step), change_for(step.move), phase) catch refusal { return refusal.code() }
+  take_step(edit book, step, phase) catch refusal { return refusal.code() }
   none
 }
 
@@ -209,6 +211,7 @@ test "a book agrees with the plain model" (reference: Cents, early: List<Step>, 
     is_in_window = at >= early.size
     phase: Phase = if is_in_window { :random_window } else { :pre_open }
     expect refusal_of(edit book, step, phase) == auction.play(step, is_in_window)
+    expect book.order_count() == auction.orders.size
     expect book.is_firm(key_for(step)) == auction.is_firm(step)
     expect book.indicative.map(real => (Int(real.price), real.matched, real.imbalance))
       == auction.figures().map(plain => (plain.price, plain.matched, plain.imbalance))
@@ -242,7 +245,7 @@ test "the earlier order is filled first, as in the plain model" (steps: List<Ste
         :buy(shares, _) => :buy(shares, 5)
         :sell(shares, _) => :sell(shares, 5)
         :amend(shares, _) => :amend(shares, 5)
-        :cancel => :cancel
+        :cancel | :cancel_all => drawn.move
       },
     }
 

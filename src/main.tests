@@ -461,16 +461,20 @@ fn ask(connection: Str, asked: Asked) -> Text {
     :sell(shares, limit) => "NEW {symbol} {step.slot} SELL {shares} 0.0{limit}"
     :amend(shares, limit) => "AMEND {symbol} {step.slot} {shares} 0.0{limit}"
     :cancel => "CANCEL {symbol} {step.slot}"
+    :cancel_all => "CANCELALL {symbol}"
   }
 
   [reply] = replies(connection, [line]) else panic("a message gets exactly one reply")
   if not reply.starts_with("OK ") { return reply }
+  if reply.strip_prefix("OK {line} ") is some(count) and step.move is :cancel_all { return count }
   if reply.ends_with(" firm") { "OK firm" } else { "OK" }
 }
 
 fn model_reply(edit auction: Auction, asked: Asked, is_in_window: Bool) -> Text {
   if asked.step is some(step) {
+    count = auction.count(step.broker)
     if auction.play(step, is_in_window) is some(code) { return "REFUSED {code}" }
+    if step.move is :cancel_all { return "canceled={count}" }
     return if auction.is_firm(step) { "OK firm" } else { "OK" }
   }
 
@@ -591,6 +595,7 @@ fn all_that_is_told(closes_after: Duration) -> Text {
         "FILL ACME {id}",
         "TRADED ACME",
         "CANCEL ACME {id}",
+        "CANCELALL BOLT",
         "WATCH BOLT",
         "UNWATCH BOLT",
         "HELLO",
@@ -649,6 +654,8 @@ fn bob_is_told(anns_orders: [Str]) -> Text {
         told.add(send("b", "NEW ACME {id} SELL 7 10\nCANCEL ACME {id}\n"))
         told.add(send("b", "FILL ACME {id}\nLIST ACME\nTRADED ACME\n"))
       }
+
+      told.add(send("b", "CANCELALL ACME\n"))
     }
   })
 
@@ -1145,5 +1152,48 @@ test "CANCELALL is no way around the window's rules, and a refused one cancels n
 
     move_clock(long_window)
     expect replies("a", ["CANCELALL ACME"]) == ["REFUSED closed"]
+  })
+}
+
+test "a CANCELALL that races other changes has the results of some order" with scenarios {
+  trades: List<Trades> = [
+    [penny(0, :buy(4, 3)), penny(1, :sell(2, 3)), penny(0, :cancel_all), penny(1, :buy(1, 3))],
+    [penny(2, :sell(1, 2)), penny(0, :cancel_all), penny(0, :buy(2, 4)), penny(1, :cancel)],
+    [penny(0, :sell(3, 3)), penny(1, :buy(3, 3)), penny(0, :cancel_all), penny(1, :cancel_all)],
+  ]
+
+  is_in_window = each(false, true)
+  with_callers(is_in_window, () => simulate(only: [], () => check_race(trades, is_in_window)))
+}
+
+// Ann's 40 orders balance, so the window lets them go. Both of her connections cancel them just
+// before the close, on the moment or just after, while Bob watches.
+test "CANCELALLs that race each other and the close take all the orders once, or none"
+    with scenarios {
+  with_server(1us, window_start => {
+    for (connection, broker) in callers { log_in(connection, broker.name) }
+    orders = List.filled_by(20, n => "NEW ACME b{n} BUY 1 10\nNEW ACME s{n} SELL 1 10\n")
+    expect send("ann-1", orders.join("")).count("OK NEW") == 40
+    _ = replies("bob", ["NEW ACME b BUY 5 10", "NEW ACME s SELL 5 10", "WATCH ACME"])
+    wait(window_start - server_time() - 2ms)
+
+    answers = simulate(only: [], () => tasks.map(["ann-1", "ann-2"], connection => {
+      _ = tasks.sleep(1ms * Sim.below(4))
+      replies(connection, ["CANCELALL ACME"]).join("\n")
+    }))
+
+    have_gone = answers != ["REFUSED closed", "REFUSED closed"]
+    if have_gone {
+      expect answers.sorted() == ["OK CANCELALL ACME canceled=0", "OK CANCELALL ACME canceled=40"]
+        or answers.sorted() == ["OK CANCELALL ACME canceled=40", "REFUSED closed"]
+    }
+
+    expect listed("ann-1", "LIST ACME").1.size == if have_gone { 0 } else { 40 }
+    updates = send("bob", "").lines()
+    figures = "price=10.00 matched={if have_gone { 5 } else { 25 }} imbalance=0"
+    expect updates.last() == "INDICATIVE ACME phase=closed {figures}"
+    expect updates.all(
+      update => update.ends_with(figures) or update.ends_with("matched=25 imbalance=0")
+    )
   })
 }

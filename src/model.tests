@@ -9,7 +9,13 @@ pub type Shares = Int where 1 <= it <= 4
 pub type Slot = Int where 0 <= it <= 2  // With so few ids, steps often name the same order.
 pub type Broker = ann | bob
 
-pub type Move = buy(Shares, Cents) | sell(Shares, Cents) | amend(Shares, Cents) | cancel
+pub type Move =
+  | buy(Shares, Cents)
+  | sell(Shares, Cents)
+  | amend(Shares, Cents)
+  | cancel
+  | cancel_all
+
 pub data Step { broker: Broker, slot: Slot, move: Move }
 
 pub data Resting {
@@ -67,6 +73,10 @@ pub fn Auction.is_firm(self, step: Step) -> Bool {
   @orders.any(order => order.broker == step.broker and order.slot == step.slot and order.is_firm)
 }
 
+pub fn Auction.count(self, broker: Broker) -> Size {
+  @orders.count(order => order.broker == broker)
+}
+
 // Takes the step, or returns the code of its refusal.
 pub fn Auction.play(edit self, step: Step, is_in_window: Bool) -> Text? {
   Step { broker, slot, move } = step
@@ -78,6 +88,12 @@ pub fn Auction.play(edit self, step: Step, is_in_window: Bool) -> Text? {
     has_widened = (@figures()?.imbalance else 0).abs() > (before?.imbalance else 0).abs()
     @orders[@orders.size - 1].is_firm = is_in_window and has_widened
     return none
+  }
+
+  if move is :cancel_all {
+    if @orders.any(order => order.broker == broker and order.is_firm) { return "firm-order" }
+    others = @orders.filter(order => order.broker != broker)
+    return @become(Auction { reference: @reference, orders: others }, is_in_window)
   }
 
   at = found else return "unknown-order"
@@ -93,6 +109,12 @@ pub fn Auction.play(edit self, step: Step, is_in_window: Bool) -> Text? {
     _ = next.orders.remove(at)
   }
 
+  @become(next, is_in_window)
+}
+
+// Takes the result of a cancel or an amendment, or returns the code of its refusal.
+fn Auction.become(edit self, take next: Auction, is_in_window: Bool) -> Text? {
+  before = @figures()
   after = next.figures() else before.map(figures => next.figures_at(figures.price))
   if is_in_window and (after?.imbalance else 0).abs() > (before?.imbalance else 0).abs() {
     return "widens-imbalance"

@@ -4,7 +4,7 @@ import ./schedule { Schedule }
 const most_callers = 100
 const symbol_count = 4
 
-type Deed = look_up | enter | amend | cancel
+type Deed = look_up | enter | amend | cancel | cancel_all
 type Callers = Int where 0 <= it <= most_callers
 
 // For each symbol in turn, this many brokers all do the same thing at once.
@@ -18,6 +18,7 @@ fn call_at_once(symbol: Str, wave: Wave) {
       :enter => :change(:enter(Order { side: :buy, quantity: 1, limit: 1 }))
       :amend => :change(:amend(1, n + 1))
       :cancel => :change(:cancel)
+      :cancel_all => :cancel_all
     }
 
     _ = mailbox.call(Calls, Call { symbol, key: OrderKey { broker: "{n}", id: "x" }, action })
@@ -41,7 +42,7 @@ fn live_orders_after(waves: [Wave]) -> Int {
   var brokers = Set<Int>()
   for wave in waves {
     if wave.deed is :enter { brokers.extend(List.filled_by(wave.callers, n => n)) }
-    if wave.deed is :cancel { brokers.retain(n => n >= wave.callers) }
+    if wave.deed is :cancel | :cancel_all { brokers.retain(n => n >= wave.callers) }
   }
 
   brokers.size * symbol_count
