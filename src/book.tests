@@ -1,3 +1,5 @@
+import runtime
+import tasks
 import ./model { Auction, Cents, Step }
 import ./order { max_quantity }
 
@@ -127,6 +129,22 @@ test "canceling all leaves no empty levels behind" {
 
   expect book.cancel_all("cat", :pre_open) == 20
   expect book.depth == crossed_book().depth
+}
+
+fn memory_left() -> Int {
+  runtime.read(:memory_left) else panic("the test sets a limit")
+}
+
+test "canceling all gives back the memory of the orders and their prices" {
+  tasks.isolated(limits: tasks.Limits { memory: 64 << 20 }, () => {
+    var book = Book.new(1000)
+    book.apply(bob("bid"), buy(1, 1), :pre_open)
+    left_at_first = memory_left()
+    for price in 1..=1000 { book.apply(ann("{price}"), buy(1, price), :pre_open) }
+    expect book.cancel_all("ann", :pre_open) == 1000
+    expect left_at_first - memory_left() <= 1000
+    expect book.order_count() == 1  // This keeps the book alive until it has been measured.
+  })
 }
 
 test "a closed book won't cancel all, even for a broker with no orders" {
