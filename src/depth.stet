@@ -60,6 +60,10 @@ pub fn Depth.add_to_level(edit self, side: Side, limit: Price, shares: Int) -> S
 
 // Removes the levels that have no shares, and gives their memory back.
 pub fn Depth.drop_empty_levels(edit self) {
+  claim every price: Int {
+    @demand(price) == (old self).demand(price) and @supply(price) == (old self).supply(price)
+  }
+
   @levels.retain(level => not level.is_empty())
   @levels.shrink_to_fit()
 }

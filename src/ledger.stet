@@ -62,6 +62,15 @@ pub spec fn Ledger.entries_of(self, broker: Str) -> [Entry] {
   account.orders.values()
 }
 
+// The part of that demand and supply that's one broker's.
+pub spec fn Ledger.demand_of(self, broker: Str, price: Int) -> Int {
+  @entries_of(broker).sum(entry => entry.order.demand(price))
+}
+
+pub spec fn Ledger.supply_of(self, broker: Str, price: Int) -> Int {
+  @entries_of(broker).sum(entry => entry.order.supply(price))
+}
+
 pub fn Ledger.get(self, key: OrderKey) -> Order? { @entry(key)?.order }
 
 // A broker's live orders, by id, if it has any.
@@ -223,6 +232,16 @@ pub fn Ledger.remove(edit self, key: OrderKey) {
 }
 
 pub fn Ledger.remove_all(edit self, broker: Str) {
+  claim @count(broker) == 0 and @size == old @size - (old self).count(broker)
+  claim every key: OrderKey {
+    @entry(key) == if key.broker == broker { none } else { (old self).entry(key) }
+  }
+
+  claim every price: Int {
+    @demand(price) == (old self).demand(price) - (old self).demand_of(broker, price)
+      and @supply(price) == (old self).supply(price) - (old self).supply_of(broker, price)
+  }
+
   @size -= @count(broker)
   remove_and_trim(edit @accounts, edit @peak_accounts, broker)
 }

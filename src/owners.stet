@@ -108,6 +108,17 @@ fn answer(edit book: Book, call: Call) -> Answer fails Refusal {
     identical(book, old book)
   }
 
+  // The same goes for canceling all, which always reaches the book, and is for the caller's orders.
+  claim before Book.cancel_all(_, broker, phase) {
+    call.action is :cancel_all and broker == call.key.broker and last Market.phase_at returned phase
+  }
+
+  claim Book.cancel_all.calls.size == if call.action is :cancel_all { 1 } else { 0 }
+  claim (succeeds and result is :canceled(_)) == Book.cancel_all returned _
+  claim every Book.cancel_all(_, _, _) failed refusal {
+    fails given and given == refusal and identical(book, old book)
+  }
+
   // A report may have the fills worked out, but it changes nothing else.
   claim if call.action is not :change(_) | :cancel_all { book.is_as_it_was(old book) }
 
@@ -159,6 +170,10 @@ fn answer(edit book: Book, call: Call) -> Answer fails Refusal {
 
   claim if succeeds and call.action is :change(_) {
     result is :changed(_) and Market.publish(call.symbol, book.indicative) called
+  }
+
+  claim if succeeds and call.action is :cancel_all {
+    result is :canceled(_) and Market.publish(call.symbol, book.indicative) called
   }
 
   // Every change reaches the book unless memory is short, and the book's refusal is passed on.

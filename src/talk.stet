@@ -118,6 +118,16 @@ fn reply_to(broker: Str, watcher: WatcherKey, line: [u8]) -> Text {
     }
   }
 
+  claim if succeeds and protocol.parse(line) returns :cancel_all(symbol) {
+    any mailbox.call<Call, Answer>(_, _, _) returned answer {
+      match answer {
+        :refused(refusal) => result == protocol.refusal_line(refusal)
+        :canceled(count) => result == protocol.canceled_line(symbol, count)
+        :changed(_) | :found(_) | :listed(_) | :filled(_) | :traded(_) => false
+      }
+    }
+  }
+
   carry_out(protocol.parse(line), broker, watcher) catch Refusal(refusal) {
     refuse(broker, line, refusal)
   }

@@ -3,8 +3,56 @@ part of book
 
 // Returns the number of orders that went.
 pub fn Book.cancel_all(edit self, broker: Str, phase: Phase) -> Size fails Refusal {
+  // A refused one changes nothing.
+  claim if fails { identical(self, old self) }
+
+  // An accepted one leaves the broker with no order, and says how many it had.
+  claim if succeeds {
+    result == (old @orders).count(broker)
+      and @orders.count(broker) == 0
+      and @order_count() == (old self).order_count() - result
+      and every key: OrderKey { key.broker != broker or @order(key) is none }
+  }
+
+  // Every other broker's order stays as it was, and keeps its time.
+  claim every key: OrderKey {
+    key.broker == broker or @orders.entry(key) == (old @orders).entry(key)
+  }
+
+  claim @reference == old @reference
+
+  // From the start of the window, it never increases the absolute imbalance.
+  claim if phase is not :pre_open {
+    (@indicative?.imbalance else 0).abs() <= ((old @indicative)?.imbalance else 0).abs()
+  }
+
+  // Nor can it strand more shares by taking away the last match.
+  claim if phase is not :pre_open and @indicative is none and old @indicative is some(stood) {
+    (@depth.demand(stood.price) - @depth.supply(stood.price)).abs() <= stood.imbalance.abs()
+  }
+
+  // It's refused only by the close, for a firm order, or by the window's rule.
+  claim if phase is :closed {
+    fails :closed
+  } else if (old self).has_firm_order(broker) {
+    fails :firm_order
+  } else if phase is :pre_open or (old @orders).count(broker) == 0 {
+    succeeds
+  } else {
+    succeeds or fails :widens_imbalance(_, _)
+  }
+
+  // That rule's refusal gives the true figures, so one that wouldn't widen the imbalance is
+  // accepted.
+  claim if fails :widens_imbalance(from, to) {
+    from == ((old @indicative)?.imbalance else 0).abs()
+      and (old self).would_leave_over_without(broker, to)
+      and to > from
+  }
+
   if phase is :closed { fail :closed }
   own = @orders.orders_of(broker) else return 0
+  prove every id, entry in own { @order(OrderKey { broker, id }) == entry.order }
   if own.any((_, entry) => entry.order.is_firm) { fail :firm_order }
 
   depth = depth_without(@depth, own)
@@ -21,10 +69,48 @@ pub fn Book.cancel_all(edit self, broker: Str, phase: Phase) -> Size fails Refus
 
 // Closing up the levels after each order would move all the book's higher levels every time.
 fn depth_without(take depth: Depth, orders: Map<Text, Entry>) -> Depth {
+  claim every price: Int {
+    result.demand(price)
+        == (old depth).demand(price) - orders.values().sum(entry => entry.order.demand(price))
+      and result.supply(price)
+        == (old depth).supply(price) - orders.values().sum(entry => entry.order.supply(price))
+  }
+
   for _, Entry { order, .. } in orders {
+    invariant every price: Int {
+      depth.demand(price) - _rest.entry_list().sum(entry => entry.value.order.demand(price))
+          == (old depth).demand(price) - orders.values().sum(entry => entry.order.demand(price))
+        and depth.supply(price) - _rest.entry_list().sum(entry => entry.value.order.supply(price))
+          == (old depth).supply(price) - orders.values().sum(entry => entry.order.supply(price))
+    }
+
     _ = depth.add_to_level(order.side, order.limit, -order.quantity)
   }
 
   depth.drop_empty_levels()
   depth
+}
+
+spec fn Book.has_firm_order(self, broker: Str) -> Bool {
+  any key: OrderKey { key.broker == broker and @is_firm(key) }
+}
+
+// As `would_leave_over`, for the book without any of this broker's orders.
+spec fn Book.would_leave_over_without(self, broker: Str, shares: Int) -> Bool {
+  if every price in 1..max_price + 1 { @trial_without(broker, price).matched <= 0 } {
+    stood = @indicative else return shares == 0
+    return shares == @trial_without(broker, stood.price).left_over
+  }
+
+  any price in 1..max_price + 1 {
+    best = @trial_without(broker, price)
+    shares == best.left_over
+      and every rival in 1..max_price + 1 { not @trial_without(broker, rival).beats(best) }
+  }
+}
+
+spec fn Book.trial_without(self, broker: Str, price: Int) -> Trial {
+  demand = @depth.demand(price) - @orders.demand_of(broker, price)
+  supply = @depth.supply(price) - @orders.supply_of(broker, price)
+  Trial { matched: min(demand, supply), left_over: (demand - supply).abs() }
 }
