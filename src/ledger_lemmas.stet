@@ -49,3 +49,36 @@ proof fn two_times_differ(ledger: Ledger, i: Int, j: Int) {
   time = ledger.entries()[i].time
   sums_entries(ledger, entry => if entry.time == time { 1 } else { 0 })
 }
+
+// A broker's shares depend on its orders alone, and not on their times or how they're stored.
+pub proof fn same_shares_of(one: Ledger, other: Ledger, broker: Text, price: Int) {
+  require every key: OrderKey { key.broker != broker or one.get(key) == other.get(key) }
+  claim one.demand_of(broker, price) == other.demand_of(broker, price)
+  claim one.supply_of(broker, price) == other.supply_of(broker, price)
+
+  prove every id: Text {
+    one.map_of(broker).get(id)?.order == one.get(OrderKey { broker, id })
+      and other.map_of(broker).get(id)?.order == other.get(OrderKey { broker, id })
+  }
+
+  same_sums(one.map_of(broker), other.map_of(broker), order => order.demand(price))
+  same_sums(one.map_of(broker), other.map_of(broker), order => order.supply(price))
+}
+
+spec fn Ledger.map_of(self, broker: Str) -> SpecMap<Text, Entry> {
+  account = @accounts.get(broker) else return SpecMap<Text, Entry>()
+  SpecMap.of(account.orders)
+}
+
+proof fn same_sums(one: SpecMap<Text, Entry>, other: SpecMap<Text, Entry>, f: fn(Order) -> Int) {
+  require every id: Text { one.get(id)?.order == other.get(id)?.order }
+  claim one.entry_list().sum(entry => f(entry.value.order))
+    == other.entry_list().sum(entry => f(entry.value.order))
+  decreases one.size()
+
+  if one.entry_list().first() is some(first) {
+    same_sums(one.without(first.key), other.without(first.key), f)
+  } else if other.entry_list().first() is some(first) {
+    prove other.has(first.key)
+  }
+}

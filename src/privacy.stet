@@ -39,6 +39,42 @@ pub fn hides_others_orders(
     and one.indicative == other.indicative
 }
 
+// Nor can it tell them apart by canceling all of its orders.
+pub fn cancel_all_hides_others_orders(
+  edit one: Book,
+  edit other: Book,
+  broker: Text,
+  phase: Phase,
+) -> Bool fails nothing {
+  proved require look_alike(one, other, broker)
+  claim result
+  claim look_alike(one, other, broker)
+
+  proof same_figures(one, other)
+  prove every price: Int {
+    one.orders.demand_of(broker, price) == other.orders.demand_of(broker, price)
+      and one.orders.supply_of(broker, price) == other.orders.supply_of(broker, price)
+  } by {
+    ledger.same_shares_of(one.orders, other.orders, broker, price)
+  }
+
+  prove every price: Int {
+    one.trial_without(broker, price) == other.trial_without(broker, price)
+  }
+
+  prove every shares: Int {
+    one.would_leave_over_without(broker, shares) == other.would_leave_over_without(broker, shares)
+  }
+
+  prove one.has_firm_order(broker) == other.has_firm_order(broker)
+  outcome = outcome_of_cancel_all(edit one, broker, phase)
+  other_outcome = outcome_of_cancel_all(edit other, broker, phase)
+  prove outcome == other_outcome
+  prove have_same_shares(one, other)
+  proof same_figures(one, other)
+  outcome == other_outcome and one.indicative == other.indicative
+}
+
 proof fn same_figures(one: Book, other: Book) {
   require have_same_shares(one, other)
 
@@ -65,4 +101,10 @@ spec fn have_same_shares(one: Book, other: Book) -> Bool {
 fn refusal_from(edit book: Book, key: OrderKey, change: Change, phase: Phase) -> Refusal? {
   book.apply(key, change, phase) catch refusal { return refusal }
   none
+}
+
+type Outcome = canceled(Size) | refused(Refusal)
+
+fn outcome_of_cancel_all(edit book: Book, broker: Str, phase: Phase) -> Outcome {
+  :canceled(book.cancel_all(broker, phase) catch refusal { return :refused(refusal) })
 }

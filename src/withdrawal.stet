@@ -42,12 +42,20 @@ pub fn Book.cancel_all(edit self, broker: Str, phase: Phase) -> Size fails Refus
     succeeds or fails :widens_imbalance(_, _)
   }
 
-  // That rule's refusal gives the true figures, so one that wouldn't widen the imbalance is
-  // accepted.
+  // That rule's refusal gives the true figures.
   claim if fails :widens_imbalance(from, to) {
     from == ((old @indicative)?.imbalance else 0).abs()
       and (old self).would_leave_over_without(broker, to)
       and to > from
+  }
+
+  // With no firm order, it's accepted whenever it wouldn't widen the imbalance.
+  claim if phase is :random_window and not (old self).has_firm_order(broker) {
+    every shares: Int {
+      if (old self).would_leave_over_without(broker, shares) {
+        succeeds == (shares <= ((old @indicative)?.imbalance else 0).abs())
+      }
+    }
   }
 
   if phase is :closed { fail :closed }
