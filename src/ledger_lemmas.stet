@@ -78,7 +78,5 @@ proof fn same_sums(one: SpecMap<Text, Entry>, other: SpecMap<Text, Entry>, f: fn
 
   if one.entry_list().first() is some(first) {
     same_sums(one.without(first.key), other.without(first.key), f)
-  } else if other.entry_list().first() is some(first) {
-    prove other.has(first.key)
   }
 }
