@@ -55,3 +55,59 @@ All six have been fixed. The figures here and below are from the build that was 
 6. **The log isn't a full record.** While standard error wasn't being read, the runtime dropped
    lines, among them the closing moment, and later said how many. A malformed order line is logged
    as it came, so a broker that runs a second LOGIN into one puts its own token in the log.
+
+## 2027-01-07: second review, after fills and CANCELALL
+I ran the built server on real sockets. 44,000 random changes, before the window and in it, agreed
+with a model of my own, as did every LIST, FILL and TRADED afterward. I also tried odd and cut-off
+lines, the 60-second limits, CANCELALL racing the close, a shutdown during a burst, and 20,000
+connections reset in mid-burst. With 16 to 32 MB, I filled the server in one book and in 1,500, gave
+each order its own price, and emptied it again. No figure or fill was wrong, and no order was lost.
+
+### Bugs, worst first
+Each has a fresh server with `ACME=10.00`. In 1 and 2, every step keeps to the letter of NOTES.md,
+but the outcome is the one that the owner's ticket in a413fef ruled out: "the buyer is left with no
+match, at no risk to the seller. That's what the window is there to stop."
+
+1. **One NEW and a CANCELALL let the only seller leave in the window.** Before the window, ann sends
+   `NEW ACME b1 BUY 100 10.00`, and bob `NEW ACME s1 SELL 100 10.00`. In the window, bob sends these
+   in one write:
+
+       CANCELALL ACME             REFUSED widens-imbalance … from 0 to 100 shares
+       NEW ACME x BUY 100 10.01   OK NEW ACME x
+       CANCELALL ACME             OK CANCELALL ACME canceled=2
+
+   The second CANCELALL leaves exactly the book that the first was refused for, so it should be
+   refused too, or bob should be bound by a firm order. Instead he has no order at the close, and
+   ann gets `filled=0 left=100 price=none`. It also works if he offered only 60 and bids for 60, and
+   a buyer can do the same with `NEW ACME x SELL 100 9.99`.
+2. **While some shares are left over, he can also leave without CANCELALL.** Before the window, ann
+   sends `NEW ACME b1 BUY 100 10.00`, and bob `NEW ACME s1 SELL 60 10.00`. In the window, bob sends
+   these in one write:
+
+       CANCEL ACME s1             REFUSED widens-imbalance … from 40 to 100 shares
+       NEW ACME x BUY 100 10.01   OK NEW ACME x
+       AMEND ACME s1 60 10.01     OK AMEND ACME s1
+       AMEND ACME x 20 10.01      OK AMEND ACME x
+       CANCEL ACME s1             OK CANCEL ACME s1
+       CANCEL ACME x              OK CANCEL ACME x
+
+   One of the steps should be refused or make an order firm, since they end at the book that the
+   first line was refused for. Instead he has no order at the close, and ann, who was due 60 shares,
+   gets `filled=0 left=100 price=none`.
+3. **A LOGIN that's too long is turned away without a trace.** `LOGIN` with a wrong token of 250
+   bytes gets `REFUSED bad-token`, and is logged. With 251 bytes it should be refused and logged
+   too, since NOTES.md says that a refused login is logged with its address. Instead the connection
+   is closed with no reply, and the log has nothing. This one is minor.
+
+### For the owner to decide
+1. **A seller can take its shares back by buying them itself.** In bug 1, bob can stop after the
+   NEW. The close then has `price=10.01 matched=100`, he has `bought=100 sold=100`, and ann gets
+   nothing. One broker may be filled on both sides, so mending bugs 1 and 2 may leave this open.
+2. **A broker can show a false price in the window, and take it back.** From the start of bug 1,
+   bob's `NEW ACME s2 SELL 1000 20.00` and `NEW ACME b2 BUY 1100 20.00` publish
+   `price=20.00 matched=1100 imbalance=0`. Neither is firm, and `CANCEL ACME b2` brings back 10.00.
+3. **One firm share blocks a whole CANCELALL** (the open question in NOTES.md). It left in the book
+   an offer at 11.00 that couldn't trade, and the refusal says "that order" without naming it. The
+   ticket says that brokers can send CANCELALL until the close, as when their systems go wrong.
+4. **A full server answers a NEW with `server-full` even after the close** (NOTES.md). A broker that
+   retries until there's room is never told `closed`.
