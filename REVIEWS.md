@@ -111,3 +111,63 @@ match, at no risk to the seller. That's what the window is there to stop."
    ticket says that brokers can send CANCELALL until the close, as when their systems go wrong.
 4. **A full server answers a NEW with `server-full` even after the close** (NOTES.md). A broker that
    retries until there's room is never told `closed`.
+
+## 2027-01-07: third review, of connections and long runs
+I ran the built server on real sockets, and looked where the other two hadn't. I tried odd `BROKERS`
+settings, time zones, windows up to the year 9999, a second server on the same port, a restart, and
+a server that's suspended across its close. I tried half-closed connections, a 50 MB line, a split
+line ending, half a line while updates flow, and 1.8 million changes on one connection. On full
+servers of 16 to 512 MB, I tried slow readers, paused senders, and rounds of filling and partly
+canceling. No acknowledged order was lost, and no line that was cut short was carried out. I didn't
+check the figures or fills again. The code hasn't changed, so the second review's bugs are open.
+
+### Bugs, worst first
+Both use `STET_MEMORY=16M`, `ACME=10.00` and twelve brokers, as in case 7 of the CANCELALL ticket,
+unless they say otherwise.
+
+1. **A full server cuts off a logged-in broker that pauses for a second partway through a line.**
+   The brokers, one after another, enter up to 10,000 of `NEW ACME oN BUY 1 10.00`, until one gets
+   `server-full`. Then all twelve send 3,000 lines of `ORDER ACME oN`, followed by just `CANCEL AC`,
+   as a client that buffers its output might. They read their replies, and send `ME o1` and the
+   line ending two seconds later.
+
+   Each should get a reply to its CANCEL. NOTES.md allows 60 seconds partway through a line, and
+   README.md says that a full server can serve every connection that it takes. Instead, in each of
+   three runs, seven got `BYE the server has too many connections`, with 12 of the 21 in use. The
+   log has `listener: memory is short, so sessions whose requests have stopped arriving are failing
+   with :full`, and doesn't name the broker. A broker can log in again, but a cancel that's lost in
+   this way may miss the close. With three brokers and 128 MB, 18 of 60 connections were cut off.
+
+   **Strangers can cause it too, with no token.** With three brokers and 30 symbols, ann fills the
+   server, and then sends only `CANCEL AC` on a new connection. Fifteen strangers connect, and each
+   sends the one byte `L`. A second later she gets that `BYE`, and her order stays in the book. That
+   happened three times in three, but not with 64 or 512 MB. At 64 MB, another broker's batches and
+   pauses did it. It didn't happen with whole lines, or on a server with room to spare.
+2. **On a busy server, a broker with no connection open can be told that it has too many.** Each
+   broker's share is 1. Eleven enter 4,000 buys each, all at different prices, and then send
+   `AMEND ACME o0 1 1.00` over and over. The twelfth sends `ORDER ACME o1`, closes its connection
+   without waiting for the reply, and logs in again at once.
+
+   It should get `OK LOGIN`. Rule 8 says that a broker with fewer than its share is never refused
+   for having too many, and README.md says that a place is free in time for one that reconnects at
+   once. Instead 14 of 800 tries got `REFUSED too-many-connections`. None did with no line waiting,
+   after a pause of 20 ms, or in a book of eleven orders. This one is minor, since a retry works.
+
+### For the owner to decide
+1. **A broker with twice the other side's shares can leave in the window, by one CANCEL.** Before
+   the window, ann bids 100 at 10.00, and bob offers 200. In the window his `CANCEL ACME s1` is
+   accepted, and she has no match. With 199 it's refused. That's the settled rule for the last
+   match, since 100 are left over either way. But it needs no trick, so mending the second review's
+   bugs 1 and 2 may leave it open.
+2. **One broker can use up everyone's room for orders.** With 64 MB and 30 symbols, ann's 205,983
+   bids of one share at 0.01 filled the server. Bob's first order then got `server-full`.
+   Connections are shared out among the brokers, but memory isn't.
+3. **An order from a closed connection can arrive after a CANCELALL.** Ann sends 3,000 NEWs on one
+   connection and closes it, and then sends `CANCELALL ACME` on another. In 42 of 300 tries she had
+   a live order 20 ms after its `OK`. NOTES.md allows that, since a message is judged when its book
+   takes it up. But a broker whose system has gone wrong will think that it's out, and README.md
+   doesn't tell it to check.
+4. **Cancels may give back only a third of their room.** On the full server of bug 1, five brokers
+   each canceled 4,999 of their 10,000 orders. That made room for only 8,193 of the others' orders.
+   With 5,000 each, it made room for 29,778. README.md says only that canceled orders give their
+   memory back.
