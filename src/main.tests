@@ -1197,3 +1197,58 @@ test "CANCELALLs that race each other and the close take all the orders once, or
     )
   })
 }
+
+// Ann bids for 100 shares at 10.00 and Bob sends these lines, and then the window begins.
+fn in_window_with_bid(bobs_lines: [Str], scenario: fn(Moment)) {
+  with_three_brokers(window_start => {
+    expect_accepted("ann", ["NEW ACME b1 BUY 100 10.00"])
+    expect_accepted("bob", bobs_lines)
+    wait(window_start - server_time())
+    scenario(window_start)
+  })
+}
+
+test "the only seller can't leave in the window, even by outbidding the buyer" with scenarios {
+  in_window_with_bid(["NEW ACME s1 SELL 100 10.00"], window_start => {
+    for line in ["CANCEL ACME s1", "AMEND ACME s1 100 10.01", "CANCELALL ACME"] {
+      expect_logged_refusal("bob", line, "last-match")
+    }
+
+    expect send("bob", "NEW ACME x BUY 100 10.01\n") == "OK NEW ACME x\n"
+    expect send("bob", "CANCELALL ACME\n")
+      == "REFUSED last-match that would leave no shares matched\n"
+    expect_accepted("bob", ["CANCEL ACME x"])
+
+    wait_for_the_close(window_start)
+    expect send("ann", "FILL ACME b1\n") == "OK FILL ACME b1 BUY filled=100 left=0 price=10.00\n"
+    expect replies("bob", ["CANCEL ACME s1"]) == ["REFUSED closed"]
+  })
+}
+
+test "the only seller can't leave in the window by moving the price first" with scenarios {
+  in_window_with_bid(["NEW ACME s1 SELL 60 10.00"], _ => {
+    expect_accepted("bob", [
+      "NEW ACME x BUY 100 10.01",
+      "AMEND ACME s1 60 10.01",
+      "AMEND ACME x 20 10.01",
+    ])
+    expect replies("bob", ["CANCEL ACME s1", "CANCEL ACME x"])
+      == List.filled(2, "REFUSED last-match")
+    expect published("ann", "ACME") == "price=10.01 matched=20 imbalance=-40"
+  })
+}
+
+test "a seller with shares to spare can leave in the window only once there's another"
+    with scenarios {
+  offer = "NEW ACME s1 SELL 200 10.00"
+  in_window_with_bid([offer, "CANCEL ACME s1", offer], _ => {
+    expect replies("bob", ["CANCEL ACME s1"]) == ["REFUSED last-match"]
+    expect send("cat", "NEW ACME c1 SELL 100 10.00\n") == "OK NEW ACME c1 firm\n"
+    expect_accepted("bob", ["CANCEL ACME s1"])
+    expect replies("cat", ["CANCEL ACME c1", "CANCELALL ACME"])
+      == List.filled(2, "REFUSED firm-order")
+    expect send("ann", "AMEND ACME b1 50 10.00\n")
+      == "REFUSED widens-imbalance the imbalance would grow from 0 to 50 shares\n"
+    expect replies("ann", ["CANCEL ACME b1"]) == ["REFUSED last-match"]
+  })
+}
