@@ -93,6 +93,9 @@ pub fn Book.apply(edit self, key: OrderKey, change: Change, phase: Phase) fails 
     (@indicative?.imbalance else 0).abs() <= ((old @indicative)?.imbalance else 0).abs()
   }
 
+  // From the start of the window, a book that has shares matched always has some.
+  claim if phase is not :pre_open and old @indicative is not none { @indicative is not none }
+
   // Nor can one strand more shares by taking away the last match, which hides the imbalance.
   claim if succeeds
       and phase is :random_window

@@ -253,6 +253,22 @@ test "whatever widens the imbalance in the window is in the book, unchanged, at 
   for (key, order) in widened { expect order is not none and book.order(key) == order }
 }
 
+test "a book that has a match at any time in the window trades at the close" (
+  reference: Cents,
+  early: List<Step>,
+  late: List<Step>,
+) {
+  var book = Book.new(reference)
+  for step in early { _ = refusal_of(edit book, step, :pre_open) }
+  var has_matched = book.indicative is not none
+  for step in late {
+    _ = refusal_of(edit book, step, :random_window)
+    has_matched = has_matched or book.indicative is not none
+  }
+
+  expect has_matched == model.Broker.all.any(broker => book.traded(broker.name, :closed).bought > 0)
+}
+
 // With only one price, nearly every order's fill depends on its time.
 test "the earlier order is filled first, as in the plain model" (steps: List<Step>) {
   var book = Book.new(5), auction = Auction { reference: 5 }

@@ -119,6 +119,11 @@ fn answer(edit book: Book, call: Call) -> Answer fails Refusal {
     fails given and given == refusal and identical(book, old book)
   }
 
+  // Whatever is asked, a book can lose its last match only before the window.
+  claim if (old book).indicative is not none and book.indicative is none {
+    last Market.phase_at returned :pre_open
+  }
+
   // A report may have the fills worked out, but it changes nothing else.
   claim if call.action is not :change(_) | :cancel_all { book.is_as_it_was(old book) }
 

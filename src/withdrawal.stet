@@ -26,6 +26,9 @@ pub fn Book.cancel_all(edit self, broker: Str, phase: Phase) -> Size fails Refus
     (@indicative?.imbalance else 0).abs() <= ((old @indicative)?.imbalance else 0).abs()
   }
 
+  // Nor does it leave a book that had shares matched with none.
+  claim if phase is not :pre_open and old @indicative is not none { @indicative is not none }
+
   // Nor can it strand more shares by taking away the last match.
   claim if phase is not :pre_open and @indicative is none and old @indicative is some(stood) {
     (@depth.demand(stood.price) - @depth.supply(stood.price)).abs() <= stood.imbalance.abs()
