@@ -1,11 +1,5 @@
 # Notes
 
-## Open questions
-- Should CANCELALL be let off the window's rules? Its ticket says that brokers can send it until the
-  close, and names neither the imbalance nor firm orders. Rules 2 and 7 outrank it, so in the window
-  it's refused whole if it would break either. A broker with a firm order then has to cancel its
-  other orders one by one, since taking only those would break rule 12.
-
 ## Rules that must always hold
 1. The indicative price matches the most shares. Ties go to the smaller imbalance, and then to the
    price nearest the reference.
@@ -28,14 +22,16 @@
 12. An acknowledged CANCELALL leaves its broker with no order for that symbol. It's one change, which
     nobody sees half done and the close can't fall inside.
 13. A CANCELALL never touches another broker's orders or their places, or another symbol.
+14. From the start of the window, a symbol that has shares matched still has some at the close.
 
 ## Other rules
 - Every whole cent can be the indicative price, even if no order names it. So a bid at 10.10 and an
   equal offer at 9.90 meet at a reference of 10.00, and the three tests never leave a tie.
 - While nothing matches, the imbalance is 0. So during the window, an amendment that creates the
   first match is refused unless it leaves nothing over.
-- During the window, a cancel or an amendment that takes away the last match is judged by what it
-  leaves over at the price that stood before it, and is refused if that's more than before.
+- During the window, a cancel or an amendment that would take a book from some shares matched to
+  none gets `last-match`, whatever it would leave over. That comes after `closed`, `unknown-order`
+  and `firm-order`, and before `widens-imbalance`.
 - The total shares at each price aren't secret. A refusal gives the imbalance that a change would
   have left, so refused amendments can show the totals at other prices. In a thin book a total may
   be a single order, though its owner and id stay hidden.
@@ -49,8 +45,8 @@
   reopen an auction or draw its closing moment again.
 - A firm order's AMEND or CANCEL gets `firm-order` even if it would narrow the imbalance or change
   nothing. `closed` and `unknown-order` come before that, as does any fault in the line itself.
-- A CANCELALL gets `firm-order` if any of its orders is firm. That comes after `closed`, and before
-  `widens-imbalance`.
+- A CANCELALL keeps to the window's rules, and is refused whole if it would break one. It gets
+  `firm-order` if any of its orders is firm, which comes after `closed` and before `last-match`.
 - When memory runs low, a new order is refused with `server-full`, before any other check of its
   book. Room is kept for the live orders, so they can all still be amended, looked up and canceled.
   A full server also answers every CANCELALL, FILL, TRADED and LIST.

@@ -96,18 +96,8 @@ pub fn Book.apply(edit self, key: OrderKey, change: Change, phase: Phase) fails 
   // From the start of the window, a book that has shares matched always has some.
   claim if phase is not :pre_open and old @indicative is not none { @indicative is not none }
 
-  // Nor can one strand more shares by taking away the last match, which hides the imbalance.
-  claim if succeeds
-      and phase is :random_window
-      and change is not :enter(_)
-      and @indicative is none {
-    if old @indicative is some(stood) {
-      (@depth.demand(stood.price) - @depth.supply(stood.price)).abs() <= stood.imbalance.abs()
-    }
-  }
-
   // Until the close, a cancel or an amendment is refused only if there's no such order, if it's
-  // firm, or by the window's rule.
+  // firm, or by the window's rules.
   claim if phase is not :closed and change is not :enter(_) {
     if (old self).order(key) is none {
       fails :unknown_order
@@ -116,25 +106,30 @@ pub fn Book.apply(edit self, key: OrderKey, change: Change, phase: Phase) fails 
     } else if phase is :pre_open {
       succeeds
     } else {
-      succeeds or fails :widens_imbalance(_, _)
+      succeeds or fails :last_match or fails :widens_imbalance(_, _)
     }
   }
 
-  // Such a refusal gives the true figures.
+  // A refusal for the imbalance gives the true figures.
   claim if fails :widens_imbalance(from, to) {
     from == ((old @indicative)?.imbalance else 0).abs()
       and (old self).would_leave_over(key, change, to)
       and to > from
   }
 
-  // Unless the order is firm, every change that wouldn't widen the imbalance is accepted.
+  // Unless the order is firm, a change gets `last_match` just if it would take that away. Any other
+  // is accepted just if it wouldn't widen the imbalance.
   claim if phase is :random_window
       and change is not :enter(_)
       and (old self).order(key) is some(order)
       and not order.is_firm {
-    every shares: Int {
-      if (old self).would_leave_over(key, change, shares) {
-        succeeds == (shares <= ((old @indicative)?.imbalance else 0).abs())
+    if old @indicative is not none and (old self).would_match_none(key, change) {
+      fails :last_match
+    } else {
+      (succeeds or fails :widens_imbalance(_, _)) and every shares: Int {
+        if (old self).would_leave_over(key, change, shares) {
+          succeeds == (shares <= ((old @indicative)?.imbalance else 0).abs())
+        }
       }
     }
   }
@@ -174,7 +169,7 @@ pub fn Book.apply(edit self, key: OrderKey, change: Change, phase: Phase) fails 
     if change is :enter(_) {
       is_firm = (indicative?.imbalance else 0).abs() > @left_over()
     } else {
-      @refuse_if_wider(depth, indicative)
+      @refuse_if_worse(indicative)
     }
   }
 
@@ -206,18 +201,11 @@ fn Book.order_after(self, key: OrderKey, change: Change) -> Order? fails Refusal
   }
 }
 
-// The window's rule, for a change that would leave this depth and these figures.
-fn Book.refuse_if_wider(self, depth: Depth, indicative: Indicative?) fails Refusal {
-  left_over = @left_over_in(depth, indicative)
+// The window's rules, for a cancel or an amendment that would leave these figures.
+fn Book.refuse_if_worse(self, indicative: Indicative?) fails Refusal {
+  if indicative is none and @indicative is not none { fail :last_match }
+  left_over = (indicative?.imbalance else 0).abs()
   if left_over > @left_over() { fail :widens_imbalance(@left_over(), left_over) }
-}
-
-// Returns the absolute imbalance that a change is judged by, given the depth and the figures that
-// it would leave. If it would leave no indicative price, the current one stands in (see NOTES.md).
-fn Book.left_over_in(self, depth: Depth, indicative: Indicative?) -> Int {
-  if indicative is some(figures) { return figures.imbalance.abs() }
-  current = @indicative else return 0
-  depth.imbalance_at(current.price).abs()
 }
 
 spec fn is_outcome_of(change: Change, before: Order?, after: Order?) -> Bool {
@@ -230,14 +218,14 @@ spec fn is_outcome_of(change: Change, before: Order?, after: Order?) -> Bool {
   }
 }
 
-// Whether a cancel or an amendment would leave this many shares over. That's at a price that would
-// match the most and then leave the fewest, or at the current one if no price would match any.
-spec fn Book.would_leave_over(self, key: OrderKey, change: Change, shares: Int) -> Bool {
-  if every price in 1..max_price + 1 { @trial(key, change, price).matched <= 0 } {
-    stood = @indicative else return shares == 0
-    return shares == @trial(key, change, stood.price).left_over
-  }
+spec fn Book.would_match_none(self, key: OrderKey, change: Change) -> Bool {
+  every price in 1..max_price + 1 { @trial(key, change, price).matched <= 0 }
+}
 
+// Whether a cancel or an amendment would leave this many shares over. That's at a price that would
+// match the most and then leave the fewest, and is 0 if no price would match any.
+spec fn Book.would_leave_over(self, key: OrderKey, change: Change, shares: Int) -> Bool {
+  if @would_match_none(key, change) { return shares == 0 }
   any price in 1..max_price + 1 {
     best = @trial(key, change, price)
     shares == best.left_over

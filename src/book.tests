@@ -93,14 +93,14 @@ test "in the window, a new order may widen the imbalance, and one far from the p
 test "in the window, the only seller can't strand the buyers by leaving" {
   var book = crossed_book()
   withdrawal = each(Change.cancel, :amend(60, 1001))
-  expect book.apply(bob("offer"), withdrawal, :random_window) fails :widens_imbalance(40, 100)
+  expect book.apply(bob("offer"), withdrawal, :random_window) fails :last_match
 }
 
-test "in the window, the last match may go if that leaves fewer shares over" {
+test "in the window, the last match stays even if fewer shares would be left over without it" {
   var book = crossed_book()
   book.apply(ann("bid"), :amend(500, 1000), :pre_open)
-  book.apply(ann("bid"), :cancel, :random_window)
-  expect book.indicative is none
+  expect book.apply(ann("bid"), :cancel, :random_window) fails :last_match
+  expect book.cancel_all("ann", :random_window) fails :last_match
 }
 
 test "in the window, an amendment may make the first match only if it leaves nothing over" {
@@ -169,11 +169,11 @@ test "in the window, canceling all is judged by what it leaves, and not order by
 }
 
 // Bob's offer of 80 could go alone, but without both there's no match until Ann offers a share.
-test "in the window, canceling all can't widen the imbalance, even by taking the last match" {
+test "in the window, canceling all can't take the last match, or widen the imbalance" {
   var book = crossed_book()
   book.apply(bob("more"), sell(80, 1000), :pre_open)
   before = copy book
-  expect book.cancel_all("bob", :random_window) fails :widens_imbalance(40, 100)
+  expect book.cancel_all("bob", :random_window) fails :last_match
   expect book == before
 
   book.apply(ann("offer"), sell(1, 1000), :pre_open)

@@ -78,13 +78,6 @@ pub fn Depth.shares_for(self, side: Side, price: Int) -> Int {
   }
 }
 
-// Returns the shares that would be left over at this price, signed as in Indicative.
-pub fn Depth.imbalance_at(self, price: Price) -> Int {
-  claim result == @demand(price) - @supply(price)
-
-  @shares_for(:buy, price) - @shares_for(:sell, price)
-}
-
 // Whether an auction at `rival` would be better than one at `price`, by SPEC.md's three tests.
 pub spec fn Depth.prefers(self, rival: Int, price: Int, reference: Int) -> Bool {
   matched = min(@demand(price), @supply(price))

@@ -329,7 +329,7 @@ fn in_window_after(bobs_lines: [Str], scenario: fn()) {
 test "a seller can't withdraw in the window by offering more first" with scenarios {
   in_window_after(["NEW ACME s1 SELL 100 10.00"], () => {
     expect replies("b", ["CANCEL ACME s1", "NEW ACME s2 SELL 1000 10.00", "CANCEL ACME s1"])
-      == ["REFUSED widens-imbalance", "OK NEW ACME s2 firm", "OK CANCEL ACME s1"]
+      == ["REFUSED last-match", "OK NEW ACME s2 firm", "OK CANCEL ACME s1"]
 
     refusal = "REFUSED firm-order "
       + "that order widened the imbalance in the window, so it can't be changed\n"
@@ -1141,14 +1141,17 @@ test "CANCELALL is no way around the window's rules, and a refused one cancels n
     with scenarios {
   in_window_after(["NEW ACME s1 SELL 60 10.00"], () => {
     expect replies("b", ["NEW ACME far SELL 5 11.00"]) == ["OK NEW ACME far"]
-    expect send("b", "CANCELALL ACME\n")
-      == "REFUSED widens-imbalance the imbalance would grow from 40 to 100 shares\n"
+    expect replies("b", ["CANCELALL ACME"]) == ["REFUSED last-match"]
     expect replies("a", ["NEW ACME b2 BUY 10 10.00"]) == ["OK NEW ACME b2 firm"]
     expect_logged_refusal("a", "CANCELALL ACME", "firm-order")
 
     expect listed("a", "LIST ACME").1 == ["b1", "b2"]
     expect listed("b", "LIST ACME").1 == ["far", "s1"]
     expect published("a", "ACME") == "price=10.00 matched=60 imbalance=50"
+
+    expect_accepted("a", ["NEW ACME s1 SELL 1 10.00"])
+    expect send("b", "CANCELALL ACME\n")
+      == "REFUSED widens-imbalance the imbalance would grow from 49 to 109 shares\n"
 
     move_clock(long_window)
     expect replies("a", ["CANCELALL ACME"]) == ["REFUSED closed"]

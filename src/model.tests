@@ -115,7 +115,8 @@ pub fn Auction.play(edit self, step: Step, is_in_window: Bool) -> Text? {
 // Takes the result of a cancel or an amendment, or returns the code of its refusal.
 fn Auction.become(edit self, take next: Auction, is_in_window: Bool) -> Text? {
   before = @figures()
-  after = next.figures() else before.map(figures => next.figures_at(figures.price))
+  after = next.figures()
+  if is_in_window and before is not none and after is none { return "last-match" }
   if is_in_window and (after?.imbalance else 0).abs() > (before?.imbalance else 0).abs() {
     return "widens-imbalance"
   }

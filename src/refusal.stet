@@ -13,6 +13,7 @@ pub type Refusal =
   | duplicate_order
   | unknown_order
   | firm_order
+  | last_match
   | widens_imbalance(from: Int, to: Int)
   | too_many_orders
   | server_full
@@ -33,6 +34,7 @@ pub fn Refusal.explanation(self) -> Text {
     :duplicate_order => "you already have an order with that id"
     :unknown_order => "you have no order with that id"
     :firm_order => "that order widened the imbalance in the window, so it can't be changed"
+    :last_match => "that would leave no shares matched"
     :widens_imbalance(from, to) => "the imbalance would grow from {from} to {to} shares"
     :too_many_orders => "you have as many orders for that symbol as one broker may"
     :server_full => "the server has no room for more orders"

@@ -29,12 +29,7 @@ pub fn Book.cancel_all(edit self, broker: Str, phase: Phase) -> Size fails Refus
   // Nor does it leave a book that had shares matched with none.
   claim if phase is not :pre_open and old @indicative is not none { @indicative is not none }
 
-  // Nor can it strand more shares by taking away the last match.
-  claim if phase is not :pre_open and @indicative is none and old @indicative is some(stood) {
-    (@depth.demand(stood.price) - @depth.supply(stood.price)).abs() <= stood.imbalance.abs()
-  }
-
-  // It's refused only by the close, for a firm order, or by the window's rule.
+  // It's refused only by the close, for a firm order, or by the window's rules.
   claim if phase is :closed {
     fails :closed
   } else if (old self).has_firm_order(broker) {
@@ -42,21 +37,26 @@ pub fn Book.cancel_all(edit self, broker: Str, phase: Phase) -> Size fails Refus
   } else if phase is :pre_open or (old @orders).count(broker) == 0 {
     succeeds
   } else {
-    succeeds or fails :widens_imbalance(_, _)
+    succeeds or fails :last_match or fails :widens_imbalance(_, _)
   }
 
-  // That rule's refusal gives the true figures.
+  // A refusal for the imbalance gives the true figures.
   claim if fails :widens_imbalance(from, to) {
     from == ((old @indicative)?.imbalance else 0).abs()
       and (old self).would_leave_over_without(broker, to)
       and to > from
   }
 
-  // With no firm order, it's accepted whenever it wouldn't widen the imbalance.
+  // With no firm order, it gets `last_match` just if it would take that away. Otherwise it's
+  // accepted just if it wouldn't widen the imbalance.
   claim if phase is :random_window and not (old self).has_firm_order(broker) {
-    every shares: Int {
-      if (old self).would_leave_over_without(broker, shares) {
-        succeeds == (shares <= ((old @indicative)?.imbalance else 0).abs())
+    if old @indicative is not none and (old self).would_match_none_without(broker) {
+      fails :last_match
+    } else {
+      (succeeds or fails :widens_imbalance(_, _)) and every shares: Int {
+        if (old self).would_leave_over_without(broker, shares) {
+          succeeds == (shares <= ((old @indicative)?.imbalance else 0).abs())
+        }
       }
     }
   }
@@ -68,7 +68,7 @@ pub fn Book.cancel_all(edit self, broker: Str, phase: Phase) -> Size fails Refus
 
   depth = depth_without(@depth, own)
   indicative = depth.indicative(@reference)
-  if phase is :random_window { @refuse_if_wider(depth, indicative) }
+  if phase is :random_window { @refuse_if_worse(indicative) }
 
   canceled = own.size
   @orders.remove_all(broker)
@@ -106,13 +106,13 @@ spec fn Book.has_firm_order(self, broker: Str) -> Bool {
   any key: OrderKey { key.broker == broker and @is_firm(key) }
 }
 
+spec fn Book.would_match_none_without(self, broker: Str) -> Bool {
+  every price in 1..max_price + 1 { @trial_without(broker, price).matched <= 0 }
+}
+
 // As `would_leave_over`, for the book without any of this broker's orders.
 spec fn Book.would_leave_over_without(self, broker: Str, shares: Int) -> Bool {
-  if every price in 1..max_price + 1 { @trial_without(broker, price).matched <= 0 } {
-    stood = @indicative else return shares == 0
-    return shares == @trial_without(broker, stood.price).left_over
-  }
-
+  if @would_match_none_without(broker) { return shares == 0 }
   any price in 1..max_price + 1 {
     best = @trial_without(broker, price)
     shares == best.left_over
