@@ -3,6 +3,7 @@
 import conns { Conns }
 import exec
 import net
+import tasks
 
 pub const three_brokers: List<Text> = ["ann", "bob", "cy"]
 
@@ -95,18 +96,57 @@ pub fn converse_in_step(port: net.Port, count: Size, rounds: [Text]) -> List<Tex
   var clients = connect(port, count)
   var replies = List.filled(count, Text(""))
   for round in rounds {
-    for at in 0..count { send(edit clients, at, round) }
-    var lines_owed = count * round.count("\n")
-    while lines_owed > 0 {
-      if clients.is_empty() { panic("a line got no reply") }
-      for (at, text) in receive(edit clients) {
-        replies[at].add(text)
-        lines_owed -= text.count("\n")
-      }
+    for at, text in exchange(edit clients, List.filled(count, round)) { replies[at].add(text) }
+  }
+
+  replies
+}
+
+// Sends each connection its text, all at once, and returns the replies to the lines that ended.
+pub fn exchange(edit clients: Conns<Int>, texts: [Text]) -> List<Text> {
+  for at, text in texts { send(edit clients, at, text) }
+  var replies = texts.map(_ => Text("")), lines_owed = texts.sum(text => text.count("\n"))
+  while lines_owed > 0 {
+    if clients.is_empty() { panic("a line got no reply") }
+    for (at, text) in receive(edit clients) {
+      replies[at].add(text)
+      lines_owed -= text.count("\n")
     }
   }
 
   replies
+}
+
+// Lets what has been sent go out, and panics if the server says anything in this time.
+pub fn pause(edit clients: Conns<Int>, time: Duration) {
+  for (_, text) in tasks.limit_waits(time, () => receive(edit clients)) {
+    panic("a quiet broker was sent {text}")
+  }
+}
+
+// One broker after another enters up to 10,000 orders for each symbol, until one is refused.
+// Returns the number that each has for the first symbol, whose ids count up from o0.
+pub fn fill(port: net.Port, brokers: [Text], symbols: [Text]) -> List<Int> {
+  batch_size = 50  // Each refusal is logged, so this keeps them few.
+  var counts = brokers.map(_ => 0)
+  for at, broker in brokers {
+    var client = connect(port, 1)
+    expect_line(ask(edit client, log_in(broker)), "OK LOGIN {broker}")
+    for symbol in symbols {
+      for first in 0..10_000 by batch_size {
+        lines = List.filled_by(batch_size, n => "NEW {symbol} o{first + n} BUY 1 10.00\n")
+        replies = exchange(edit client, [lines.join("")])[0]
+        if symbol == symbols[0] { counts[at] += replies.count("OK NEW ") }
+        if replies.count("OK NEW ") < batch_size {
+          expect_line(replies, "REFUSED server-full ")
+          hang_up(edit client)
+          return counts
+        }
+      }
+    }
+  }
+
+  panic("the server was never full")
 }
 
 // The connections are numbered from 0.
