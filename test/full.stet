@@ -1,6 +1,7 @@
 // Fills the built server with orders, and checks what its brokers are then told.
 import conns { Conns }
 import net
+import random
 import settings
 import tasks
 import ./harness { ask, connect, exchange, expect_line, fill, log_in, pause, send, with_server }
@@ -12,6 +13,13 @@ fn main() {
 
   symbols: List<Text> = ["ACME"] + List.filled_by(29, n => "S{n}")
   with_server(port, symbols, 1h, "16M", () => pause_among_strangers(port, symbols))
+
+  // With only one broker, its share is every connection: 21 at 16 MB, and 85 at 64 MB.
+  market = List.filled_by(1500, n => "S{n}")
+  few = market[..30]
+  with_server(port, few, 1h, "16M", ["ann"], () => send_anyhow(port, few, 21))
+  with_server(port, market, 1h, "16M", ["ann"], () => send_anyhow(port, market, 21))
+  with_server(port, few, 1h, "64M", ["ann"], () => send_anyhow(port, few, 85))
 }
 
 // Returns a connection for each of these brokers.
@@ -55,4 +63,56 @@ fn pause_among_strangers(port: net.Port, symbols: [Text]) {
   pause(edit ann, 2s)
   expect_line(ask(edit ann, "ME o1\n"), "OK CANCEL ACME o1")
   for at in 0..15 { strangers.abort(at) }
+}
+
+// Every connection sends lines of every kind, and pauses twice, at any byte. However far ahead of
+// its replies it is, and whatever the others are doing, each line has to get the right reply.
+fn send_anyhow(port: net.Port, market: [Text], connections: Size) {
+  seed = Random.below(1 << 32)
+  Log.line("the seed is {seed}")
+  var rng = random.new(seed)
+  talks = List.filled_by(connections, _ => draw_talk(edit rng))
+
+  _ = fill(port, ["ann"], market)
+  var clients = log_all_in(port, List.filled(connections, "ann"))
+  var replies = talks.map(_ => Text(""))
+  for part in 0..3 {
+    if part > 0 { pause(edit clients, 1.5s) }
+    pieces = talks.map(talk => Text(talk.lines[talk.cuts[part]..talk.cuts[part + 1]]))
+    for at, text in exchange(edit clients, pieces) { replies[at].add(text) }
+  }
+
+  for at, talk in talks {
+    if replies[at] != talk.replies { panic("a reply is wrong on connection {at}") }
+  }
+}
+
+// The cuts are where each of the three parts begins, and where the last one ends.
+data Talk { lines: Text, cuts: List<Int>, replies: Text }
+
+fn draw_talk(edit rng: random.Rng) -> Talk {
+  var lines = "", replies = ""
+  for _ in 0..=rng.below(2000) {
+    (line, reply) = draw_line(edit rng)
+    lines.add(line + if rng.chance(0.5) { "\n" } else { "\r\n" })
+    replies.add("{reply}\n")
+  }
+
+  if rng.chance(0.1) {
+    lines.add("x".repeat(rng.between(257, 100_000)) + "\n")
+    replies.add("REFUSED line-too-long a line has at most 256 bytes\n")
+  }
+
+  pauses = List.filled_by(2, _ => rng.below(lines.size)).sorted()
+  Talk { cuts: [0] + pauses + [lines.size], lines, replies }
+}
+
+fn draw_line(edit rng: random.Rng) -> (Text, Text) {
+  n = rng.below(100)
+  match rng.below(4) {
+    0 => ("ORDER S0 o{n}", "OK ORDER S0 o{n} BUY 1 10.00")
+    1 => ("AMEND S0 o{100 + n} 2 {1 + rng.below(1000)}", "OK AMEND S0 o{100 + n}")
+    2 => ("LIST S0 p{n}".pad_end(256), "OK LIST S0 count=0 more=0")
+    else => ("UNWATCH S0", "OK UNWATCH S0")
+  }
 }
