@@ -23,6 +23,8 @@
     nobody sees half done and the close can't fall inside.
 13. A CANCELALL never touches another broker's orders or their places, or another symbol.
 14. From the start of the window, a symbol that has shares matched still has some at the close.
+15. A server that's full of orders answers every line from a logged-in broker that keeps to the time
+    limits.
 
 ## Other rules
 - Every whole cent can be the indicative price, even if no order names it. So a bid at 10.10 and an
@@ -49,7 +51,6 @@
   `firm-order` if any of its orders is firm, which comes after `closed` and before `last-match`.
 - When memory runs low, a new order is refused with `server-full`, before any other check of its
   book. Room is kept for the live orders, so they can all still be amended, looked up and canceled.
-  A full server also answers every CANCELALL, FILL, TRADED and LIST.
 - A watcher that's behind on several symbols gets their updates in the order that they're listed.
 - A connection is closed if it stops partway through a line for 60 seconds, or leaves the server
   unable to send for that long.

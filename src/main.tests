@@ -120,6 +120,67 @@ test "a line gets one reply even if an update is sent between its pieces" with s
   })
 }
 
+type LineSize = Int where 254 <= it <= 259
+data Padded { size: LineSize, has_crlf: Bool }
+type PaddedLines = List<Padded> where it.size <= 3
+type PieceSize = Int where 1 <= it <= 300
+type PieceSizes = List<PieceSize> where it.size <= 6
+
+test "only a line's size decides whether it's too long, however it's split" (
+  padded: PaddedLines,
+  piece_sizes: PieceSizes,
+) with scenarios {
+  with_server(_ => {
+    log_in("a", "ann")
+    var unsent = padded
+      .map(line => "UNWATCH ACME".pad_end(line.size) + if line.has_crlf { "\r\n" } else { "\n" })
+      .join("")
+    var told = ""
+    for size in piece_sizes {
+      told.add(send("a", unsent.first_bytes(size)))
+      unsent = unsent[min(size, unsent.size)..]
+    }
+
+    told.add(send("a", unsent))
+    expect told.lines().map(reply => without_explanation(reply)) == padded.map(
+      line => Text(if line.size > 256 { "REFUSED line-too-long" } else { "OK UNWATCH ACME" })
+    )
+  })
+}
+
+test "a line's ending can be split, even at the longest" with scenarios {
+  (size, reply) = each((256, "OK UNWATCH ACME"), (257, "REFUSED line-too-long"))
+  with_server(_ => {
+    log_in("a", "ann")
+    expect send("a", "UNWATCH ACME".pad_end(size) + "\r") == ""
+    expect replies("a", ["", "UNWATCH BOLT"]) == [reply, "OK UNWATCH BOLT"]
+  })
+}
+
+// Bob moves the figures that Ann is watching, all through each of her pauses.
+test "each pause in a line may last a minute, whatever is sent meanwhile" with scenarios {
+  last_pause = each(59s, 61s)
+  with_server(_ => {
+    log_in("a", "ann")
+    log_in("b", "bob")
+    _ = replies("a", ["NEW ACME s SELL 100 10", "WATCH ACME"])
+    for at, (piece, pause) in [("CAN", 59s), ("CEL AC", last_pause)] {
+      sent_at = server_time()
+      _ = send("a", piece)
+      for n in 1..=5 {
+        wait(sent_at + 10s * n - server_time())
+        expect_accepted("b", ["NEW ACME {at}-{n} BUY 1 10"])
+      }
+
+      wait(sent_at + pause - server_time())
+    }
+
+    told = write_bytes("a", "ME s\n", 1s)
+    expect told.bytes().contains("OK CANCEL ACME s\n") == (last_pause < 60s)
+    expect told.is_closed() == (last_pause > 60s)
+  })
+}
+
 test "an order belongs to its broker, and outlives the connection" with scenarios {
   with_server(_ => {
     log_in("first", "ann")
@@ -225,6 +286,19 @@ test "a shutdown says goodbye, and doesn't wait for a quiet broker" with scenari
     expect since.exit_codes() == [0]
     expect checkpoint().at - since.at < 1000
     expect send("a", "") == "BYE the server is stopping\n"
+  })
+}
+
+test "a shutdown answers a line that had begun to arrive" with scenarios {
+  with_server(_ => {
+    log_in("a", "ann")
+    expect send("a", "UNWATCH AC") == ""
+    (_, told) = tasks.all(send_sigterm, () => {
+      _ = tasks.sleep(1s)
+      send("a", "ME\n")
+    })
+
+    expect told == "OK UNWATCH ACME\nBYE the server is stopping\n"
   })
 }
 

@@ -8,6 +8,7 @@ import server/config
 import server/listener
 import server/mailbox
 import ./feed { WatcherKey }
+import ./lines
 import ./market { Market }
 import ./order { OrderKey }
 import ./owners { Action, Answer, Call, Calls }
@@ -16,12 +17,10 @@ import ./protocol
 import ./refusal { Refusal }
 import ./room
 
-const max_line_size = 256
-
 pub fn options(symbol_count: Size) -> listener.Options {
   listener.Options {
     shutdown_timeout: 4s,
-    read_timeout: 60s,
+    read_timeout: lines.longest_pause,
     files_per_connection: 0,
     memory_per_connection: room.share_for_connection(symbol_count),
     limits: tasks.Limits { cpu: :per_slice(10s), memory: 32 << 20 },
@@ -45,15 +44,15 @@ pub fn handle_connection(edit connection: listener.Connection, brokers: config.T
   claim after log_in returned some(_) { Market.leave called }
 
   // It keeps its place for as long as it's served, and then gives it back.
-  claim before answer_next_line(_, _, _) { Places.give_back never called }
+  claim before answer_next_line(_, _, _, _) { Places.give_back never called }
   claim after Places.occupy returned some(_) { Places.give_back called }
 
   place = log_in(edit connection, brokers) else return
-  connection.idle_timeout = forever  // A broker may be quiet. TCP keepalive drops a dead one.
   watcher = Watcher { key: tasks.Notify.new() }
+  var reader = lines.Reader.new()
   loop {
     send_updates(edit connection, watcher.key)
-    answer_next_line(edit connection, place.broker, watcher.key)
+    answer_next_line(edit connection, edit reader, place.broker, watcher.key)
   }
 }
 
@@ -70,9 +69,14 @@ fn send_updates(edit connection: listener.Connection, watcher: WatcherKey) {
 }
 
 // Returns without reading a line if there are updates to send first.
-fn answer_next_line(edit connection: listener.Connection, broker: Str, watcher: WatcherKey) {
+fn answer_next_line(
+  edit connection: listener.Connection,
+  edit reader: lines.Reader,
+  broker: Str,
+  watcher: WatcherKey,
+) {
   // A line gets exactly one reply, unless the connection ends first.
-  claim listener.Connection.read_line_or.calls.size <= 1
+  claim lines.Reader.next_or.calls.size <= 1
   claim listener.Connection.send.calls.size <= 1
   claim if succeeds {
     (listener.Connection.send returned _) != (read_message returned none)
@@ -86,8 +90,7 @@ fn answer_next_line(edit connection: listener.Connection, broker: Str, watcher: 
       or (read_message failed :too_long and last refuse returned refusal and bytes == refusal.bytes)
   }
 
-  line = read_message(edit connection, watcher) catch :too_long {
-    connection.skip_line()
+  line = read_message(edit connection, edit reader, watcher) catch :too_long {
     connection.send(refuse(broker, [], :line_too_long))
     return
   }
@@ -96,8 +99,12 @@ fn answer_next_line(edit connection: listener.Connection, broker: Str, watcher: 
 }
 
 // Returns the next line, or none if there are updates to send first.
-fn read_message(edit connection: listener.Connection, watcher: WatcherKey) -> List<u8>? {
-  connection.read_line_or(max_line_size, watcher, () => Market.has_updates(watcher))
+fn read_message(
+  edit connection: listener.Connection,
+  edit reader: lines.Reader,
+  watcher: WatcherKey,
+) -> List<u8>? {
+  reader.next_or(edit connection, watcher, () => Market.has_updates(watcher))
 }
 
 fn reply_to(broker: Str, watcher: WatcherKey, line: [u8]) -> Text {
@@ -229,7 +236,7 @@ fn log_in(edit connection: listener.Connection, brokers: config.Tokens) -> Place
   claim if succeeds and result is none { logging.info called }
 
   connection.mark_idle()
-  line = connection.read_line(max_line_size).utf8_lossy()
+  line = connection.read_line(lines.max_size).utf8_lossy()
   ["LOGIN", token] = line.words().list() else {
     refuse_login(edit connection, "login-required", "send LOGIN and your token first")
     return none
