@@ -1,6 +1,7 @@
 // These tests run the real main on a simulated network and clock, so a wait takes no time and a
 // race can be repeated.
 import concurrency_check
+import runtime
 import sim
 import tasks
 import time
@@ -1327,5 +1328,18 @@ test "a seller with shares to spare can leave in the window only once there's an
     expect send("ann", "AMEND ACME b1 50 10.00\n")
       == "REFUSED widens-imbalance the imbalance would grow from 0 to 50 shares\n"
     expect replies("ann", ["CANCEL ACME b1"]) == ["REFUSED last-match"]
+  })
+}
+
+test "a broker that retries on a full server is told when the auction has closed" with scenarios {
+  with_three_brokers(window_start => {
+    runtime.simulate_memory_shortage(true)
+    for time_in_window in [0s - 1m, 0s, 59s] {
+      wait(window_start + time_in_window - server_time())
+      expect_logged_refusal("ann", "NEW ACME b1 BUY 1 10.00", "server-full")
+    }
+
+    wait_for_the_close(window_start)
+    expect_logged_refusal("ann", "NEW ACME b1 BUY 1 10.00", "closed")
   })
 }

@@ -10,6 +10,7 @@ fn main() {
   port = settings.port("PORT") else panic("PORT isn't set")
   brokers = List.filled_by(12, n => "broker-{n}")
   with_server(port, ["ACME"], 1h, "16M", brokers, () => pause_after_a_batch(port, brokers))
+  with_server(port, ["ACME"], 12s, "16M", brokers, () => retry_past_the_close(port, brokers))
 
   symbols: List<Text> = ["ACME"] + List.filled_by(29, n => "S{n}")
   with_server(port, symbols, 1h, "16M", () => pause_among_strangers(port, symbols))
@@ -63,6 +64,23 @@ fn pause_among_strangers(port: net.Port, symbols: [Text]) {
   pause(edit ann, 2s)
   expect_line(ask(edit ann, "ME o1\n"), "OK CANCEL ACME o1")
   for at in 0..15 { strangers.abort(at) }
+}
+
+fn retry_past_the_close(port: net.Port, brokers: [Text]) {
+  _ = fill(port, brokers, ["ACME"])
+  var client = log_all_in(port, [brokers[11]])
+  var told = ask(edit client, "WATCH ACME\n"), sent = 0
+  while told.count("REFUSED closed ") < 5 {
+    reply = ask(edit client, "NEW ACME r{sent} BUY 1 10.00\n")
+    told.add(reply)
+    sent += 1
+
+    // Any room that comes free is used up at once, so that the server is still full at the close.
+    if reply.contains("REFUSED ") { _ = tasks.sleep(50ms) }
+
+    (_, after_close) = told.cut_text("phase=closed")
+    if after_close?.contains("server-full") == true { panic("it said server-full after the close") }
+  }
 }
 
 // Every connection sends lines of every kind, and pauses twice, at any byte. However far ahead of
