@@ -188,6 +188,11 @@ fn answer(edit book: Book, call: Call) -> Answer fails Refusal {
 
   claim every Book.apply(_, _, _, _) failed refusal { fails given and given == refusal }
 
+  // Whatever else is wrong with a change, it's refused as closed just if the auction is.
+  claim if call.action is :change(_) | :cancel_all {
+    last Market.phase_at returned phase and (phase is :closed) == fails :closed
+  }
+
   // Lack of memory never stops anything but a new order.
   claim if call.action is not :change(:enter(_)) { never fails :server_full }
 
