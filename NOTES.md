@@ -49,8 +49,9 @@
   nothing. `closed` and `unknown-order` come before that, as does any fault in the line itself.
 - A CANCELALL keeps to the window's rules, and is refused whole if it would break one. It gets
   `firm-order` if any of its orders is firm, which comes after `closed` and before `last-match`.
-- When memory runs low, a new order is refused with `server-full`, before any other check of its
-  book. Room is kept for the live orders, so they can all still be amended, looked up and canceled.
+- When memory runs low, a new order is refused with `server-full`. That comes after `closed`, and
+  before any other check of its book. Room is kept for the live orders, so they can all still be
+  amended, looked up and canceled.
 - A watcher that's behind on several symbols gets their updates in the order that they're listed.
 - A connection is closed if it stops partway through a line for 60 seconds, or leaves the server
   unable to send for that long.

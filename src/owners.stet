@@ -202,12 +202,14 @@ fn answer(edit book: Book, call: Call) -> Answer fails Refusal {
     :fill => :filled(book.fill(call.key, Market.phase_at(Clock.now())))
     :traded => :traded(book.traded(call.key.broker, Market.phase_at(Clock.now())))
     :change(change) => {
-      if change is :enter(_) and not room.has_room_for_an_order() { fail :server_full }
+      lacks_room = change is :enter(_) and not room.has_room_for_an_order()
       orders_before = book.order_count()
 
       // Nothing can wait in this block, so the auction can't close partway through it.
       atomic Market {
-        book.apply(call.key, change, Market.phase_at(Clock.now()))
+        phase = Market.phase_at(Clock.now())
+        if lacks_room and phase is not :closed { fail :server_full }
+        book.apply(call.key, change, phase)
         Market.publish(call.symbol, book.indicative)
       }
 
