@@ -2,8 +2,10 @@
 import conns { Conns }
 import net
 import settings
+import tasks
 import ./harness {
-  ask, connect, expect_line, hang_up, log_in, with_server, with_server_if_it_starts,
+  ask, connect, converse, expect_line, hang_up, log_in, price_text, with_server,
+  with_server_if_it_starts,
 }
 
 const share = 28  // of the 85 connections that 64 MB allows, for each of three brokers
@@ -16,6 +18,8 @@ fn main() {
   with_server(port, ["ACME"], 1h, "64M", () => reconnect_at_once(port))
 
   // 16 MB allows 21 connections.
+  twelve = List.filled_by(12, n => "broker-{n}")
+  with_server(port, ["ACME"], 1h, "16M", twelve, () => reconnect_when_busy(port, twelve))
   for (count, should_start) in [(21, true), (22, false), (30, false)] {
     brokers = List.filled_by(count, n => "broker-{n}")
     has_started = with_server_if_it_starts(port, ["ACME"], 1h, "16M", brokers, () => {
@@ -57,4 +61,49 @@ fn reconnect_at_once(port: net.Port) {
     anns[round % share].abort(0)
     anns[round % share] = try_login(port, "ann", "OK LOGIN ann")
   }
+}
+
+// Each broker's share is 1. With so many prices in the book, the last broker's line has to wait for
+// milliseconds behind the others' amendments.
+fn reconnect_when_busy(port: net.Port, brokers: [Text]) {
+  for at, broker in brokers[..11] {
+    lines = List.filled_by(4000, n => "NEW ACME o{n} BUY 1 {price_text(at * 4000 + n + 1)}\n")
+    _ = converse(port, [log_in(broker) + lines.join("")])
+  }
+
+  tasks.cancel_when(
+    () => leave_lines_behind(port, brokers[11]),
+    () => tasks.each_index(11, at => amend_until_canceled(port, brokers[at])),
+  )
+}
+
+fn amend_until_canceled(port: net.Port, broker: Str) {
+  socket = open_as(port, broker) catch e { panic("{broker} couldn't connect: {e}") }
+  var reply = List<u8>()
+  while Net.write(socket, "AMEND ACME o0 1 1.00\n") is :sent
+      and Net.read(socket, edit reply, 256) is :ok(_) {
+    reply.clear()
+  }
+}
+
+fn leave_lines_behind(port: net.Port, broker: Str) {
+  for _ in 0..1500 {
+    socket = open_as(port, broker)
+    socket.add("ORDER ACME o1\n")
+    Net.close(socket)
+  }
+
+  kept = open_as(port, broker)
+  started = Clock.monotonic()
+  _ = try_login(port, broker, too_many)
+  if Clock.monotonic() - started > 1s { panic("a refusal took over a second") }
+  Net.close(kept)
+}
+
+// Returns a plain socket, which unlike a Conns can be closed with no wait for the server.
+fn open_as(port: net.Port, broker: Str) -> net.Conn {
+  socket = net.connect("127.0.0.1", port)
+  socket.add(log_in(broker))
+  expect_line((socket.next() else []).utf8_lossy(), "OK LOGIN {broker}")
+  socket
 }
