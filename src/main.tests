@@ -821,6 +821,42 @@ test "a LOGIN is refused just when its broker has its share, however the others 
   with_server(tokens: tokens_for_share(small_share), _ => check_visits(visits))
 }
 
+// What a connection has just sent as it's closed, with none of it answered yet.
+data Leftovers { lines: FewLines, ends_mid_line: Bool }
+type FewLines = Int where 0 <= it <= 8
+type Departures = List<Leftovers> where it.size <= 3
+
+// A simulation resumes tasks late, as a busy server does.
+test "a broker that closes a connection can open another at once, whatever few lines it left" (
+  departures: Departures,
+) with scenarios {
+  with_server(tokens: tokens_for_share(1), _ => {
+    log_in("a", "ann")
+    simulate(only: [], () => {
+      for left in departures {
+        text = "LIST ACME\n".repeat(left.lines) + if left.ends_mid_line { "CANCEL AC" } else { "" }
+        _ = write_bytes("a", text, 0s)
+        close("a")
+        log_in("a", "ann")
+      }
+    })
+  })
+}
+
+// The last has sent more than the server has read, and is never going to read its replies.
+test "a broker that has its share open is refused within a second" with scenarios {
+  (sent, longest_wait) =
+    each((Text(""), 200ms), ("CANCEL AC", 200ms), ("WATCH ACME\n".repeat(10_000), 1s))
+  with_server(tokens: tokens_for_share(1), _ => {
+    log_in("a", "ann")
+    _ = write_bytes("a", sent, 0s)
+    wait(1s)
+    asked_at = server_time()
+    expect send("b", "LOGIN token-for-ann-0123456789\n") == too_many
+    expect server_time() - asked_at < longest_wait
+  })
+}
+
 test "the share is logged at the start, and so is a LOGIN beyond it, by name" with scenarios {
   with_server(tokens: tokens_for_share(1), _ => {
     since_start = scenarios.Checkpoint {}
