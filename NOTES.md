@@ -14,7 +14,8 @@
 7. From the start of the window, the absolute imbalance grows only by a firm order, and a firm order
    is in the book, unchanged, at the close.
 8. No broker ever has more than its share of connections logged in, and one with fewer is never
-   refused for having too many.
+   refused for having too many. A closed connection counts until the lines that it left have been
+   dealt with, and a LOGIN waits up to three quarters of a second for that.
 9. The fills on each side add up to exactly the matched shares, and no order trades beyond its
    quantity or its limit.
 10. No order gets a share while one ahead of it on its side is left short.
@@ -55,7 +56,8 @@
 - A watcher that's behind on several symbols gets their updates in the order that they're listed.
 - A connection is closed if it stops partway through a line for 60 seconds, or leaves the server
   unable to send for that long.
-- A broker with several tokens counts once, and has one share of the connections.
+- A broker with several tokens counts once, and has one share of the connections. One that has its
+  share open is refused within a second.
 - A refused login is logged with the address that it came from, and without the line. One that's
   over its broker's share is also logged with the broker's name, and doesn't count as a bad token.
 - Any other refusal is logged with its line only if that's a NEW, AMEND, CANCEL, CANCELALL, ORDER,

@@ -229,7 +229,7 @@ fn log_in(edit connection: listener.Connection, brokers: config.Tokens) -> Place
 
   // A good token asks for a place, and is let in just if it gets one.
   claim after auth_throttle.verify_token_text returned :valid(name) { Places.occupy(name) called }
-  claim before Places.occupy(_) { Places.occupy never returned some(_) }
+  claim before Places.occupy(_, _) { Places.occupy never returned some(_) }
   claim if succeeds { (result is not none) == Places.occupy returned some(_) }
 
   // Nobody is turned away without a line in the log.
@@ -244,7 +244,7 @@ fn log_in(edit connection: listener.Connection, brokers: config.Tokens) -> Place
 
   match auth_throttle.verify_token_text(connection.socket, token, brokers) {
     :valid(broker) => {
-      place = places.find(broker) else {
+      place = places.find(broker, connection.socket) else {
         explanation = "you have as many connections as one broker may"
         refuse_login(edit connection, "too-many-connections", explanation, broker)
         return none
