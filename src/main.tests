@@ -279,6 +279,23 @@ test "a refused login is logged, without what was sent" with scenarios {
   })
 }
 
+test "a first line that's too long is refused and logged, without what was sent" with scenarios {
+  too_long = "REFUSED line-too-long a line has at most 256 bytes\n"
+  (token, reply) = each(
+    ("x".repeat(250), Text("REFUSED bad-token no broker has that token\n")),
+    ("x".repeat(251), too_long),
+    ("token-for-ann-0123456789" + "x".repeat(5000), too_long),
+  )
+
+  with_server(_ => {
+    since = checkpoint()
+    told = write_bytes("a", "LOGIN {token}\n", 1s)
+    expect told.bytes() == reply and told.is_closed()
+    expect since.log_lines().count(logged => logged.contains("refused address=")) == 1
+    expect not since.was_logged("token-for-ann") and not since.was_logged("xxx")
+  })
+}
+
 test "a shutdown says goodbye, and doesn't wait for a quiet broker" with scenarios {
   with_server(_ => {
     log_in("a", "ann")
