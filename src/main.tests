@@ -296,6 +296,31 @@ test "a first line that's too long is refused and logged, without what was sent"
   })
 }
 
+// The last three begin as a browser's protocols do: HTTP, TLS and STUN.
+const greetings: List<List<u8>> = [
+  [],
+  copy "LOGIN ".bytes,
+  copy "GET / HTTP/1.1\r\n".bytes,
+  [0x16, 3, 1, 2, 0, 1, 0, 1, 0xfc, 3, 3],
+  [0, 1, 0, 0, 0x21, 0x12, 0xa4, 0x42],
+]
+
+type Padding = Int where 0 <= it <= 600
+
+test "whatever a first line holds, it's refused with one reply and one line in the log" (
+  bytes: List<u8>,
+  padding: Padding,
+) with scenarios {
+  line = concat([each(greetings), bytes, "x".repeat(padding), "\n"])
+  with_server(_ => {
+    since = checkpoint()
+    told = write_bytes("a", line, 1s)
+    expect told.bytes().starts_with("REFUSED ") and told.is_closed()
+    expect told.bytes().count(byte => byte == '\n') == 1
+    expect since.log_lines().count(logged => logged.contains("refused address=")) == 1
+  })
+}
+
 test "a shutdown says goodbye, and doesn't wait for a quiet broker" with scenarios {
   with_server(_ => {
     log_in("a", "ann")

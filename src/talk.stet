@@ -232,8 +232,16 @@ fn log_in(edit connection: listener.Connection, brokers: config.Tokens) -> Place
   claim before Places.occupy(_, _) { Places.occupy never returned some(_) }
   claim if succeeds { (result is not none) == Places.occupy returned some(_) }
 
-  // Nobody is turned away without a line in the log.
-  claim if succeeds and result is none { logging.info called }
+  // Nobody is turned away without a reply and a line in the log. It only fails if the connection
+  // has ended, and never for what the line held.
+  claim if succeeds and result is none { logging.info called and listener.Connection.send called }
+  claim if fails {
+    listener.Connection.send failed _ or listener.Connection.read_line failed _
+  }
+
+  claim if listener.Connection.read_line failed :too_long {
+    fails == listener.Connection.send failed _
+  }
 
   connection.mark_idle()
   line = connection.read_line(lines.max_size).utf8_lossy()
@@ -282,6 +290,9 @@ fn refuse_login(
 
 // The listener calls this whenever a connection ends, unless handle_connection returned normally.
 pub fn send_goodbye(socket: net.Conn, reason: listener.EndReason) {
+  // A first line that there's no room to read also gets a reply and a line in the log.
+  claim if reason is :full { logging.info called and Net.write called }
+
   match reason {
     :full => _ = Net.write(socket, "BYE the server has too many connections\n")
     :draining => _ = Net.write(socket, "BYE the server is stopping\n")
