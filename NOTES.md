@@ -26,6 +26,7 @@
 14. From the start of the window, a symbol that has shares matched still has some at the close.
 15. A server that's full of orders answers every line from a logged-in broker that keeps to the time
     limits.
+16. No first line is refused without a reply and a line in the log.
 
 ## Other rules
 - Every whole cent can be the indicative price, even if no order names it. So a bid at 10.10 and an
@@ -60,6 +61,10 @@
   share open is refused within a second.
 - A refused login is logged with the address that it came from, and without the line. One that's
   over its broker's share is also logged with the broker's name, and doesn't count as a bad token.
+- A first line that's too long gets `line-too-long` at once, even before its ending, and is logged as
+  a refused login. A browser's request is refused and logged like any other first line.
+- A connection that the server has no room for is sent `BYE`, and is logged as `turned away`, with
+  its address.
 - Any other refusal is logged with its line only if that's a NEW, AMEND, CANCEL, CANCELALL, ORDER,
   FILL, TRADED or LIST within the length limit, and then only up to the first `LOGIN` in it, even
   one that's part of an id.

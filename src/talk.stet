@@ -2,6 +2,7 @@
 // reads the next, which is what keeps the replies in order.
 import logging
 import net
+import sockets { Sockets }
 import tasks
 import server/auth_throttle
 import server/config
@@ -21,6 +22,9 @@ pub fn options(symbol_count: Size) -> listener.Options {
   listener.Options {
     shutdown_timeout: 4s,
     read_timeout: lines.longest_pause,
+    // Otherwise a browser's request is dropped with no reply. It's safe to read one, since any
+    // first line but a LOGIN with a good token ends the connection.
+    http: true,
     files_per_connection: 0,
     memory_per_connection: room.share_for_connection(symbol_count),
     limits: tasks.Limits { cpu: :per_slice(10s), memory: 32 << 20 },
@@ -244,8 +248,14 @@ fn log_in(edit connection: listener.Connection, brokers: config.Tokens) -> Place
   }
 
   connection.mark_idle()
-  line = connection.read_line(lines.max_size).utf8_lossy()
-  ["LOGIN", token] = line.words().list() else {
+  line = connection.read_line(lines.max_size) catch :too_long {
+    refusal = Refusal.line_too_long
+    refuse_login(edit connection, refusal.code(), refusal.explanation())
+    return none
+  }
+
+  text = line.utf8_lossy()
+  ["LOGIN", token] = text.words().list() else {
     refuse_login(edit connection, "login-required", "send LOGIN and your token first")
     return none
   }
@@ -294,7 +304,11 @@ pub fn send_goodbye(socket: net.Conn, reason: listener.EndReason) {
   claim if reason is :full { logging.info called and Net.write called }
 
   match reason {
-    :full => _ = Net.write(socket, "BYE the server has too many connections\n")
+    :full => {
+      address = Sockets.peer_address(socket)?.endpoint()?.address.text() else "unknown"
+      logging.info("turned away", [("address", "{address}")])
+      _ = Net.write(socket, "BYE the server has too many connections\n")
+    }
     :draining => _ = Net.write(socket, "BYE the server is stopping\n")
     :idle | :too_long | :stopped(_) | :closed | :aborted => {}
   }
