@@ -20,8 +20,8 @@
    quantity or its limit.
 10. No order gets a share while one ahead of it on its side is left short.
 11. Nobody is told a fill before the close, or another broker's fill, and a fill never changes.
-12. An acknowledged CANCELALL leaves its broker with no order for that symbol. It's one change, which
-    nobody sees half done and the close can't fall inside.
+12. An acknowledged CANCELALL leaves its broker with no order for that symbol. It's one change,
+    which nobody sees half done and the close can't fall inside.
 13. A CANCELALL never touches another broker's orders or their places, or another symbol.
 14. From the start of the window, a symbol that has shares matched still has some at the close.
 15. A server that's full of orders answers every line from a logged-in broker that keeps to the time
@@ -61,8 +61,8 @@
   share open is refused within a second.
 - A refused login is logged with the address that it came from, and without the line. One that's
   over its broker's share is also logged with the broker's name, and doesn't count as a bad token.
-- A first line that's too long gets `line-too-long` at once, even before its ending, and is logged as
-  a refused login. A browser's request is refused and logged like any other first line.
+- A first line that's too long gets `line-too-long` at once, even before its ending, and is logged
+  as a refused login. A browser's request is refused and logged like any other first line.
 - A connection that the server has no room for is sent `BYE`, and is logged as `turned away`, with
   its address.
 - Any other refusal is logged with its line only if that's a NEW, AMEND, CANCEL, CANCELALL, ORDER,

@@ -64,6 +64,8 @@ connections reset in mid-burst. With 16 to 32 MB, I filled the server in one boo
 each order its own price, and emptied it again. No figure or fill was wrong, and no order was lost.
 
 ### Bugs, worst first
+All three have been fixed, and the owner has settled the questions below.
+
 Each has a fresh server with `ACME=10.00`. In 1 and 2, every step keeps to the letter of NOTES.md,
 but the outcome is the one that the owner's ticket in a413fef ruled out: "the buyer is left with no
 match, at no risk to the seller. That's what the window is there to stop."
@@ -122,6 +124,8 @@ canceling. No acknowledged order was lost, and no line that was cut short was ca
 check the figures or fills again. The code hasn't changed, so the second review's bugs are open.
 
 ### Bugs, worst first
+Both have been fixed, as have the second review's, and the owner has settled the questions below.
+
 Both use `STET_MEMORY=16M`, `ACME=10.00` and twelve brokers, as in case 7 of the CANCELALL ticket,
 unless they say otherwise.
 
