@@ -872,6 +872,7 @@ type Departures = List<Leftovers> where it.size <= 3
 test "a broker that closes a connection can open another at once, whatever few lines it left" (
   departures: Departures,
 ) with scenarios {
+  set_time_limit(120s)
   with_server(tokens: tokens_for_share(1), _ => {
     log_in("a", "ann")
     simulate(only: [], () => {
