@@ -1,5 +1,4 @@
-import runtime
-import tasks
+import ./metering { memory_left, metered }
 import ./model { Auction, Cents, Step }
 import ./order { max_quantity }
 
@@ -131,12 +130,8 @@ test "canceling all leaves no empty levels behind" {
   expect book.depth == crossed_book().depth
 }
 
-fn memory_left() -> Int {
-  runtime.read(:memory_left) else panic("the test sets a limit")
-}
-
 test "canceling all gives back the memory of the orders and their prices" {
-  tasks.isolated(limits: tasks.Limits { memory: 64 << 20 }, () => {
+  metered(() => {
     var book = Book.new(1000)
     book.apply(bob("bid"), buy(1, 1), :pre_open)
     left_at_first = memory_left()

@@ -1,5 +1,5 @@
-import runtime
 import tasks
+import ./metering { memory_left, metered }
 
 const symbol_count = 2000
 
@@ -14,10 +14,6 @@ type Event =
   | catch_up
 
 type Events = List<Event> where it.size <= 12
-
-fn memory_left() -> Int {
-  runtime.read(:memory_left) else panic("the test sets a limit")
-}
 
 // Returns the most memory that one watcher ever took, counting the updates that it was sending.
 fn most_memory_for(events: [Event]) -> Int {
@@ -52,6 +48,6 @@ fn most_memory_for(events: [Event]) -> Int {
 // The listener takes as many connections as fit, so one that outgrows its share can use up the
 // memory. Beyond what that share has for watching, it can spare 8 KB for a batch of updates.
 test "whatever a watcher watches and is owed, it fits in its connection's memory" (events: Events) {
-  most = tasks.isolated(limits: tasks.Limits { memory: 64 << 20 }, () => most_memory_for(events))
+  most = metered(() => most_memory_for(events))
   expect most <= feed.bytes_per_watcher(symbol_count) + (8 << 10)
 }

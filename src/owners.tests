@@ -1,4 +1,4 @@
-import runtime
+import ./metering { memory_left, metered }
 import ./schedule { Schedule }
 
 const most_callers = 100
@@ -32,10 +32,6 @@ fn run_with_late_owners(listings: [Listing]) {
     _ = tasks.sleep(1s * (at + 1))
     own_book(listings[at])
   }))
-}
-
-fn memory_left() -> Int {
-  runtime.read(:memory_left) else panic("the test sets a limit")
 }
 
 fn live_orders_after(waves: [Wave]) -> Int {
@@ -81,13 +77,13 @@ test "owners hold memory only for their live orders, whatever came before" (
   leaving: Callers,
 ) {
   history = waves + [Wave { deed: :cancel, callers: leaving }]
-  held = tasks.isolated(limits: tasks.Limits { memory: 64 << 20 }, () => bytes_held_after(history))
+  held = metered(() => bytes_held_after(history))
   expect held <= 1000 * symbol_count + most_bytes_per_order * live_orders_after(history)
 }
 
 test "a book that has just grown, and then lost nearly half of its orders, is within that bound" {
   (entering, leaving) = each((65, 32), (81, 40))
   history = [Wave { deed: :enter, callers: entering }, Wave { deed: :cancel, callers: leaving }]
-  held = tasks.isolated(limits: tasks.Limits { memory: 64 << 20 }, () => bytes_held_after(history))
+  held = metered(() => bytes_held_after(history))
   expect held <= most_bytes_per_order * live_orders_after(history)
 }
