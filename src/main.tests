@@ -41,7 +41,11 @@ fn send(connection: Str, text: Str) -> Text {
   write_bytes(connection, text, 1s).bytes().utf8_lossy()
 }
 
-fn log_in(connection: Str, broker: Str) {
+// A connection is named for its broker, so Ann's first is "ann" and her second is "ann-2".
+fn broker_of(connection: Str) -> Str { connection.cut('-').0 }
+
+fn log_in(connection: Str) {
+  broker = broker_of(connection)
   expect send(connection, "LOGIN token-for-{broker}-0123456789\n") == "OK LOGIN {broker}\n"
 }
 
@@ -56,18 +60,18 @@ fn without_explanation(reply: Str) -> Text {
 
 test "a token says which broker is calling" with scenarios {
   with_server(_ => {
-    expect send("a", "LOGIN token-for-ann-0123456789\n") == "OK LOGIN ann\n"
-    expect send("b", "LOGIN token-for-bob-0123456789\r\n") == "OK LOGIN bob\n"
+    expect send("ann", "LOGIN token-for-ann-0123456789\n") == "OK LOGIN ann\n"
+    expect send("bob", "LOGIN token-for-bob-0123456789\r\n") == "OK LOGIN bob\n"
   })
 }
 
 test "a connection that doesn't begin with a good token is closed" with scenarios {
   with_server(_ => {
-    guess = write_bytes("a", "LOGIN ann\nLOGIN token-for-ann-0123456789\n", 1s)
+    guess = write_bytes("guesser", "LOGIN ann\nLOGIN token-for-ann-0123456789\n", 1s)
     expect guess.bytes() == "REFUSED bad-token no broker has that token\n"
     expect guess.is_closed()
 
-    order = write_bytes("b", "NEW ACME b1 BUY 100 10.00\n", 1s)
+    order = write_bytes("stranger", "NEW ACME b1 BUY 100 10.00\n", 1s)
     expect order.bytes() == "REFUSED login-required send LOGIN and your token first\n"
     expect order.is_closed()
   })
@@ -75,7 +79,7 @@ test "a connection that doesn't begin with a good token is closed" with scenario
 
 test "each line gets one reply, in order, whichever symbol it's for" with scenarios {
   with_server(_ => {
-    log_in("a", "ann")
+    log_in("ann")
     exchange: List<(Text, Text)> = [
       ("NEW ACME a1 BUY 100 10.00", "OK NEW ACME a1"),
       ("NEW BOLT a1 SELL 7 2.5", "OK NEW BOLT a1"),
@@ -94,7 +98,7 @@ test "each line gets one reply, in order, whichever symbol it's for" with scenar
       ("ORDER ACME a1", "OK ORDER ACME a1 BUY 50 10.01"),
     ]
 
-    answers = simulate(only: [], () => replies("a", exchange.map(pair => pair.0[..])))
+    answers = simulate(only: [], () => replies("ann", exchange.map(pair => pair.0[..])))
     expect answers == exchange.map(pair => pair.1)
   })
 }
@@ -108,13 +112,13 @@ test "a line gets one reply even if an update is sent between its pieces" with s
   )
 
   with_server(_ => {
-    log_in("a", "ann")
-    log_in("b", "bob")
-    _ = replies("a", ["NEW ACME s1 SELL 1 99", "WATCH BOLT"])
-    expect send("a", first_piece) == ""
-    _ = replies("b", ["NEW BOLT s SELL 1 2", "NEW BOLT b BUY 1 2"])
+    log_in("ann")
+    log_in("bob")
+    _ = replies("ann", ["NEW ACME s1 SELL 1 99", "WATCH BOLT"])
+    expect send("ann", first_piece) == ""
+    _ = replies("bob", ["NEW BOLT s SELL 1 2", "NEW BOLT b BUY 1 2"])
 
-    lines = replies("a", ["1", "ORDER BOLT s"])
+    lines = replies("ann", ["1", "ORDER BOLT s"])
     update = "INDICATIVE BOLT phase=pre-open price=2.00 matched=1 imbalance=0"
     expect lines.count(line => line == update) == 1
     expect lines.filter(line => line != update) == [reply, "REFUSED unknown-order"]
@@ -132,17 +136,17 @@ test "only a line's size decides whether it's too long, however it's split" (
   piece_sizes: PieceSizes,
 ) with scenarios {
   with_server(_ => {
-    log_in("a", "ann")
+    log_in("ann")
     var unsent = padded
       .map(line => "UNWATCH ACME".pad_end(line.size) + if line.has_crlf { "\r\n" } else { "\n" })
       .join("")
     var told = ""
     for size in piece_sizes {
-      told.add(send("a", unsent.first_bytes(size)))
+      told.add(send("ann", unsent.first_bytes(size)))
       unsent = unsent[min(size, unsent.size)..]
     }
 
-    told.add(send("a", unsent))
+    told.add(send("ann", unsent))
     expect told.lines().map(reply => without_explanation(reply)) == padded.map(
       line => Text(if line.size > 256 { "REFUSED line-too-long" } else { "OK UNWATCH ACME" })
     )
@@ -152,9 +156,9 @@ test "only a line's size decides whether it's too long, however it's split" (
 test "a line's ending can be split, even at the longest" with scenarios {
   (size, reply) = each((256, "OK UNWATCH ACME"), (257, "REFUSED line-too-long"))
   with_server(_ => {
-    log_in("a", "ann")
-    expect send("a", "UNWATCH ACME".pad_end(size) + "\r") == ""
-    expect replies("a", ["", "UNWATCH BOLT"]) == [reply, "OK UNWATCH BOLT"]
+    log_in("ann")
+    expect send("ann", "UNWATCH ACME".pad_end(size) + "\r") == ""
+    expect replies("ann", ["", "UNWATCH BOLT"]) == [reply, "OK UNWATCH BOLT"]
   })
 }
 
@@ -162,21 +166,21 @@ test "a line's ending can be split, even at the longest" with scenarios {
 test "each pause in a line may last a minute, whatever is sent meanwhile" with scenarios {
   last_pause = each(59s, 61s)
   with_server(_ => {
-    log_in("a", "ann")
-    log_in("b", "bob")
-    _ = replies("a", ["NEW ACME s SELL 100 10", "WATCH ACME"])
+    log_in("ann")
+    log_in("bob")
+    _ = replies("ann", ["NEW ACME s SELL 100 10", "WATCH ACME"])
     for at, (piece, pause) in [("CAN", 59s), ("CEL AC", last_pause)] {
       sent_at = server_time()
-      _ = send("a", piece)
+      _ = send("ann", piece)
       for n in 1..=5 {
         wait(sent_at + 10s * n - server_time())
-        expect_accepted("b", ["NEW ACME {at}-{n} BUY 1 10"])
+        expect_accepted("bob", ["NEW ACME {at}-{n} BUY 1 10"])
       }
 
       wait(sent_at + pause - server_time())
     }
 
-    told = write_bytes("a", "ME s\n", 1s)
+    told = write_bytes("ann", "ME s\n", 1s)
     expect told.bytes().contains("OK CANCEL ACME s\n") == (last_pause < 60s)
     expect told.is_closed() == (last_pause > 60s)
   })
@@ -184,24 +188,24 @@ test "each pause in a line may last a minute, whatever is sent meanwhile" with s
 
 test "an order belongs to its broker, and outlives the connection" with scenarios {
   with_server(_ => {
-    log_in("first", "ann")
-    expect send("first", "NEW ACME a1 BUY 100 10.00\nAMEND ACME a1 5 1") == "OK NEW ACME a1\n"
-    close("first")  // The amendment had no line ending, so it may have been cut off.
+    log_in("ann")
+    expect send("ann", "NEW ACME a1 BUY 100 10.00\nAMEND ACME a1 5 1") == "OK NEW ACME a1\n"
+    close("ann")  // The amendment had no line ending, so it may have been cut off.
 
-    log_in("b", "bob")
-    refusals = replies("b", ["ORDER ACME a1", "AMEND ACME a1 1 1", "CANCEL ACME a1"])
+    log_in("bob")
+    refusals = replies("bob", ["ORDER ACME a1", "AMEND ACME a1 1 1", "CANCEL ACME a1"])
     expect refusals == List.filled(3, "REFUSED unknown-order")
 
-    log_in("second", "ann")
-    expect send("second", "ORDER ACME a1\n") == "OK ORDER ACME a1 BUY 100 10.00\n"
+    log_in("ann-2")
+    expect send("ann-2", "ORDER ACME a1\n") == "OK ORDER ACME a1 BUY 100 10.00\n"
   })
 }
 
 test "refusals are logged, and tokens aren't" with scenarios {
   with_server(_ => {
     since = checkpoint()
-    log_in("a", "ann")
-    _ = replies("a", ["CANCEL ACME a1", "LOGIN token-for-ann-0123456789"])
+    log_in("ann")
+    _ = replies("ann", ["CANCEL ACME a1", "LOGIN token-for-ann-0123456789"])
     expect since.was_logged(`refused broker="ann" code="unknown-order"`)
     expect since.was_logged(`message="CANCEL ACME a1"`)
     expect since.was_logged(`code="bad-message"`)
@@ -212,8 +216,8 @@ test "refusals are logged, and tokens aren't" with scenarios {
 test "a LOGIN that's run into an order line isn't logged" with scenarios {
   with_server(_ => {
     since = checkpoint()
-    log_in("a", "ann")
-    expect replies("a", [
+    log_in("ann")
+    expect replies("ann", [
       "NEW ACME x BUY 1 1.00LOGIN token-for-ann-0123456789",
       "CANCEL ACMELOGIN token-for-ann-0123456789",
     ]) == ["REFUSED bad-message", "REFUSED unknown-symbol"]
@@ -249,9 +253,9 @@ test "no token is logged, whatever its LOGIN is run into" (
 ) with scenarios {
   line = concat([run_together(before), "LOGIN token-for-ann-0123456789", run_together(after), "\n"])
   with_server(_ => {
-    if is_logged_in { log_in("a", "ann") }
+    if is_logged_in { log_in("ann") }
     since = checkpoint()
-    reply = write_bytes("a", line, 1s).bytes()
+    reply = write_bytes("ann", line, 1s).bytes()
     expect since.was_logged("refused") == reply.starts_with("REFUSED ")
     expect not since.was_logged("token-for-")
   })
@@ -272,7 +276,7 @@ test "a refused login is logged, without what was sent" with scenarios {
 
   with_server(_ => {
     since = checkpoint()
-    expect replies("a", [line]) == ["REFUSED {code}"]
+    expect replies("stranger", [line]) == ["REFUSED {code}"]
     expect since.log_lines().any(logged => logged.contains("refused") and logged.contains(code))
     expect since.was_logged("address=")
     expect not since.was_logged("token-for-ann")
@@ -289,7 +293,7 @@ test "a first line that's too long is refused and logged, without what was sent"
 
   with_server(_ => {
     since = checkpoint()
-    told = write_bytes("a", "LOGIN {token}\n", 1s)
+    told = write_bytes("stranger", "LOGIN {token}\n", 1s)
     expect told.bytes() == reply and told.is_closed()
     expect since.log_lines().count(logged => logged.contains("refused address=")) == 1
     expect not since.was_logged("token-for-ann") and not since.was_logged("xxx")
@@ -314,7 +318,7 @@ test "whatever a first line holds, it's refused with one reply and one line in t
   line = concat([each(greetings), bytes, "x".repeat(padding), "\n"])
   with_server(_ => {
     since = checkpoint()
-    told = write_bytes("a", line, 1s)
+    told = write_bytes("stranger", line, 1s)
     expect told.bytes().starts_with("REFUSED ") and told.is_closed()
     expect told.bytes().count(byte => byte == '\n') == 1
     expect since.log_lines().count(logged => logged.contains("refused address=")) == 1
@@ -323,22 +327,22 @@ test "whatever a first line holds, it's refused with one reply and one line in t
 
 test "a shutdown says goodbye, and doesn't wait for a quiet broker" with scenarios {
   with_server(_ => {
-    log_in("a", "ann")
+    log_in("ann")
     since = checkpoint()
     send_sigterm()
     expect since.exit_codes() == [0]
     expect checkpoint().at - since.at < 1000
-    expect send("a", "") == "BYE the server is stopping\n"
+    expect send("ann", "") == "BYE the server is stopping\n"
   })
 }
 
 test "a shutdown answers a line that had begun to arrive" with scenarios {
   with_server(_ => {
-    log_in("a", "ann")
-    expect send("a", "UNWATCH AC") == ""
+    log_in("ann")
+    expect send("ann", "UNWATCH AC") == ""
     (_, told) = tasks.all(send_sigterm, () => {
       _ = tasks.sleep(1s)
-      send("a", "ME\n")
+      send("ann", "ME\n")
     })
 
     expect told == "OK UNWATCH ACME\nBYE the server is stopping\n"
@@ -379,14 +383,14 @@ fn logged_closing_moment(since: scenarios.Checkpoint) -> Moment? {
 test "orders are taken until the drawn moment, which is only logged afterward" with scenarios {
   with_server(window_start => {
     since = checkpoint()
-    log_in("a", "ann")
+    log_in("ann")
     wait(window_start - server_time() - 1s)
 
     var last_accepted = server_time(), count = 0
     while logged_closing_moment(since) is none {
       sent_at = server_time()
       expect sent_at < window_start + 2m + 1s
-      reply = send("a", "NEW ACME a{count} BUY 1 10.00\n")
+      reply = send("ann", "NEW ACME a{count} BUY 1 10.00\n")
       if reply == "OK NEW ACME a{count}\n" { last_accepted = sent_at }
       count += 1
     }
@@ -399,30 +403,34 @@ test "orders are taken until the drawn moment, which is only logged afterward" w
 
 test "every book is frozen after the close, even if the clock is set back" with scenarios {
   with_server(_ => {
-    log_in("a", "ann")
-    expect send("a", "NEW ACME a1 BUY 100 10.00\n") == "OK NEW ACME a1\n"
+    log_in("ann")
+    expect send("ann", "NEW ACME a1 BUY 100 10.00\n") == "OK NEW ACME a1\n"
     wait(13m)
     move_clock(each(0s, 0s - 1h))
-    late = replies("a", ["NEW BOLT a2 BUY 1 1", "AMEND ACME a1 1 1", "CANCEL ACME a1"])
+    late = replies("ann", ["NEW BOLT a2 BUY 1 1", "AMEND ACME a1 1 1", "CANCEL ACME a1"])
     expect late == List.filled(3, "REFUSED closed")
-    expect send("a", "ORDER ACME a1\n") == "OK ORDER ACME a1 BUY 100 10.00\n"
+    expect send("ann", "ORDER ACME a1\n") == "OK ORDER ACME a1 BUY 100 10.00\n"
   })
 }
 
 test "from the start of the window, a cancel that widens the imbalance is refused" with scenarios {
   with_server(long_window, window_start => {
-    log_in("a", "ann")
-    _ = replies("a", ["NEW ACME b BUY 100 10", "NEW ACME s1 SELL 60 10", "NEW ACME s2 SELL 10 10"])
+    log_in("ann")
+    _ = replies("ann", [
+      "NEW ACME b BUY 100 10",
+      "NEW ACME s1 SELL 60 10",
+      "NEW ACME s2 SELL 10 10",
+    ])
     wait(window_start - server_time() - 1s)
-    expect replies("a", ["CANCEL ACME s2", "NEW ACME s2 SELL 10 10"])
+    expect replies("ann", ["CANCEL ACME s2", "NEW ACME s2 SELL 10 10"])
       == ["OK CANCEL ACME s2", "OK NEW ACME s2"]
 
     wait(window_start - server_time())
     since = checkpoint()
-    expect send("a", "CANCEL ACME s2\n")
+    expect send("ann", "CANCEL ACME s2\n")
       == "REFUSED widens-imbalance the imbalance would grow from 30 to 40 shares\n"
     expect since.was_logged("from 30 to 40 shares")
-    expect send("a", "AMEND ACME b 80 10\n") == "OK AMEND ACME b\n"
+    expect send("ann", "AMEND ACME b 80 10\n") == "OK AMEND ACME b\n"
   })
 }
 
@@ -434,10 +442,10 @@ fn published(connection: Str, symbol: Str) -> Text {
 // Ann bids for 100 shares at 10.00 and Bob sends these lines, and then the window begins.
 fn in_window_after(bobs_lines: [Str], scenario: fn()) {
   with_server(long_window, window_start => {
-    log_in("a", "ann")
-    log_in("b", "bob")
-    expect send("a", "NEW ACME b1 BUY 100 10.00\n") == "OK NEW ACME b1\n"
-    for line in bobs_lines { expect send("b", "{line}\n") == "OK NEW ACME s1\n" }
+    log_in("ann")
+    log_in("bob")
+    expect send("ann", "NEW ACME b1 BUY 100 10.00\n") == "OK NEW ACME b1\n"
+    for line in bobs_lines { expect send("bob", "{line}\n") == "OK NEW ACME s1\n" }
     wait(window_start - server_time())
     scenario()
   })
@@ -445,79 +453,80 @@ fn in_window_after(bobs_lines: [Str], scenario: fn()) {
 
 test "a seller can't withdraw in the window by offering more first" with scenarios {
   in_window_after(["NEW ACME s1 SELL 100 10.00"], () => {
-    expect replies("b", ["CANCEL ACME s1", "NEW ACME s2 SELL 1000 10.00", "CANCEL ACME s1"])
+    expect replies("bob", ["CANCEL ACME s1", "NEW ACME s2 SELL 1000 10.00", "CANCEL ACME s1"])
       == ["REFUSED last-match", "OK NEW ACME s2 firm", "OK CANCEL ACME s1"]
 
     refusal = "REFUSED firm-order "
       + "that order widened the imbalance in the window, so it can't be changed\n"
-    expect send("b", "CANCEL ACME s2\n") == refusal
-    expect send("b", "AMEND ACME s2 100 10.00\n") == refusal
-    expect send("b", "AMEND ACME s2 1000 10.00\n") == refusal
-    expect send("b", "ORDER ACME s2\n") == "OK ORDER ACME s2 SELL 1000 10.00 firm\n"
-    expect replies("a", ["CANCEL ACME s2"]) == ["REFUSED unknown-order"]
-    expect published("a", "ACME") == "price=10.00 matched=100 imbalance=-900"
+    expect send("bob", "CANCEL ACME s2\n") == refusal
+    expect send("bob", "AMEND ACME s2 100 10.00\n") == refusal
+    expect send("bob", "AMEND ACME s2 1000 10.00\n") == refusal
+    expect send("bob", "ORDER ACME s2\n") == "OK ORDER ACME s2 SELL 1000 10.00 firm\n"
+    expect replies("ann", ["CANCEL ACME s2"]) == ["REFUSED unknown-order"]
+    expect published("ann", "ACME") == "price=10.00 matched=100 imbalance=-900"
   })
 }
 
 test "an order is firm only if it's entered in the window and leaves more over" with scenarios {
   in_window_after(["NEW ACME s1 SELL 70 10.00"], () => {
-    expect send("b", "NEW ACME s2 SELL 60 10.00\n") == "OK NEW ACME s2\n"
-    expect published("a", "ACME") == "price=10.00 matched=100 imbalance=-30"
-    expect send("b", "CANCEL ACME s1\n")
+    expect send("bob", "NEW ACME s2 SELL 60 10.00\n") == "OK NEW ACME s2\n"
+    expect published("ann", "ACME") == "price=10.00 matched=100 imbalance=-30"
+    expect send("bob", "CANCEL ACME s1\n")
       == "REFUSED widens-imbalance the imbalance would grow from 30 to 40 shares\n"
-    expect replies("b", ["CANCEL ACME s2", "NEW ACME s2 SELL 61 10.00", "ORDER ACME s1"])
+    expect replies("bob", ["CANCEL ACME s2", "NEW ACME s2 SELL 61 10.00", "ORDER ACME s1"])
       == ["OK CANCEL ACME s2", "OK NEW ACME s2 firm", "OK ORDER ACME s1 SELL 70 10.00"]
   })
 }
 
 test "an order that makes the first match is firm, even once it wouldn't trade" with scenarios {
   in_window_after([], () => {
-    expect replies("b", ["NEW ACME s1 SELL 500 10.50", "CANCEL ACME s1"])
+    expect replies("bob", ["NEW ACME s1 SELL 500 10.50", "CANCEL ACME s1"])
       == ["OK NEW ACME s1", "OK CANCEL ACME s1"]
-    expect replies("b", ["NEW ACME s1 SELL 60 10.00", "NEW ACME s1 SELL 1 10.00"])
+    expect replies("bob", ["NEW ACME s1 SELL 60 10.00", "NEW ACME s1 SELL 1 10.00"])
       == ["OK NEW ACME s1 firm", "REFUSED duplicate-order"]
 
-    log_in("c", "cat")
-    expect send("c", "NEW ACME c1 SELL 100 9.90\n") == "OK NEW ACME c1\n"
-    expect published("a", "ACME") == "price=9.99 matched=100 imbalance=0"
-    expect replies("b", ["CANCEL ACME s1"]) == ["REFUSED firm-order"]
+    log_in("cat")
+    expect send("cat", "NEW ACME c1 SELL 100 9.90\n") == "OK NEW ACME c1\n"
+    expect published("ann", "ACME") == "price=9.99 matched=100 imbalance=0"
+    expect replies("bob", ["CANCEL ACME s1"]) == ["REFUSED firm-order"]
 
     move_clock(long_window)
-    expect replies("b", ["CANCEL ACME s1", "ORDER ACME s1"])
+    expect replies("bob", ["CANCEL ACME s1", "ORDER ACME s1"])
       == ["REFUSED closed", "OK ORDER ACME s1 SELL 60 10.00 firm"]
   })
 }
 
 test "a watcher is sent the figures at once, and again whenever they move" with scenarios {
   with_server(_ => {
-    log_in("a", "ann")
-    log_in("b", "bob")
-    expect replies("b", ["WATCH NOPE", "WATCH ACME"]) == [
+    log_in("ann")
+    log_in("bob")
+    expect replies("bob", ["WATCH NOPE", "WATCH ACME"]) == [
       "REFUSED unknown-symbol",
       "OK WATCH ACME",
       "INDICATIVE ACME phase=pre-open price=none matched=0 imbalance=0",
     ]
 
-    _ = replies("a", ["NEW ACME a1 BUY 60 10.05", "NEW BOLT a1 BUY 1 2", "NEW BOLT a2 SELL 1 2"])
-    expect send("b", "") == ""
-    expect replies("b", ["NEW ACME b1 SELL 100 10.02"])
+    _ = replies("ann", ["NEW ACME a1 BUY 60 10.05", "NEW BOLT a1 BUY 1 2", "NEW BOLT a2 SELL 1 2"])
+    expect send("bob", "") == ""
+    expect replies("bob", ["NEW ACME b1 SELL 100 10.02"])
       == ["OK NEW ACME b1", "INDICATIVE ACME phase=pre-open price=10.02 matched=60 imbalance=-40"]
 
-    _ = send("a", "AMEND ACME a1 130 10.05\n")
-    expect send("b", "") == "INDICATIVE ACME phase=pre-open price=10.02 matched=100 imbalance=30\n"
+    _ = send("ann", "AMEND ACME a1 130 10.05\n")
+    expect send("bob", "")
+      == "INDICATIVE ACME phase=pre-open price=10.02 matched=100 imbalance=30\n"
 
-    expect send("b", "UNWATCH ACME\n") == "OK UNWATCH ACME\n"
-    _ = send("a", "CANCEL ACME a1\n")
-    expect send("b", "") == ""
+    expect send("bob", "UNWATCH ACME\n") == "OK UNWATCH ACME\n"
+    _ = send("ann", "CANCEL ACME a1\n")
+    expect send("bob", "") == ""
   })
 }
 
 test "a quiet watcher is told of the window, and then of the opening figures" with scenarios {
   with_server(_ => {
-    log_in("a", "ann")
-    _ = replies("a", ["NEW BOLT b BUY 5 2.60", "NEW BOLT s SELL 5 2.40", "WATCH BOLT"])
+    log_in("ann")
+    _ = replies("ann", ["NEW BOLT b BUY 5 2.60", "NEW BOLT s SELL 5 2.40", "WATCH BOLT"])
     wait(13m)
-    expect send("a", "").lines() == [
+    expect send("ann", "").lines() == [
       "INDICATIVE BOLT phase=random-window price=2.50 matched=5 imbalance=0",
       "INDICATIVE BOLT phase=closed price=2.50 matched=5 imbalance=0",
     ]
@@ -527,28 +536,29 @@ test "a quiet watcher is told of the window, and then of the opening figures" wi
 test "a watcher that's quiet for days sees the close, even if the clock jumps" with scenarios {
   Random.below.answer_next(100h.micros())
   with_server(long_window, _ => {
-    log_in("a", "ann")
-    _ = send("a", "WATCH BOLT\n")
+    log_in("ann")
+    _ = send("ann", "WATCH BOLT\n")
     wait(72h)
-    expect send("a", "") == "INDICATIVE BOLT phase=random-window price=none matched=0 imbalance=0\n"
+    expect send("ann", "")
+      == "INDICATIVE BOLT phase=random-window price=none matched=0 imbalance=0\n"
 
     move_clock(30h)
     wait(1s)
-    expect send("a", "") == "INDICATIVE BOLT phase=closed price=none matched=0 imbalance=0\n"
+    expect send("ann", "") == "INDICATIVE BOLT phase=closed price=none matched=0 imbalance=0\n"
   })
 }
 
 test "a watcher that stops reading delays nobody, and then skips to the latest" with scenarios {
   with_server(_ => {
-    log_in("a", "ann")
-    log_in("slow", "bob")
-    _ = replies("slow", ["NEW ACME s SELL 5000 10", "WATCH ACME"])
+    log_in("ann")
+    log_in("bob")
+    _ = replies("bob", ["NEW ACME s SELL 5000 10", "WATCH ACME"])
     for round in 0..20 {
       orders = List.filled_by(100, n => "NEW ACME {round}-{n} BUY 1 10\n")
-      expect send("a", orders.join("")).count("OK NEW") == 100
+      expect send("ann", orders.join("")).count("OK NEW") == 100
     }
 
-    updates = send("slow", "").lines()
+    updates = send("bob", "").lines()
     expect updates.size < 2000
     expect updates.last()
       == "INDICATIVE ACME phase=pre-open price=10.00 matched=2000 imbalance=-3000"
@@ -568,7 +578,7 @@ type Trades = List<Trade> where it.size <= 5
 data Asked { stock: Stock, step: Step? }
 
 // Ann has two connections, which can race for the same order.
-const callers: List<(Text, Broker)> = [("ann-1", :ann), ("ann-2", :ann), ("bob", :bob)]
+const callers: List<Text> = ["ann", "ann-2", "bob"]
 
 fn ask(connection: Str, asked: Asked) -> Text {
   symbol = asked.stock.name.upper_ascii()
@@ -603,7 +613,9 @@ fn model_reply(edit auction: Auction, asked: Asked, is_in_window: Bool) -> Text 
 // unless, for each symbol, the model gives the same replies in some order.
 fn check_race(trades: [Trades], is_in_window: Bool) {
   calls = concurrency_check.merge(tasks.map_index(callers.size, at => {
-    (connection, broker) = callers[at]
+    connection = callers[at]
+    broker =
+      Broker.from_name(broker_of(connection)) else panic("the model has each caller's broker")
     moves = trades[at].map(trade => Asked {
       stock: trade.stock,
       step: Step { broker, slot: trade.slot, move: trade.move },
@@ -626,7 +638,7 @@ fn check_race(trades: [Trades], is_in_window: Bool) {
 
 fn with_callers(is_in_window: Bool, scenario: fn()) {
   with_server(long_window, window_start => {
-    for (connection, broker) in callers { log_in(connection, broker.name) }
+    for connection in callers { log_in(connection) }
     if is_in_window { wait(window_start - server_time()) }
     scenario()
   })
@@ -655,12 +667,10 @@ test "a race over the same orders has the results of some order" with scenarios 
 test "cancels that race in the window can't widen the imbalance together" with scenarios {
   with_callers(false, () => {
     _ = replies("bob", ["NEW ACME bid BUY 40 10"])
-    for (name, _) in callers { _ = replies(name, ["NEW ACME {name} SELL 20 10"]) }
+    for name in callers { _ = replies(name, ["NEW ACME {name} SELL 20 10"]) }
     wait(10m)  // Entered in the window, two of the offers would be firm.
-    answers = simulate(
-      only: [],
-      () => tasks.map(callers, ((name, _)) => send(name, "CANCEL ACME {name}\n")),
-    )
+    answers =
+      simulate(only: [], () => tasks.map(callers, name => send(name, "CANCEL ACME {name}\n")))
     refusal = "REFUSED widens-imbalance the imbalance would grow from 0 to 20 shares\n"
     expect answers.count(answer => answer.starts_with("OK CANCEL")) == 1
     expect answers.count(answer => answer == refusal) == 2
@@ -671,23 +681,23 @@ test "cancels that race in the window can't widen the imbalance together" with s
 // just before that, on the moment or just after.
 test "orders that race the close are either in the opening figures or refused" with scenarios {
   with_server(1us, window_start => {
-    for (connection, broker) in callers { log_in(connection, broker.name) }
-    log_in("watcher", "bob")
-    _ = replies("watcher", ["NEW ACME s SELL 100 10", "NEW ACME b BUY 1 10", "WATCH ACME"])
+    for connection in callers { log_in(connection) }
+    log_in("bob-2")
+    _ = replies("bob-2", ["NEW ACME s SELL 100 10", "NEW ACME b BUY 1 10", "WATCH ACME"])
     wait(window_start - server_time() - 2ms)
 
     answers = simulate(only: [], () => tasks.map_index(callers.size, at => {
       _ = tasks.sleep(1ms * Sim.below(4))
-      replies(callers[at].0, ["NEW ACME {at} BUY 1 10"])
+      replies(callers[at], ["NEW ACME {at} BUY 1 10"])
     }))
 
     accepted = answers.count(answer => answer != ["REFUSED closed"])
     for at, answer in answers {
-      is_live = replies(callers[at].0, ["ORDER ACME {at}"]) != ["REFUSED unknown-order"]
+      is_live = replies(callers[at], ["ORDER ACME {at}"]) != ["REFUSED unknown-order"]
       expect answer == [if is_live { "OK NEW ACME {at}" } else { "REFUSED closed" }]
     }
 
-    updates = send("watcher", "").lines()
+    updates = send("bob-2", "").lines()
     expect updates.count(update => update.contains("phase=closed")) == 1
     expect updates.last()
       == "INDICATIVE ACME phase=closed price=10.00 matched={1 + accepted} imbalance={accepted - 99}"
@@ -700,8 +710,8 @@ fn all_that_is_told(closes_after: Duration) -> Text {
   var told = ""
   Random.below.answer_next(closes_after.micros())
   with_server(window_start => {
-    log_in("a", "ann")
-    told.add(send("a", "WATCH ACME\nNEW ACME b BUY 100 10\nNEW ACME s SELL 60 10\n"))
+    log_in("ann")
+    told.add(send("ann", "WATCH ACME\nNEW ACME b BUY 100 10\nNEW ACME s SELL 60 10\n"))
     for id, time_in_window in [0s - 1m, 0s, 30s, 59s, 60.6s] {
       wait(window_start + time_in_window - server_time())
       lines = [
@@ -717,13 +727,13 @@ fn all_that_is_told(closes_after: Duration) -> Text {
         "UNWATCH BOLT",
         "HELLO",
       ]
-      told.add(send("a", lines.join("\n") + "\n"))
+      told.add(send("ann", lines.join("\n") + "\n"))
       told.add("at {server_time()}\n")
     }
 
     send_sigterm()
     since_start = scenarios.Checkpoint {}
-    told.add(send("a", "") + since_start.output() + since_start.log_lines().join("\n"))
+    told.add(send("ann", "") + since_start.output() + since_start.log_lines().join("\n"))
   })
 
   told
@@ -743,15 +753,15 @@ test "the draw decides the closing moment, which is told as soon as it comes" wi
   Random.below.answer_next(closes_after.micros())
   with_server(window_start => {
     since = checkpoint()
-    log_in("a", "ann")
-    _ = send("a", "WATCH ACME\n")
+    log_in("ann")
+    _ = send("ann", "WATCH ACME\n")
     wait(window_start + closes_after - 200ms - server_time())
-    expect not send("a", "UNWATCH BOLT\n").contains("phase=closed")
+    expect not send("ann", "UNWATCH BOLT\n").contains("phase=closed")
     expect logged_closing_moment(since) is none
 
     wait(window_start + closes_after + 1ms - server_time())
     expect logged_closing_moment(since) == window_start + closes_after
-    expect send("a", "") == "INDICATIVE ACME phase=closed price=none matched=0 imbalance=0\n"
+    expect send("ann", "") == "INDICATIVE ACME phase=closed price=none matched=0 imbalance=0\n"
   })
 }
 
@@ -760,19 +770,19 @@ fn bob_is_told(anns_orders: [Str]) -> Text {
   var told = ""
   Random.below.answer_next(1m.micros())
   with_server(window_start => {
-    log_in("a", "ann")
-    expect replies("a", anns_orders).all(reply => reply.starts_with("OK NEW"))
-    log_in("b", "bob")
-    told.add(send("b", "WATCH ACME\n"))
+    log_in("ann")
+    expect replies("ann", anns_orders).all(reply => reply.starts_with("OK NEW"))
+    log_in("bob")
+    told.add(send("bob", "WATCH ACME\n"))
     for time_in_window in [0s - 1m, 0s, 1m] {
       wait(window_start + time_in_window - server_time())
       for id in ["x", "y"] {
-        told.add(send("b", "ORDER ACME {id}\nAMEND ACME {id} 1 10\nCANCEL ACME {id}\n"))
-        told.add(send("b", "NEW ACME {id} SELL 7 10\nCANCEL ACME {id}\n"))
-        told.add(send("b", "FILL ACME {id}\nLIST ACME\nTRADED ACME\n"))
+        told.add(send("bob", "ORDER ACME {id}\nAMEND ACME {id} 1 10\nCANCEL ACME {id}\n"))
+        told.add(send("bob", "NEW ACME {id} SELL 7 10\nCANCEL ACME {id}\n"))
+        told.add(send("bob", "FILL ACME {id}\nLIST ACME\nTRADED ACME\n"))
       }
 
-      told.add(send("b", "CANCELALL ACME\n"))
+      told.add(send("bob", "CANCELALL ACME\n"))
     }
   })
 
@@ -789,9 +799,9 @@ test "a broker is told the same however another's shares are split into orders" 
 
 test "brokers that look up the same id at once each get their own order" with scenarios {
   with_callers(false, () => {
-    _ = replies("ann-1", ["NEW ACME x BUY 1 10", "NEW BOLT x BUY 2 10"])
+    _ = replies("ann", ["NEW ACME x BUY 1 10", "NEW BOLT x BUY 2 10"])
     _ = replies("bob", ["NEW ACME x BUY 3 10", "NEW BOLT x BUY 4 10"])
-    answers = simulate(only: [], () => tasks.map(callers, ((name, _)) => replies(name, [
+    answers = simulate(only: [], () => tasks.map(callers, name => replies(name, [
       "ORDER ACME x", "ORDER BOLT x",
     ])))
     anns: List<Text> = ["OK ORDER ACME x BUY 1 10.00", "OK ORDER BOLT x BUY 2 10.00"]
@@ -836,15 +846,15 @@ fn check_visits(visits: [Visit]) {
   for at, visit in first + visits + last {
     match visit {
       :arrive(broker) => if logged_in[Int(broker)].size < small_share {
-        log_in("{at}", broker.name)
-        logged_in[Int(broker)].push("{at}")
+        log_in("{broker.name}-{at}")
+        logged_in[Int(broker)].push("{broker.name}-{at}")
       } else {
-        reply = write_bytes("{at}", "LOGIN token-for-{broker.name}-0123456789\n", 1s)
+        reply = write_bytes("{broker.name}-{at}", "LOGIN token-for-{broker.name}-0123456789\n", 1s)
         expect reply.bytes() == too_many and reply.is_closed()
       }
       :arrive_and_hang_up(broker) => {
-        _ = write_bytes("{at}", "LOGIN token-for-{broker.name}-0123456789\n", 0s)
-        end_connection("{at}", :hang_up)
+        _ = write_bytes("{broker.name}-{at}", "LOGIN token-for-{broker.name}-0123456789\n", 0s)
+        end_connection("{broker.name}-{at}", :hang_up)
       }
       :leave(broker, ending) => if logged_in[Int(broker)].pop() is some(connection) {
         end_connection(connection, ending)
@@ -874,13 +884,13 @@ test "a broker that closes a connection can open another at once, whatever few l
 ) with scenarios {
   set_time_limit(120s)
   with_server(tokens: tokens_for_share(1), _ => {
-    log_in("a", "ann")
+    log_in("ann")
     simulate(only: [], () => {
       for left in departures {
         text = "LIST ACME\n".repeat(left.lines) + if left.ends_mid_line { "CANCEL AC" } else { "" }
-        _ = write_bytes("a", text, 0s)
-        close("a")
-        log_in("a", "ann")
+        _ = write_bytes("ann", text, 0s)
+        close("ann")
+        log_in("ann")
       }
     })
   })
@@ -891,11 +901,11 @@ test "a broker that has its share open is refused within a second" with scenario
   (sent, longest_wait) =
     each((Text(""), 200ms), ("CANCEL AC", 200ms), ("WATCH ACME\n".repeat(10_000), 1s))
   with_server(tokens: tokens_for_share(1), _ => {
-    log_in("a", "ann")
-    _ = write_bytes("a", sent, 0s)
+    log_in("ann")
+    _ = write_bytes("ann", sent, 0s)
     wait(1s)
     asked_at = server_time()
-    expect send("b", "LOGIN token-for-ann-0123456789\n") == too_many
+    expect send("ann-2", "LOGIN token-for-ann-0123456789\n") == too_many
     expect server_time() - asked_at < longest_wait
   })
 }
@@ -904,9 +914,9 @@ test "the share is logged at the start, and so is a LOGIN beyond it, by name" wi
   with_server(tokens: tokens_for_share(1), _ => {
     since_start = scenarios.Checkpoint {}
     expect since_start.log_lines().any(line => line.trim().ends_with(" share=1"))
-    log_in("a", "ann")
+    log_in("ann")
     for n in 0..50 {
-      expect send("{n}", "LOGIN token-for-ann-0123456789\n") == too_many
+      expect send("ann-{n}", "LOGIN token-for-ann-0123456789\n") == too_many
     }
 
     expect since_start.log_lines().count(
@@ -915,13 +925,13 @@ test "the share is logged at the start, and so is a LOGIN beyond it, by name" wi
     expect not since_start.was_logged("token-for-ann")
 
     // A short token isn't even tried from an address that has sent many bad ones.
-    expect replies("guess", ["LOGIN x"]) == ["REFUSED bad-token"]
+    expect replies("stranger", ["LOGIN x"]) == ["REFUSED bad-token"]
   })
 }
 
 test "a server with no brokers still starts" with scenarios {
   with_server(tokens: `BROKERS={}`, _ => {
-    expect replies("a", ["LOGIN token-for-ann-0123456789"]) == ["REFUSED bad-token"]
+    expect replies("ann", ["LOGIN token-for-ann-0123456789"]) == ["REFUSED bad-token"]
   })
 }
 
@@ -939,7 +949,7 @@ test "logins that race for a broker's places get just its share" with scenarios 
   with_server(tokens: tokens_for_share(small_share), _ => {
     answers = simulate(only: [], () => tasks.map_index(small_share + 2, at => {
       token = if at % 2 == 0 { "token-for-ann" } else { "spare-token" }
-      send("{at}", "LOGIN {token}-0123456789\n")
+      send("ann-{at}", "LOGIN {token}-0123456789\n")
     }))
 
     expect answers.count(answer => answer == "OK LOGIN ann\n") == small_share
@@ -961,22 +971,22 @@ fn listed(connection: Str, line: Str) -> (Text, List<Text>) {
 test "LIST gives a broker's own orders, 100 at a time, in the byte order of their ids"
     with scenarios {
   with_server(_ => {
-    log_in("a", "ann")
-    log_in("b", "bob")
-    enter_250_orders("a")
-    expect send("b", "NEW ACME o11 SELL 7 1.5\n") == "OK NEW ACME o11\n"
+    log_in("ann")
+    log_in("bob")
+    enter_250_orders("ann")
+    expect send("bob", "NEW ACME o11 SELL 7 1.5\n") == "OK NEW ACME o11\n"
 
     ids = List.filled_by(250, n => "o{n + 1}").sorted()
     expect ids[..3] == ["o1", "o10", "o100"]
     expect ids[99] == "o189" and ids[100] == "o19" and ids[199] == "o53"
-    expect listed("a", "LIST ACME") == ("OK LIST ACME count=100 more=150", copy ids[..100])
-    expect listed("a", "LIST ACME o189") == ("OK LIST ACME count=100 more=50", copy ids[100..200])
-    expect listed("a", "LIST ACME o53") == ("OK LIST ACME count=50 more=0", copy ids[200..])
-    expect send("a", "LIST ACME o97x\n")
+    expect listed("ann", "LIST ACME") == ("OK LIST ACME count=100 more=150", copy ids[..100])
+    expect listed("ann", "LIST ACME o189") == ("OK LIST ACME count=100 more=50", copy ids[100..200])
+    expect listed("ann", "LIST ACME o53") == ("OK LIST ACME count=50 more=0", copy ids[200..])
+    expect send("ann", "LIST ACME o97x\n")
       == "OK LIST ACME count=2 more=0\nITEM ACME o98 BUY 1 1.00\nITEM ACME o99 BUY 1 1.00\n"
 
-    expect send("b", "LIST ACME\n") == "OK LIST ACME count=1 more=0\nITEM ACME o11 SELL 7 1.50\n"
-    expect replies("b", ["LIST ACME o11", "LIST BOLT", "LIST NOPE", "LIST NOPE a/b", "LIST"]) == [
+    expect send("bob", "LIST ACME\n") == "OK LIST ACME count=1 more=0\nITEM ACME o11 SELL 7 1.50\n"
+    expect replies("bob", ["LIST ACME o11", "LIST BOLT", "LIST NOPE", "LIST NOPE a/b", "LIST"]) == [
       "OK LIST ACME count=0 more=0",
       "OK LIST BOLT count=0 more=0",
       "REFUSED unknown-symbol",
@@ -990,8 +1000,8 @@ test "LIST gives a broker's own orders, 100 at a time, in the byte order of thei
 // Bob moves the figures that she's watching.
 test "a LIST shows one moment, and no update comes inside it" with scenarios {
   with_callers(false, () => {
-    enter_250_orders("ann-1")
-    _ = replies("ann-1", ["WATCH ACME"])
+    enter_250_orders("ann")
+    _ = replies("ann", ["WATCH ACME"])
     moves = "CANCEL ACME o1\nNEW ACME z BUY 1 1\nCANCEL ACME z\nNEW ACME o1 BUY 1 1\n"
     scripts: List<Text> = [
       "LIST ACME\n".repeat(4),
@@ -999,7 +1009,7 @@ test "a LIST shows one moment, and no update comes inside it" with scenarios {
       List.filled_by(8, n => "NEW ACME {n} SELL 1 1\n").join(""),
     ]
 
-    told = simulate(only: [], () => tasks.map_index(3, at => send(callers[at].0, scripts[at])))
+    told = simulate(only: [], () => tasks.map_index(3, at => send(callers[at], scripts[at])))
     lines = told[0].lines()
     expect lines.any(line => line.starts_with("INDICATIVE "))
     expect lines.count(line => line.starts_with("OK LIST ")) == 4
@@ -1019,7 +1029,7 @@ test "a LIST shows one moment, and no update comes inside it" with scenarios {
 fn with_three_brokers(scenario: fn(Moment)) {
   Random.below.answer_next(1m.micros())
   with_server(window_start => {
-    for broker in ["ann", "bob", "cat"] { log_in(broker, broker) }
+    for broker in ["ann", "bob", "cat"] { log_in(broker) }
     scenario(window_start)
   })
 }
@@ -1184,17 +1194,17 @@ test "only a fill shows the shares that stood ahead, and not how they were split
 // for its fill. The offer is enough for them all.
 test "a fill that races the close is refused or final, and agrees with the figures" with scenarios {
   with_server(1us, window_start => {
-    for (connection, broker) in callers { log_in(connection, broker.name) }
+    for connection in callers { log_in(connection) }
     expect_accepted("bob", ["NEW ACME s SELL 100 10", "NEW ACME b BUY 1 10"])
     wait(window_start - server_time() - 2ms)
 
     answers = simulate(only: [], () => tasks.map_index(callers.size, at => {
       _ = tasks.sleep(1ms * Sim.below(4))
-      replies(callers[at].0, ["NEW ACME {at} BUY 1 10", "FILL ACME {at}"])
+      replies(callers[at], ["NEW ACME {at} BUY 1 10", "FILL ACME {at}"])
     }))
 
     for at, answer in answers {
-      final = replies(callers[at].0, ["FILL ACME {at}"])[0]
+      final = replies(callers[at], ["FILL ACME {at}"])[0]
       if answer[0] == "REFUSED closed" {
         expect answer[1] == "REFUSED unknown-order" and final == answer[1]
       } else {
@@ -1247,7 +1257,7 @@ test "CANCELALL takes another connection's orders, and an id that's used again g
   with_three_brokers(window_start => {
     for broker in ["ann", "bob"] { expect_accepted(broker, ["NEW ACME b1 BUY 100 10.00"]) }
     expect_accepted("cat", ["NEW ACME s1 SELL 150 10.00"])
-    log_in("ann-2", "ann")
+    log_in("ann-2")
     expect send("ann-2", "CANCELALL ACME\n") == "OK CANCELALL ACME canceled=1\n"
     expect_accepted("ann", ["NEW ACME b1 BUY 100 10.00"])
     wait_for_the_close(window_start)
@@ -1294,21 +1304,21 @@ test "a CANCELALL that's malformed or late is refused and logged" with scenarios
 test "CANCELALL is no way around the window's rules, and a refused one cancels nothing"
     with scenarios {
   in_window_after(["NEW ACME s1 SELL 60 10.00"], () => {
-    expect replies("b", ["NEW ACME far SELL 5 11.00"]) == ["OK NEW ACME far"]
-    expect replies("b", ["CANCELALL ACME"]) == ["REFUSED last-match"]
-    expect replies("a", ["NEW ACME b2 BUY 10 10.00"]) == ["OK NEW ACME b2 firm"]
-    expect_logged_refusal("a", "CANCELALL ACME", "firm-order")
+    expect replies("bob", ["NEW ACME far SELL 5 11.00"]) == ["OK NEW ACME far"]
+    expect replies("bob", ["CANCELALL ACME"]) == ["REFUSED last-match"]
+    expect replies("ann", ["NEW ACME b2 BUY 10 10.00"]) == ["OK NEW ACME b2 firm"]
+    expect_logged_refusal("ann", "CANCELALL ACME", "firm-order")
 
-    expect listed("a", "LIST ACME").1 == ["b1", "b2"]
-    expect listed("b", "LIST ACME").1 == ["far", "s1"]
-    expect published("a", "ACME") == "price=10.00 matched=60 imbalance=50"
+    expect listed("ann", "LIST ACME").1 == ["b1", "b2"]
+    expect listed("bob", "LIST ACME").1 == ["far", "s1"]
+    expect published("ann", "ACME") == "price=10.00 matched=60 imbalance=50"
 
-    expect_accepted("a", ["NEW ACME s1 SELL 1 10.00"])
-    expect send("b", "CANCELALL ACME\n")
+    expect_accepted("ann", ["NEW ACME s1 SELL 1 10.00"])
+    expect send("bob", "CANCELALL ACME\n")
       == "REFUSED widens-imbalance the imbalance would grow from 49 to 109 shares\n"
 
     move_clock(long_window)
-    expect replies("a", ["CANCELALL ACME"]) == ["REFUSED closed"]
+    expect replies("ann", ["CANCELALL ACME"]) == ["REFUSED closed"]
   })
 }
 
@@ -1328,13 +1338,13 @@ test "a CANCELALL that races other changes has the results of some order" with s
 test "CANCELALLs that race each other and the close take all the orders once, or none"
     with scenarios {
   with_server(1us, window_start => {
-    for (connection, broker) in callers { log_in(connection, broker.name) }
+    for connection in callers { log_in(connection) }
     orders = List.filled_by(20, n => "NEW ACME b{n} BUY 1 10\nNEW ACME s{n} SELL 1 10\n")
-    expect send("ann-1", orders.join("")).count("OK NEW") == 40
+    expect send("ann", orders.join("")).count("OK NEW") == 40
     _ = replies("bob", ["NEW ACME b BUY 5 10", "NEW ACME s SELL 5 10", "WATCH ACME"])
     wait(window_start - server_time() - 2ms)
 
-    answers = simulate(only: [], () => tasks.map(["ann-1", "ann-2"], connection => {
+    answers = simulate(only: [], () => tasks.map(["ann", "ann-2"], connection => {
       _ = tasks.sleep(1ms * Sim.below(4))
       replies(connection, ["CANCELALL ACME"]).join("\n")
     }))
@@ -1345,7 +1355,7 @@ test "CANCELALLs that race each other and the close take all the orders once, or
         or answers.sorted() == ["OK CANCELALL ACME canceled=40", "REFUSED closed"]
     }
 
-    expect listed("ann-1", "LIST ACME").1.size == if have_gone { 0 } else { 40 }
+    expect listed("ann", "LIST ACME").1.size == if have_gone { 0 } else { 40 }
     updates = send("bob", "").lines()
     figures = "price=10.00 matched={if have_gone { 5 } else { 25 }} imbalance=0"
     expect updates.last() == "INDICATIVE ACME phase=closed {figures}"
