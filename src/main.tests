@@ -6,56 +6,13 @@ import sim
 import tasks
 import time
 import server/scenarios {
-  checkpoint, close, move_clock, run_command, send_sigterm, start, wait, write_bytes,
+  checkpoint, close, move_clock, run_command, send_sigterm, wait, write_bytes,
 }
 import ./model { Auction, Broker, Move, Slot, Step }
-
-const brokers =
-  "BROKERS=ann:token-for-ann-0123456789,bob:token-for-bob-0123456789,cat:token-for-cat-0123456789"
-
-// For tests that act inside the window, so that the draw has no real chance of ending it first.
-const long_window = 24h * 36_500
-
-// Starts the server, with a window that begins in ten minutes. The scenario is given that moment.
-fn with_server(window: Duration = 2m, tokens: Str = brokers, scenario: fn(Moment)) {
-  scenarios.run(main, autostart: false, settings: [tokens], () => {
-    window_start = server_time() + 10m
-    start([
-      "--listen=127.0.0.1:8090",
-      "--symbol=ACME=10.00",
-      "--symbol=BOLT=2.50",
-      "--symbol=PENNY=0.03",
-      "--symbol=TINY=0.07",
-      "--window-start={window_start}",
-      "--window-end={window_start + window}",
-    ])
-
-    scenario(window_start)
-  })
-}
-
-fn server_time() -> Moment { Moment.from_ms(checkpoint().at) }
-
-// Sends text on the named connection, which stays open, and returns what arrives within a second.
-fn send(connection: Str, text: Str) -> Text {
-  write_bytes(connection, text, 1s).bytes().utf8_lossy()
-}
-
-// A connection is named for its broker, so Ann's first is "ann" and her second is "ann-2".
-fn broker_of(connection: Str) -> Str { connection.cut('-').0 }
-
-fn log_in(connection: Str) {
-  broker = broker_of(connection)
-  expect send(connection, "LOGIN token-for-{broker}-0123456789\n") == "OK LOGIN {broker}\n"
-}
-
-// Sends the lines all at once, and returns the replies, with each refusal cut down to its code.
-fn replies(connection: Str, lines: [Str]) -> List<Text> {
-  send(connection, lines.join("\n") + "\n").lines().map(reply => without_explanation(reply))
-}
-
-fn without_explanation(reply: Str) -> Text {
-  if reply.words().list() is ["REFUSED", code, ..] { "REFUSED {code}" } else { reply }
+import ./scenes/helpers {
+  broker_of, brokers, callers, expect_accepted, expect_logged_refusal, listed, log_in, long_window,
+  published, replies, send, server_time, wait_for_the_close, wait_until, with_callers, with_server,
+  with_three_brokers, without_explanation,
 }
 
 test "a token says which broker is calling" with scenarios {
@@ -173,11 +130,11 @@ test "each pause in a line may last a minute, whatever is sent meanwhile" with s
       sent_at = server_time()
       _ = send("ann", piece)
       for n in 1..=5 {
-        wait(sent_at + 10s * n - server_time())
+        wait_until(sent_at + 10s * n)
         expect_accepted("bob", ["NEW ACME {at}-{n} BUY 1 10"])
       }
 
-      wait(sent_at + pause - server_time())
+      wait_until(sent_at + pause)
     }
 
     told = write_bytes("ann", "ME s\n", 1s)
@@ -384,7 +341,7 @@ test "orders are taken until the drawn moment, which is only logged afterward" w
   with_server(window_start => {
     since = checkpoint()
     log_in("ann")
-    wait(window_start - server_time() - 1s)
+    wait_until(window_start - 1s)
 
     var last_accepted = server_time(), count = 0
     while logged_closing_moment(since) is none {
@@ -421,22 +378,17 @@ test "from the start of the window, a cancel that widens the imbalance is refuse
       "NEW ACME s1 SELL 60 10",
       "NEW ACME s2 SELL 10 10",
     ])
-    wait(window_start - server_time() - 1s)
+    wait_until(window_start - 1s)
     expect replies("ann", ["CANCEL ACME s2", "NEW ACME s2 SELL 10 10"])
       == ["OK CANCEL ACME s2", "OK NEW ACME s2"]
 
-    wait(window_start - server_time())
+    wait_until(window_start)
     since = checkpoint()
     expect send("ann", "CANCEL ACME s2\n")
       == "REFUSED widens-imbalance the imbalance would grow from 30 to 40 shares\n"
     expect since.was_logged("from 30 to 40 shares")
     expect send("ann", "AMEND ACME b 80 10\n") == "OK AMEND ACME b\n"
   })
-}
-
-fn published(connection: Str, symbol: Str) -> Text {
-  update = replies(connection, ["WATCH {symbol}", "UNWATCH {symbol}"])[1]
-  update[update.find_bytes("price=") else panic("no figures")..]
 }
 
 // Ann bids for 100 shares at 10.00 and Bob sends these lines, and then the window begins.
@@ -446,7 +398,7 @@ fn in_window_after(bobs_lines: [Str], scenario: fn()) {
     log_in("bob")
     expect send("ann", "NEW ACME b1 BUY 100 10.00\n") == "OK NEW ACME b1\n"
     for line in bobs_lines { expect send("bob", "{line}\n") == "OK NEW ACME s1\n" }
-    wait(window_start - server_time())
+    wait_until(window_start)
     scenario()
   })
 }
@@ -577,9 +529,6 @@ type Trades = List<Trade> where it.size <= 5
 // With no step, a call asks for the figures.
 data Asked { stock: Stock, step: Step? }
 
-// Ann has two connections, which can race for the same order.
-const callers: List<Text> = ["ann", "ann-2", "bob"]
-
 fn ask(connection: Str, asked: Asked) -> Text {
   symbol = asked.stock.name.upper_ascii()
   step = asked.step else return published(connection, symbol)
@@ -636,19 +585,22 @@ fn check_race(trades: [Trades], is_in_window: Bool) {
   }
 }
 
-fn with_callers(is_in_window: Bool, scenario: fn()) {
-  with_server(long_window, window_start => {
-    for connection in callers { log_in(connection) }
-    if is_in_window { wait(window_start - server_time()) }
-    scenario()
-  })
-}
-
 test "brokers that act at once get the results of some order" (
   trades: [Trades; 3],
   is_in_window: Bool,
 ) with scenarios {
-  with_callers(is_in_window, () => check_race(trades, is_in_window))
+  with_callers(window_start => {
+    if is_in_window { wait_until(window_start) }
+    check_race(trades, is_in_window)
+  })
+}
+
+// Checks one race with the server's tasks in many orders.
+fn simulate_race(trades: [Trades], is_in_window: Bool) {
+  with_callers(window_start => {
+    if is_in_window { wait_until(window_start) }
+    simulate(only: [], () => check_race(trades, is_in_window))
+  })
 }
 
 fn penny(slot: Slot, move: Move) -> Trade { Trade { stock: :penny, slot, move } }
@@ -660,12 +612,12 @@ test "a race over the same orders has the results of some order" with scenarios 
     [penny(0, :sell(3, 3)), penny(1, :buy(1, 3)), penny(0, :amend(2, 3)), penny(1, :cancel)],
   ]
 
-  with_callers(true, () => simulate(only: [], () => check_race(trades, true)))
+  simulate_race(trades, true)
 }
 
 // 40 shares are bid and 60 offered, so each cancel is harmless alone, but not after another.
 test "cancels that race in the window can't widen the imbalance together" with scenarios {
-  with_callers(false, () => {
+  with_callers(_ => {
     _ = replies("bob", ["NEW ACME bid BUY 40 10"])
     for name in callers { _ = replies(name, ["NEW ACME {name} SELL 20 10"]) }
     wait(10m)  // Entered in the window, two of the offers would be firm.
@@ -680,11 +632,10 @@ test "cancels that race in the window can't widen the imbalance together" with s
 // A window of a microsecond leaves no doubt about when it closes. Each caller bids for one share
 // just before that, on the moment or just after.
 test "orders that race the close are either in the opening figures or refused" with scenarios {
-  with_server(1us, window_start => {
-    for connection in callers { log_in(connection) }
+  with_callers(1us, window_start => {
     log_in("bob-2")
     _ = replies("bob-2", ["NEW ACME s SELL 100 10", "NEW ACME b BUY 1 10", "WATCH ACME"])
-    wait(window_start - server_time() - 2ms)
+    wait_until(window_start - 2ms)
 
     answers = simulate(only: [], () => tasks.map_index(callers.size, at => {
       _ = tasks.sleep(1ms * Sim.below(4))
@@ -713,7 +664,7 @@ fn all_that_is_told(closes_after: Duration) -> Text {
     log_in("ann")
     told.add(send("ann", "WATCH ACME\nNEW ACME b BUY 100 10\nNEW ACME s SELL 60 10\n"))
     for id, time_in_window in [0s - 1m, 0s, 30s, 59s, 60.6s] {
-      wait(window_start + time_in_window - server_time())
+      wait_until(window_start + time_in_window)
       lines = [
         "NEW ACME {id} SELL 1 10",
         "AMEND ACME {id} 2 10",
@@ -755,11 +706,11 @@ test "the draw decides the closing moment, which is told as soon as it comes" wi
     since = checkpoint()
     log_in("ann")
     _ = send("ann", "WATCH ACME\n")
-    wait(window_start + closes_after - 200ms - server_time())
+    wait_until(window_start + closes_after - 200ms)
     expect not send("ann", "UNWATCH BOLT\n").contains("phase=closed")
     expect logged_closing_moment(since) is none
 
-    wait(window_start + closes_after + 1ms - server_time())
+    wait_until(window_start + closes_after + 1ms)
     expect logged_closing_moment(since) == window_start + closes_after
     expect send("ann", "") == "INDICATIVE ACME phase=closed price=none matched=0 imbalance=0\n"
   })
@@ -775,7 +726,7 @@ fn bob_is_told(anns_orders: [Str]) -> Text {
     log_in("bob")
     told.add(send("bob", "WATCH ACME\n"))
     for time_in_window in [0s - 1m, 0s, 1m] {
-      wait(window_start + time_in_window - server_time())
+      wait_until(window_start + time_in_window)
       for id in ["x", "y"] {
         told.add(send("bob", "ORDER ACME {id}\nAMEND ACME {id} 1 10\nCANCEL ACME {id}\n"))
         told.add(send("bob", "NEW ACME {id} SELL 7 10\nCANCEL ACME {id}\n"))
@@ -798,7 +749,7 @@ test "a broker is told the same however another's shares are split into orders" 
 }
 
 test "brokers that look up the same id at once each get their own order" with scenarios {
-  with_callers(false, () => {
+  with_callers(_ => {
     _ = replies("ann", ["NEW ACME x BUY 1 10", "NEW BOLT x BUY 2 10"])
     _ = replies("bob", ["NEW ACME x BUY 3 10", "NEW BOLT x BUY 4 10"])
     answers = simulate(only: [], () => tasks.map(callers, name => replies(name, [
@@ -962,12 +913,6 @@ fn enter_250_orders(connection: Str) {
   expect send(connection, lines.join("")).count("OK NEW") == 250
 }
 
-// Returns the first line of a LIST's reply, and the ids in the rest.
-fn listed(connection: Str, line: Str) -> (Text, List<Text>) {
-  lines = replies(connection, [line])
-  (lines[0], lines[1..].map(item => Text(item.words().list()[2])))
-}
-
 test "LIST gives a broker's own orders, 100 at a time, in the byte order of their ids"
     with scenarios {
   with_server(_ => {
@@ -999,7 +944,7 @@ test "LIST gives a broker's own orders, 100 at a time, in the byte order of thei
 // As Ann lists, her other connection moves an order from the first page to the last and back, and
 // Bob moves the figures that she's watching.
 test "a LIST shows one moment, and no update comes inside it" with scenarios {
-  with_callers(false, () => {
+  with_callers(_ => {
     enter_250_orders("ann")
     _ = replies("ann", ["WATCH ACME"])
     moves = "CANCEL ACME o1\nNEW ACME z BUY 1 1\nCANCEL ACME z\nNEW ACME o1 BUY 1 1\n"
@@ -1023,22 +968,6 @@ test "a LIST shows one moment, and no update comes inside it" with scenarios {
     }
   })
 }
-
-// Ann, Bob and Cat each have a connection of that name. The auction closes a minute into its
-// window.
-fn with_three_brokers(scenario: fn(Moment)) {
-  Random.below.answer_next(1m.micros())
-  with_server(window_start => {
-    for broker in ["ann", "bob", "cat"] { log_in(broker) }
-    scenario(window_start)
-  })
-}
-
-fn expect_accepted(connection: Str, lines: [Str]) {
-  expect replies(connection, lines).count(reply => reply.starts_with("OK ")) == lines.size
-}
-
-fn wait_for_the_close(window_start: Moment) { wait(window_start + 1m - server_time()) }
 
 test "the better limit is filled first, and then the earlier order" with scenarios {
   with_three_brokers(window_start => {
@@ -1103,7 +1032,7 @@ test "neither a refused amendment nor being firm changes an order's place" with 
     expect_accepted("ann", ["NEW ACME b1 BUY 100 10.00"])
     expect_accepted("bob", ["NEW ACME b1 BUY 100 10.00"])
     expect_accepted("cat", ["NEW ACME s1 SELL 150 10.00"])
-    wait(window_start - server_time())
+    wait_until(window_start)
 
     expect replies("ann", ["AMEND ACME b1 120 10.00"]) == ["REFUSED widens-imbalance"]
     expect replies("bob", ["NEW ACME b2 BUY 10 10.00"]) == ["OK NEW ACME b2 firm"]
@@ -1130,7 +1059,7 @@ test "fills are refused until the close, and given from then on, even with no ma
   with_three_brokers(window_start => {
     expect_accepted("ann", ["NEW ACME b1 BUY 100 9.00"])
     for time_in_window in [0s - 1m, 0s] {
-      wait(window_start + time_in_window - server_time())
+      wait_until(window_start + time_in_window)
       since = checkpoint()
       for line in ["FILL ACME b1", "FILL ACME zz", "TRADED ACME"] {
         expect send("ann", "{line}\n") == "REFUSED not-closed the auction hasn't closed yet\n"
@@ -1162,7 +1091,7 @@ fn bob_is_told_behind(earlier: [Str], later: [Str]) -> Text {
     expect_accepted("ann", later)
     expect_accepted("cat", ["NEW ACME s SELL 120 10"])
     for time_in_window in [0s, 1m] {
-      wait(window_start + time_in_window - server_time())
+      wait_until(window_start + time_in_window)
       told.add(
         send("bob", "ORDER ACME b\nLIST ACME\nFILL ACME b\nFILL ACME x\nTRADED ACME\n") + "|"
       )
@@ -1193,10 +1122,9 @@ test "only a fill shows the shares that stood ahead, and not how they were split
 // Each caller bids for a share just before the close, on the moment or just after, and at once asks
 // for its fill. The offer is enough for them all.
 test "a fill that races the close is refused or final, and agrees with the figures" with scenarios {
-  with_server(1us, window_start => {
-    for connection in callers { log_in(connection) }
+  with_callers(1us, window_start => {
     expect_accepted("bob", ["NEW ACME s SELL 100 10", "NEW ACME b BUY 1 10"])
-    wait(window_start - server_time() - 2ms)
+    wait_until(window_start - 2ms)
 
     answers = simulate(only: [], () => tasks.map_index(callers.size, at => {
       _ = tasks.sleep(1ms * Sim.below(4))
@@ -1245,7 +1173,7 @@ test "CANCELALL takes both sides in one update, and leaves other brokers and sym
 test "CANCELALL with no orders is acknowledged, and watchers are sent nothing" with scenarios {
   with_three_brokers(window_start => {
     expect_accepted("bob", ["NEW ACME b1 BUY 40 10.00"])
-    if each(false, true) { wait(window_start - server_time()) }
+    if each(false, true) { wait_until(window_start) }
     _ = replies("cat", ["WATCH ACME"])
     expect send("ann", "CANCELALL ACME\n") == "OK CANCELALL ACME canceled=0\n"
     expect send("cat", "") == ""
@@ -1272,19 +1200,12 @@ test "in the window, CANCELALL takes orders that wouldn't trade" with scenarios 
     expect_accepted("bob", ["NEW ACME b1 BUY 100 10.00"])
     expect_accepted("cat", ["NEW ACME s1 SELL 60 10.00"])
     expect_accepted("ann", ["NEW ACME b1 BUY 10 9.00", "NEW ACME s1 SELL 10 11.00"])
-    wait(window_start - server_time())
+    wait_until(window_start)
     expect send("ann", "CANCELALL ACME\n") == "OK CANCELALL ACME canceled=2\n"
 
     wait_for_the_close(window_start)
     expect published("ann", "ACME") == "price=10.00 matched=60 imbalance=40"
   })
-}
-
-fn expect_logged_refusal(connection: Str, line: Str, code: Str) {
-  since = checkpoint()
-  expect replies(connection, [line]) == ["REFUSED {code}"]
-  expect since.log_lines()
-    .any(logged => logged.contains("code=\"{code}\"") and logged.contains("message=\"{line}\""))
 }
 
 test "a CANCELALL that's malformed or late is refused and logged" with scenarios {
@@ -1329,20 +1250,18 @@ test "a CANCELALL that races other changes has the results of some order" with s
     [penny(0, :sell(3, 3)), penny(1, :buy(3, 3)), penny(0, :cancel_all), penny(1, :cancel_all)],
   ]
 
-  is_in_window = each(false, true)
-  with_callers(is_in_window, () => simulate(only: [], () => check_race(trades, is_in_window)))
+  simulate_race(trades, each(false, true))
 }
 
 // Ann's 40 orders balance, so the window lets them go. Both of her connections cancel them just
 // before the close, on the moment or just after, while Bob watches.
 test "CANCELALLs that race each other and the close take all the orders once, or none"
     with scenarios {
-  with_server(1us, window_start => {
-    for connection in callers { log_in(connection) }
+  with_callers(1us, window_start => {
     orders = List.filled_by(20, n => "NEW ACME b{n} BUY 1 10\nNEW ACME s{n} SELL 1 10\n")
     expect send("ann", orders.join("")).count("OK NEW") == 40
     _ = replies("bob", ["NEW ACME b BUY 5 10", "NEW ACME s SELL 5 10", "WATCH ACME"])
-    wait(window_start - server_time() - 2ms)
+    wait_until(window_start - 2ms)
 
     answers = simulate(only: [], () => tasks.map(["ann", "ann-2"], connection => {
       _ = tasks.sleep(1ms * Sim.below(4))
@@ -1370,7 +1289,7 @@ fn in_window_with_bid(bobs_lines: [Str], scenario: fn(Moment)) {
   with_three_brokers(window_start => {
     expect_accepted("ann", ["NEW ACME b1 BUY 100 10.00"])
     expect_accepted("bob", bobs_lines)
-    wait(window_start - server_time())
+    wait_until(window_start)
     scenario(window_start)
   })
 }
@@ -1424,7 +1343,7 @@ test "a broker that retries on a full server is told when the auction has closed
   with_three_brokers(window_start => {
     runtime.simulate_memory_shortage(true)
     for time_in_window in [0s - 1m, 0s, 59s] {
-      wait(window_start + time_in_window - server_time())
+      wait_until(window_start + time_in_window)
       expect_logged_refusal("ann", "NEW ACME b1 BUY 1 10.00", "server-full")
     }
 
