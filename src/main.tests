@@ -2,7 +2,6 @@
 // race can be repeated.
 import concurrency_check
 import runtime
-import sim
 import tasks
 import time
 import server/scenarios {
@@ -10,8 +9,9 @@ import server/scenarios {
 }
 import ./model { Auction, Broker, Move, Slot, Step }
 import ./scenes/helpers {
-  broker_of, brokers, callers, expect_accepted, expect_logged_refusal, listed, log_in, long_window,
-  published, replies, send, server_time, wait_for_the_close, wait_until, with_callers, with_server,
+  broker_of, brokers, callers, expect_accepted, expect_logged_refusal, in_own_run,
+  in_window_with_bid, instant_window, listed, log_in, long_window, published, race_the_close,
+  replies, send, server_time, wait_for_the_close, wait_until, with_callers, with_server,
   with_three_brokers, without_explanation,
 }
 
@@ -306,6 +306,22 @@ test "a shutdown answers a line that had begun to arrive" with scenarios {
   })
 }
 
+// The window is given as times from now.
+fn expect_no_start(
+  complaint: Str,
+  symbols: Str = "--symbol A=1",
+  from: Duration = 1h,
+  to: Duration = 2h,
+  tokens: Str = brokers,
+) {
+  scenarios.run(main, autostart: false, settings: [tokens], () => {
+    window = "--window-start {server_time() + from} --window-end {server_time() + to}"
+    ended = run_command("--listen 127.0.0.1:8090 {window} {symbols}")
+    expect ended.exit_code == 2 and ended.stdout == ""
+    expect ended.stderr.contains(complaint)
+  })
+}
+
 test "the server won't start with a bad list of symbols" with scenarios {
   (symbols, complaint) = each(
     ("", "at least one"),
@@ -314,22 +330,12 @@ test "the server won't start with a bad list of symbols" with scenarios {
     ("--symbol A=0", "reference price"),
   )
 
-  scenarios.run(main, autostart: false, settings: [brokers], () => {
-    window = "--window-start {server_time() + 1h} --window-end {server_time() + 2h}"
-    ended = run_command("--listen 127.0.0.1:8090 {window} {symbols}")
-    expect ended.exit_code == 2
-    expect ended.stderr.contains(complaint)
-  })
+  expect_no_start(complaint, symbols: symbols)
 }
 
 test "the server won't start with a window that's empty or has begun" with scenarios {
   (from, to, complaint) = each((1h, 1h, "after"), (2h, 1h, "after"), (0s - 1s, 1h, "already begun"))
-  scenarios.run(main, autostart: false, settings: [brokers], () => {
-    window = "--window-start {server_time() + from} --window-end {server_time() + to}"
-    ended = run_command("--listen 127.0.0.1:8090 --symbol A=1 {window}")
-    expect ended.exit_code == 2
-    expect ended.stderr.contains(complaint)
-  })
+  expect_no_start(complaint, from: from, to: to)
 }
 
 fn logged_closing_moment(since: scenarios.Checkpoint) -> Moment? {
@@ -391,20 +397,8 @@ test "from the start of the window, a cancel that widens the imbalance is refuse
   })
 }
 
-// Ann bids for 100 shares at 10.00 and Bob sends these lines, and then the window begins.
-fn in_window_after(bobs_lines: [Str], scenario: fn()) {
-  with_server(long_window, window_start => {
-    log_in("ann")
-    log_in("bob")
-    expect send("ann", "NEW ACME b1 BUY 100 10.00\n") == "OK NEW ACME b1\n"
-    for line in bobs_lines { expect send("bob", "{line}\n") == "OK NEW ACME s1\n" }
-    wait_until(window_start)
-    scenario()
-  })
-}
-
 test "a seller can't withdraw in the window by offering more first" with scenarios {
-  in_window_after(["NEW ACME s1 SELL 100 10.00"], () => {
+  in_window_with_bid(["NEW ACME s1 SELL 100 10.00"], _ => {
     expect replies("bob", ["CANCEL ACME s1", "NEW ACME s2 SELL 1000 10.00", "CANCEL ACME s1"])
       == ["REFUSED last-match", "OK NEW ACME s2 firm", "OK CANCEL ACME s1"]
 
@@ -420,7 +414,7 @@ test "a seller can't withdraw in the window by offering more first" with scenari
 }
 
 test "an order is firm only if it's entered in the window and leaves more over" with scenarios {
-  in_window_after(["NEW ACME s1 SELL 70 10.00"], () => {
+  in_window_with_bid(["NEW ACME s1 SELL 70 10.00"], _ => {
     expect send("bob", "NEW ACME s2 SELL 60 10.00\n") == "OK NEW ACME s2\n"
     expect published("ann", "ACME") == "price=10.00 matched=100 imbalance=-30"
     expect send("bob", "CANCEL ACME s1\n")
@@ -431,18 +425,17 @@ test "an order is firm only if it's entered in the window and leaves more over" 
 }
 
 test "an order that makes the first match is firm, even once it wouldn't trade" with scenarios {
-  in_window_after([], () => {
+  in_window_with_bid([], _ => {
     expect replies("bob", ["NEW ACME s1 SELL 500 10.50", "CANCEL ACME s1"])
       == ["OK NEW ACME s1", "OK CANCEL ACME s1"]
     expect replies("bob", ["NEW ACME s1 SELL 60 10.00", "NEW ACME s1 SELL 1 10.00"])
       == ["OK NEW ACME s1 firm", "REFUSED duplicate-order"]
 
-    log_in("cat")
     expect send("cat", "NEW ACME c1 SELL 100 9.90\n") == "OK NEW ACME c1\n"
     expect published("ann", "ACME") == "price=9.99 matched=100 imbalance=0"
     expect replies("bob", ["CANCEL ACME s1"]) == ["REFUSED firm-order"]
 
-    move_clock(long_window)
+    move_clock(1m)  // past the close
     expect replies("bob", ["CANCEL ACME s1", "ORDER ACME s1"])
       == ["REFUSED closed", "OK ORDER ACME s1 SELL 60 10.00 firm"]
   })
@@ -629,19 +622,13 @@ test "cancels that race in the window can't widen the imbalance together" with s
   })
 }
 
-// A window of a microsecond leaves no doubt about when it closes. Each caller bids for one share
-// just before that, on the moment or just after.
+// Each caller bids for one share.
 test "orders that race the close are either in the opening figures or refused" with scenarios {
-  with_callers(1us, window_start => {
+  with_callers(instant_window, window_start => {
     log_in("bob-2")
     _ = replies("bob-2", ["NEW ACME s SELL 100 10", "NEW ACME b BUY 1 10", "WATCH ACME"])
-    wait_until(window_start - 2ms)
 
-    answers = simulate(only: [], () => tasks.map_index(callers.size, at => {
-      _ = tasks.sleep(1ms * Sim.below(4))
-      replies(callers[at], ["NEW ACME {at} BUY 1 10"])
-    }))
-
+    answers = race_the_close(window_start, callers, at => ["NEW ACME {at} BUY 1 10"])
     accepted = answers.count(answer => answer != ["REFUSED closed"])
     for at, answer in answers {
       is_live = replies(callers[at], ["ORDER ACME {at}"]) != ["REFUSED unknown-order"]
@@ -692,7 +679,7 @@ fn all_that_is_told(closes_after: Duration) -> Text {
 
 // One moment is just after the server stops, and the other is the end of the window.
 test "nothing that's sent or logged depends on the closing moment until it comes" with scenarios {
-  told = sim.in_own_run(() => all_that_is_told(2m).into_bytes()).utf8_lossy()
+  told = in_own_run(() => all_that_is_told(2m))
   expect all_that_is_told(60.9s) == told
   for part in ["phase=random-window", "REFUSED widens", "BYE", "listening", "drew the closing"] {
     expect told.contains(part)
@@ -741,7 +728,7 @@ fn bob_is_told(anns_orders: [Str]) -> Text {
 }
 
 test "a broker is told the same however another's shares are split into orders" with scenarios {
-  told = sim.in_own_run(() => bob_is_told(["NEW ACME x BUY 100 10"]).into_bytes()).utf8_lossy()
+  told = in_own_run(() => bob_is_told(["NEW ACME x BUY 100 10"]))
   expect bob_is_told(["NEW ACME y BUY 30 10", "NEW ACME z BUY 70 10"]) == told
   for part in ["OK CANCEL", "REFUSED unknown-order", "REFUSED widens", "firm", "REFUSED closed"] {
     expect told.contains(part)
@@ -888,12 +875,7 @@ test "a server with no brokers still starts" with scenarios {
 
 test "the server won't start with more brokers than connections" with scenarios {
   tokens = tokens_for_share(1) + ",extra:token-for-extra-0123456789"
-  scenarios.run(main, autostart: false, settings: [tokens], () => {
-    window = "--window-start {server_time() + 1h} --window-end {server_time() + 2h}"
-    ended = run_command("--listen 127.0.0.1:8090 --symbol A=1 {window}")
-    expect ended.exit_code == 2 and ended.stdout == ""
-    expect ended.stderr.contains("raise STET_MEMORY")
-  })
+  expect_no_start("raise STET_MEMORY", tokens: tokens)
 }
 
 test "logins that race for a broker's places get just its share" with scenarios {
@@ -1102,34 +1084,24 @@ fn bob_is_told_behind(earlier: [Str], later: [Str]) -> Text {
 }
 
 test "only a fill shows the shares that stood ahead, and not how they were split" with scenarios {
-  whole = sim
-    .in_own_run(() => {
-      bob_is_told_behind(["NEW ACME x BUY 100 10"], ["NEW ACME y BUY 9 10"]).into_bytes()
-    })
-    .utf8_lossy()
-  split = sim
-    .in_own_run(() => {
-      earlier = ["NEW ACME b BUY 30 10", "NEW ACME z BUY 70 10"]
-      bob_is_told_behind(earlier, ["NEW ACME v BUY 4 10", "NEW ACME w BUY 5 10"]).into_bytes()
-    })
-    .utf8_lossy()
+  whole = in_own_run(() => bob_is_told_behind(["NEW ACME x BUY 100 10"], ["NEW ACME y BUY 9 10"]))
+  split = in_own_run(() => {
+    earlier = ["NEW ACME b BUY 30 10", "NEW ACME z BUY 70 10"]
+    bob_is_told_behind(earlier, ["NEW ACME v BUY 4 10", "NEW ACME w BUY 5 10"])
+  })
+
   expect whole == split and whole.contains("filled=20 left=30")
 
   nearer = bob_is_told_behind(["NEW ACME y BUY 9 10"], ["NEW ACME x BUY 100 10"])
   expect nearer.cut('|').0 == whole.cut('|').0 and nearer.contains("filled=50 left=0")
 }
 
-// Each caller bids for a share just before the close, on the moment or just after, and at once asks
-// for its fill. The offer is enough for them all.
+// Each caller bids for a share, and at once asks for its fill. The offer is enough for them all.
 test "a fill that races the close is refused or final, and agrees with the figures" with scenarios {
-  with_callers(1us, window_start => {
+  with_callers(instant_window, window_start => {
     expect_accepted("bob", ["NEW ACME s SELL 100 10", "NEW ACME b BUY 1 10"])
-    wait_until(window_start - 2ms)
-
-    answers = simulate(only: [], () => tasks.map_index(callers.size, at => {
-      _ = tasks.sleep(1ms * Sim.below(4))
-      replies(callers[at], ["NEW ACME {at} BUY 1 10", "FILL ACME {at}"])
-    }))
+    answers =
+      race_the_close(window_start, callers, at => ["NEW ACME {at} BUY 1 10", "FILL ACME {at}"])
 
     for at, answer in answers {
       final = replies(callers[at], ["FILL ACME {at}"])[0]
@@ -1224,7 +1196,7 @@ test "a CANCELALL that's malformed or late is refused and logged" with scenarios
 
 test "CANCELALL is no way around the window's rules, and a refused one cancels nothing"
     with scenarios {
-  in_window_after(["NEW ACME s1 SELL 60 10.00"], () => {
+  in_window_with_bid(["NEW ACME s1 SELL 60 10.00"], _ => {
     expect replies("bob", ["NEW ACME far SELL 5 11.00"]) == ["OK NEW ACME far"]
     expect replies("bob", ["CANCELALL ACME"]) == ["REFUSED last-match"]
     expect replies("ann", ["NEW ACME b2 BUY 10 10.00"]) == ["OK NEW ACME b2 firm"]
@@ -1238,7 +1210,7 @@ test "CANCELALL is no way around the window's rules, and a refused one cancels n
     expect send("bob", "CANCELALL ACME\n")
       == "REFUSED widens-imbalance the imbalance would grow from 49 to 109 shares\n"
 
-    move_clock(long_window)
+    move_clock(1m)  // past the close
     expect replies("ann", ["CANCELALL ACME"]) == ["REFUSED closed"]
   })
 }
@@ -1253,21 +1225,17 @@ test "a CANCELALL that races other changes has the results of some order" with s
   simulate_race(trades, each(false, true))
 }
 
-// Ann's 40 orders balance, so the window lets them go. Both of her connections cancel them just
-// before the close, on the moment or just after, while Bob watches.
+// Ann's 40 orders balance, so the window lets them go. Both of her connections cancel them, while
+// Bob watches.
 test "CANCELALLs that race each other and the close take all the orders once, or none"
     with scenarios {
-  with_callers(1us, window_start => {
+  with_callers(instant_window, window_start => {
     orders = List.filled_by(20, n => "NEW ACME b{n} BUY 1 10\nNEW ACME s{n} SELL 1 10\n")
     expect send("ann", orders.join("")).count("OK NEW") == 40
     _ = replies("bob", ["NEW ACME b BUY 5 10", "NEW ACME s SELL 5 10", "WATCH ACME"])
-    wait_until(window_start - 2ms)
 
-    answers = simulate(only: [], () => tasks.map(["ann", "ann-2"], connection => {
-      _ = tasks.sleep(1ms * Sim.below(4))
-      replies(connection, ["CANCELALL ACME"]).join("\n")
-    }))
-
+    answers = race_the_close(window_start, ["ann", "ann-2"], _ => ["CANCELALL ACME"])
+      .map(lines => lines.join("\n"))
     have_gone = answers != ["REFUSED closed", "REFUSED closed"]
     if have_gone {
       expect answers.sorted() == ["OK CANCELALL ACME canceled=0", "OK CANCELALL ACME canceled=40"]
@@ -1281,16 +1249,6 @@ test "CANCELALLs that race each other and the close take all the orders once, or
     expect updates.all(
       update => update.ends_with(figures) or update.ends_with("matched=25 imbalance=0")
     )
-  })
-}
-
-// Ann bids for 100 shares at 10.00 and Bob sends these lines, and then the window begins.
-fn in_window_with_bid(bobs_lines: [Str], scenario: fn(Moment)) {
-  with_three_brokers(window_start => {
-    expect_accepted("ann", ["NEW ACME b1 BUY 100 10.00"])
-    expect_accepted("bob", bobs_lines)
-    wait_until(window_start)
-    scenario(window_start)
   })
 }
 

@@ -1,5 +1,7 @@
 // What the scenes share. A scene runs the real main on a simulated network and clock, so a wait
 // takes no time and a race can be repeated. Each other file in this folder has one subject's.
+import sim
+import tasks
 import server/scenarios { checkpoint, start, wait, write_bytes }
 import ../main
 
@@ -8,6 +10,9 @@ pub const brokers =
 
 // For tests that act inside the window, so that the draw has no real chance of ending it first.
 pub const long_window = 24h * 36_500
+
+// This leaves no doubt about when the auction closes.
+pub const instant_window = 1us
 
 // Ann has two connections, which can race for the same order.
 pub const callers: List<Text> = ["ann", "ann-2", "bob"]
@@ -43,6 +48,17 @@ pub fn with_three_brokers(scenario: fn(Moment)) {
   Random.below.answer_next(1m.micros())
   with_server(window_start => {
     for connection in ["ann", "bob", "cat"] { log_in(connection) }
+    scenario(window_start)
+  })
+}
+
+// The same, but Ann bids for 100 shares at 10.00 and Bob sends these lines, and then the window
+// begins.
+pub fn in_window_with_bid(bobs_lines: [Str], scenario: fn(Moment)) {
+  with_three_brokers(window_start => {
+    expect_accepted("ann", ["NEW ACME b1 BUY 100 10.00"])
+    expect_accepted("bob", bobs_lines)
+    wait_until(window_start)
     scenario(window_start)
   })
 }
@@ -99,4 +115,23 @@ pub fn published(connection: Str, symbol: Str) -> Text {
 pub fn listed(connection: Str, line: Str) -> (Text, List<Text>) {
   lines = replies(connection, [line])
   (lines[0], lines[1..].map(item => Text(item.words().list()[2])))
+}
+
+// Has each connection send its lines just before an `instant_window` closes, on the moment or just
+// after. Returns each one's replies.
+pub fn race_the_close(
+  window_start: Moment,
+  connections: [Text],
+  lines_for: concurrent fn(Int) -> List<Text>,
+) -> List<List<Text>> {
+  wait_until(window_start - 2ms)
+  simulate(only: [], () => tasks.map_index(connections.size, at => {
+    _ = tasks.sleep(1ms * Sim.below(4))
+    replies(connections[at], lines_for(at))
+  }))
+}
+
+// Lets a test run a second server, and compare what it says with the first.
+pub fn in_own_run(transcript: fn() -> Text) -> Text {
+  sim.in_own_run(() => transcript().into_bytes()).utf8_lossy()
 }
