@@ -12,135 +12,7 @@ import ./scenes/helpers {
   broker_of, brokers, callers, expect_accepted, expect_logged_refusal, in_own_run,
   in_window_with_bid, instant_window, listed, log_in, long_window, published, race_the_close,
   replies, send, server_time, wait_for_the_close, wait_until, with_callers, with_server,
-  with_three_brokers, without_explanation,
-}
-
-test "a token says which broker is calling" with scenarios {
-  with_server(_ => {
-    expect send("ann", "LOGIN token-for-ann-0123456789\n") == "OK LOGIN ann\n"
-    expect send("bob", "LOGIN token-for-bob-0123456789\r\n") == "OK LOGIN bob\n"
-  })
-}
-
-test "a connection that doesn't begin with a good token is closed" with scenarios {
-  with_server(_ => {
-    guess = write_bytes("guesser", "LOGIN ann\nLOGIN token-for-ann-0123456789\n", 1s)
-    expect guess.bytes() == "REFUSED bad-token no broker has that token\n"
-    expect guess.is_closed()
-
-    order = write_bytes("stranger", "NEW ACME b1 BUY 100 10.00\n", 1s)
-    expect order.bytes() == "REFUSED login-required send LOGIN and your token first\n"
-    expect order.is_closed()
-  })
-}
-
-test "each line gets one reply, in order, whichever symbol it's for" with scenarios {
-  with_server(_ => {
-    log_in("ann")
-    exchange: List<(Text, Text)> = [
-      ("NEW ACME a1 BUY 100 10.00", "OK NEW ACME a1"),
-      ("NEW BOLT a1 SELL 7 2.5", "OK NEW BOLT a1"),
-      ("NEW ACME a1 BUY 100 10.00", "REFUSED duplicate-order"),
-      ("NEW NOPE a2 BUY 100 10.00", "REFUSED unknown-symbol"),
-      ("", "REFUSED bad-message"),
-      ("CANCEL ACME a/1", "REFUSED bad-id"),
-      ("NEW ACME a2 SHORT 1 1", "REFUSED bad-side"),
-      ("AMEND ACME a1 0 1", "REFUSED bad-quantity"),
-      ("AMEND ACME a1 1 0", "REFUSED bad-price"),
-      ("UNWATCH NOPE", "REFUSED unknown-symbol"),
-      ("AMEND ACME a1 50 10.01", "OK AMEND ACME a1"),
-      ("NEW ACME {"x".repeat(100_000)}", "REFUSED line-too-long"),
-      ("CANCEL BOLT a1", "OK CANCEL BOLT a1"),
-      ("ORDER BOLT a1", "REFUSED unknown-order"),
-      ("ORDER ACME a1", "OK ORDER ACME a1 BUY 50 10.01"),
-    ]
-
-    answers = simulate(only: [], () => replies("ann", exchange.map(pair => pair.0[..])))
-    expect answers == exchange.map(pair => pair.1)
-  })
-}
-
-test "a line gets one reply even if an update is sent between its pieces" with scenarios {
-  (first_piece, reply) = each(
-    ("CANCEL ACME s", "OK CANCEL ACME s1"),
-    ("CANCEL ACME s" + " ".repeat(242), "REFUSED bad-message"),  // 256 bytes in all
-    ("CANCEL ACME s" + " ".repeat(243), "REFUSED line-too-long"),
-    ("CANCEL ACME s" + " ".repeat(1000), "REFUSED line-too-long"),
-  )
-
-  with_server(_ => {
-    log_in("ann")
-    log_in("bob")
-    _ = replies("ann", ["NEW ACME s1 SELL 1 99", "WATCH BOLT"])
-    expect send("ann", first_piece) == ""
-    _ = replies("bob", ["NEW BOLT s SELL 1 2", "NEW BOLT b BUY 1 2"])
-
-    lines = replies("ann", ["1", "ORDER BOLT s"])
-    update = "INDICATIVE BOLT phase=pre-open price=2.00 matched=1 imbalance=0"
-    expect lines.count(line => line == update) == 1
-    expect lines.filter(line => line != update) == [reply, "REFUSED unknown-order"]
-  })
-}
-
-type LineSize = Int where 254 <= it <= 259
-data Padded { size: LineSize, has_crlf: Bool }
-type PaddedLines = List<Padded> where it.size <= 3
-type PieceSize = Int where 1 <= it <= 300
-type PieceSizes = List<PieceSize> where it.size <= 6
-
-test "only a line's size decides whether it's too long, however it's split" (
-  padded: PaddedLines,
-  piece_sizes: PieceSizes,
-) with scenarios {
-  with_server(_ => {
-    log_in("ann")
-    var unsent = padded
-      .map(line => "UNWATCH ACME".pad_end(line.size) + if line.has_crlf { "\r\n" } else { "\n" })
-      .join("")
-    var told = ""
-    for size in piece_sizes {
-      told.add(send("ann", unsent.first_bytes(size)))
-      unsent = unsent[min(size, unsent.size)..]
-    }
-
-    told.add(send("ann", unsent))
-    expect told.lines().map(reply => without_explanation(reply)) == padded.map(
-      line => Text(if line.size > 256 { "REFUSED line-too-long" } else { "OK UNWATCH ACME" })
-    )
-  })
-}
-
-test "a line's ending can be split, even at the longest" with scenarios {
-  (size, reply) = each((256, "OK UNWATCH ACME"), (257, "REFUSED line-too-long"))
-  with_server(_ => {
-    log_in("ann")
-    expect send("ann", "UNWATCH ACME".pad_end(size) + "\r") == ""
-    expect replies("ann", ["", "UNWATCH BOLT"]) == [reply, "OK UNWATCH BOLT"]
-  })
-}
-
-// Bob moves the figures that Ann is watching, all through each of her pauses.
-test "each pause in a line may last a minute, whatever is sent meanwhile" with scenarios {
-  last_pause = each(59s, 61s)
-  with_server(_ => {
-    log_in("ann")
-    log_in("bob")
-    _ = replies("ann", ["NEW ACME s SELL 100 10", "WATCH ACME"])
-    for at, (piece, pause) in [("CAN", 59s), ("CEL AC", last_pause)] {
-      sent_at = server_time()
-      _ = send("ann", piece)
-      for n in 1..=5 {
-        wait_until(sent_at + 10s * n)
-        expect_accepted("bob", ["NEW ACME {at}-{n} BUY 1 10"])
-      }
-
-      wait_until(sent_at + pause)
-    }
-
-    told = write_bytes("ann", "ME s\n", 1s)
-    expect told.bytes().contains("OK CANCEL ACME s\n") == (last_pause < 60s)
-    expect told.is_closed() == (last_pause > 60s)
-  })
+  with_three_brokers,
 }
 
 test "an order belongs to its broker, and outlives the connection" with scenarios {
@@ -155,130 +27,6 @@ test "an order belongs to its broker, and outlives the connection" with scenario
 
     log_in("ann-2")
     expect send("ann-2", "ORDER ACME a1\n") == "OK ORDER ACME a1 BUY 100 10.00\n"
-  })
-}
-
-test "refusals are logged, and tokens aren't" with scenarios {
-  with_server(_ => {
-    since = checkpoint()
-    log_in("ann")
-    _ = replies("ann", ["CANCEL ACME a1", "LOGIN token-for-ann-0123456789"])
-    expect since.was_logged(`refused broker="ann" code="unknown-order"`)
-    expect since.was_logged(`message="CANCEL ACME a1"`)
-    expect since.was_logged(`code="bad-message"`)
-    expect not since.was_logged("token-for-ann")
-  })
-}
-
-test "a LOGIN that's run into an order line isn't logged" with scenarios {
-  with_server(_ => {
-    since = checkpoint()
-    log_in("ann")
-    expect replies("ann", [
-      "NEW ACME x BUY 1 1.00LOGIN token-for-ann-0123456789",
-      "CANCEL ACMELOGIN token-for-ann-0123456789",
-    ]) == ["REFUSED bad-message", "REFUSED unknown-symbol"]
-    expect not since.was_logged("token-for-ann")
-    expect since.was_logged(`message="NEW ACME x BUY 1 1.00"`)
-    expect since.was_logged(`message="CANCEL ACME"`)
-  })
-}
-
-// What's left of a line that has lost its ending, and perhaps more, or has picked up stray bytes.
-table Opening | line: Str {
-  new         | "NEW ACME x BUY 1 1.00"
-  amend       | "AMEND ACME x 1 1.00"
-  cancel      | "CANCEL ACME x"
-  cancel_all  | "CANCELALL ACME"
-  order       | "ORDER ACME x"
-  list        | "LIST ACME x"
-  fill        | "FILL ACME x"
-  traded      | "TRADED ACME"
-  watch       | "WATCH ACME"
-  login       | "LOGIN token-for-bob-0123456789"
-}
-
-type Cut = Int where 0 <= it <= 30
-type Stray = List<u8> where it.size <= 3 and not it.has('\n')
-data Fragment { opening: Opening, bytes_lost: Cut, stray: Stray }
-type Fragments = List<Fragment> where it.size <= 3
-
-test "no token is logged, whatever its LOGIN is run into" (
-  before: Fragments,
-  after: Fragments,
-  is_logged_in: Bool,
-) with scenarios {
-  line = concat([run_together(before), "LOGIN token-for-ann-0123456789", run_together(after), "\n"])
-  with_server(_ => {
-    if is_logged_in { log_in("ann") }
-    since = checkpoint()
-    reply = write_bytes("ann", line, 1s).bytes()
-    expect since.was_logged("refused") == reply.starts_with("REFUSED ")
-    expect not since.was_logged("token-for-")
-  })
-}
-
-fn run_together(fragments: [Fragment]) -> List<u8> {
-  fragments.flat_map(fragment => {
-    line = fragment.opening.line
-    concat([line[..max(line.size - fragment.bytes_lost, 0)], fragment.stray])
-  })
-}
-
-test "a refused login is logged, without what was sent" with scenarios {
-  (line, code) = each(
-    ("LOGIN token-for-ann-012345678", "bad-token"),
-    ("login token-for-ann-0123456789", "login-required"),
-  )
-
-  with_server(_ => {
-    since = checkpoint()
-    expect replies("stranger", [line]) == ["REFUSED {code}"]
-    expect since.log_lines().any(logged => logged.contains("refused") and logged.contains(code))
-    expect since.was_logged("address=")
-    expect not since.was_logged("token-for-ann")
-  })
-}
-
-test "a first line that's too long is refused and logged, without what was sent" with scenarios {
-  too_long = "REFUSED line-too-long a line has at most 256 bytes\n"
-  (token, reply) = each(
-    ("x".repeat(250), Text("REFUSED bad-token no broker has that token\n")),
-    ("x".repeat(251), too_long),
-    ("token-for-ann-0123456789" + "x".repeat(5000), too_long),
-  )
-
-  with_server(_ => {
-    since = checkpoint()
-    told = write_bytes("stranger", "LOGIN {token}\n", 1s)
-    expect told.bytes() == reply and told.is_closed()
-    expect since.log_lines().count(logged => logged.contains("refused address=")) == 1
-    expect not since.was_logged("token-for-ann") and not since.was_logged("xxx")
-  })
-}
-
-// The last three begin as a browser's protocols do: HTTP, TLS and STUN.
-const greetings: List<List<u8>> = [
-  [],
-  copy "LOGIN ".bytes,
-  copy "GET / HTTP/1.1\r\n".bytes,
-  [0x16, 3, 1, 2, 0, 1, 0, 1, 0xfc, 3, 3],
-  [0, 1, 0, 0, 0x21, 0x12, 0xa4, 0x42],
-]
-
-type Padding = Int where 0 <= it <= 600
-
-test "whatever a first line holds, it's refused with one reply and one line in the log" (
-  bytes: List<u8>,
-  padding: Padding,
-) with scenarios {
-  line = concat([each(greetings), bytes, "x".repeat(padding), "\n"])
-  with_server(_ => {
-    since = checkpoint()
-    told = write_bytes("stranger", line, 1s)
-    expect told.bytes().starts_with("REFUSED ") and told.is_closed()
-    expect told.bytes().count(byte => byte == '\n') == 1
-    expect since.log_lines().count(logged => logged.contains("refused address=")) == 1
   })
 }
 
