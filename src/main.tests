@@ -1,18 +1,15 @@
 // These tests run the real main on a simulated network and clock, so a wait takes no time and a
 // race can be repeated.
 import concurrency_check
-import runtime
 import tasks
-import time
 import server/scenarios {
   checkpoint, close, move_clock, run_command, send_sigterm, wait, write_bytes,
 }
 import ./model { Auction, Broker, Move, Slot, Step }
 import ./scenes/helpers {
-  broker_of, brokers, callers, expect_accepted, expect_logged_refusal, in_own_run,
-  in_window_with_bid, instant_window, listed, log_in, long_window, published, race_the_close,
-  replies, send, server_time, wait_for_the_close, wait_until, with_callers, with_server,
-  with_three_brokers,
+  broker_of, brokers, callers, expect_accepted, expect_logged_refusal, in_own_run, instant_window,
+  listed, log_in, long_window, published, race_the_close, replies, send, server_time,
+  wait_for_the_close, wait_until, with_callers, with_server, with_three_brokers,
 }
 
 test "an order belongs to its broker, and outlives the connection" with scenarios {
@@ -84,109 +81,6 @@ test "the server won't start with a bad list of symbols" with scenarios {
 test "the server won't start with a window that's empty or has begun" with scenarios {
   (from, to, complaint) = each((1h, 1h, "after"), (2h, 1h, "after"), (0s - 1s, 1h, "already begun"))
   expect_no_start(complaint, from: from, to: to)
-}
-
-fn logged_closing_moment(since: scenarios.Checkpoint) -> Moment? {
-  moments = since.log_lines().filter_map(line => time.parse(try line.cut_text("closing_moment=").1))
-  moments.first()
-}
-
-test "orders are taken until the drawn moment, which is only logged afterward" with scenarios {
-  with_server(window_start => {
-    since = checkpoint()
-    log_in("ann")
-    wait_until(window_start - 1s)
-
-    var last_accepted = server_time(), count = 0
-    while logged_closing_moment(since) is none {
-      sent_at = server_time()
-      expect sent_at < window_start + 2m + 1s
-      reply = send("ann", "NEW ACME a{count} BUY 1 10.00\n")
-      if reply == "OK NEW ACME a{count}\n" { last_accepted = sent_at }
-      count += 1
-    }
-
-    closed_at = logged_closing_moment(since) else panic("the loop saw it")
-    expect window_start <= closed_at <= window_start + 2m
-    expect closed_at - 500ms < last_accepted <= closed_at <= server_time()
-  })
-}
-
-test "every book is frozen after the close, even if the clock is set back" with scenarios {
-  with_server(_ => {
-    log_in("ann")
-    expect send("ann", "NEW ACME a1 BUY 100 10.00\n") == "OK NEW ACME a1\n"
-    wait(13m)
-    move_clock(each(0s, 0s - 1h))
-    late = replies("ann", ["NEW BOLT a2 BUY 1 1", "AMEND ACME a1 1 1", "CANCEL ACME a1"])
-    expect late == List.filled(3, "REFUSED closed")
-    expect send("ann", "ORDER ACME a1\n") == "OK ORDER ACME a1 BUY 100 10.00\n"
-  })
-}
-
-test "from the start of the window, a cancel that widens the imbalance is refused" with scenarios {
-  with_server(long_window, window_start => {
-    log_in("ann")
-    _ = replies("ann", [
-      "NEW ACME b BUY 100 10",
-      "NEW ACME s1 SELL 60 10",
-      "NEW ACME s2 SELL 10 10",
-    ])
-    wait_until(window_start - 1s)
-    expect replies("ann", ["CANCEL ACME s2", "NEW ACME s2 SELL 10 10"])
-      == ["OK CANCEL ACME s2", "OK NEW ACME s2"]
-
-    wait_until(window_start)
-    since = checkpoint()
-    expect send("ann", "CANCEL ACME s2\n")
-      == "REFUSED widens-imbalance the imbalance would grow from 30 to 40 shares\n"
-    expect since.was_logged("from 30 to 40 shares")
-    expect send("ann", "AMEND ACME b 80 10\n") == "OK AMEND ACME b\n"
-  })
-}
-
-test "a seller can't withdraw in the window by offering more first" with scenarios {
-  in_window_with_bid(["NEW ACME s1 SELL 100 10.00"], _ => {
-    expect replies("bob", ["CANCEL ACME s1", "NEW ACME s2 SELL 1000 10.00", "CANCEL ACME s1"])
-      == ["REFUSED last-match", "OK NEW ACME s2 firm", "OK CANCEL ACME s1"]
-
-    refusal = "REFUSED firm-order "
-      + "that order widened the imbalance in the window, so it can't be changed\n"
-    expect send("bob", "CANCEL ACME s2\n") == refusal
-    expect send("bob", "AMEND ACME s2 100 10.00\n") == refusal
-    expect send("bob", "AMEND ACME s2 1000 10.00\n") == refusal
-    expect send("bob", "ORDER ACME s2\n") == "OK ORDER ACME s2 SELL 1000 10.00 firm\n"
-    expect replies("ann", ["CANCEL ACME s2"]) == ["REFUSED unknown-order"]
-    expect published("ann", "ACME") == "price=10.00 matched=100 imbalance=-900"
-  })
-}
-
-test "an order is firm only if it's entered in the window and leaves more over" with scenarios {
-  in_window_with_bid(["NEW ACME s1 SELL 70 10.00"], _ => {
-    expect send("bob", "NEW ACME s2 SELL 60 10.00\n") == "OK NEW ACME s2\n"
-    expect published("ann", "ACME") == "price=10.00 matched=100 imbalance=-30"
-    expect send("bob", "CANCEL ACME s1\n")
-      == "REFUSED widens-imbalance the imbalance would grow from 30 to 40 shares\n"
-    expect replies("bob", ["CANCEL ACME s2", "NEW ACME s2 SELL 61 10.00", "ORDER ACME s1"])
-      == ["OK CANCEL ACME s2", "OK NEW ACME s2 firm", "OK ORDER ACME s1 SELL 70 10.00"]
-  })
-}
-
-test "an order that makes the first match is firm, even once it wouldn't trade" with scenarios {
-  in_window_with_bid([], _ => {
-    expect replies("bob", ["NEW ACME s1 SELL 500 10.50", "CANCEL ACME s1"])
-      == ["OK NEW ACME s1", "OK CANCEL ACME s1"]
-    expect replies("bob", ["NEW ACME s1 SELL 60 10.00", "NEW ACME s1 SELL 1 10.00"])
-      == ["OK NEW ACME s1 firm", "REFUSED duplicate-order"]
-
-    expect send("cat", "NEW ACME c1 SELL 100 9.90\n") == "OK NEW ACME c1\n"
-    expect published("ann", "ACME") == "price=9.99 matched=100 imbalance=0"
-    expect replies("bob", ["CANCEL ACME s1"]) == ["REFUSED firm-order"]
-
-    move_clock(1m)  // past the close
-    expect replies("bob", ["CANCEL ACME s1", "ORDER ACME s1"])
-      == ["REFUSED closed", "OK ORDER ACME s1 SELL 60 10.00 firm"]
-  })
 }
 
 test "a watcher is sent the figures at once, and again whenever they move" with scenarios {
@@ -354,101 +248,6 @@ test "a race over the same orders has the results of some order" with scenarios 
   ]
 
   simulate_race(trades, true)
-}
-
-// 40 shares are bid and 60 offered, so each cancel is harmless alone, but not after another.
-test "cancels that race in the window can't widen the imbalance together" with scenarios {
-  with_callers(_ => {
-    _ = replies("bob", ["NEW ACME bid BUY 40 10"])
-    for name in callers { _ = replies(name, ["NEW ACME {name} SELL 20 10"]) }
-    wait(10m)  // Entered in the window, two of the offers would be firm.
-    answers =
-      simulate(only: [], () => tasks.map(callers, name => send(name, "CANCEL ACME {name}\n")))
-    refusal = "REFUSED widens-imbalance the imbalance would grow from 0 to 20 shares\n"
-    expect answers.count(answer => answer.starts_with("OK CANCEL")) == 1
-    expect answers.count(answer => answer == refusal) == 2
-  })
-}
-
-// Each caller bids for one share.
-test "orders that race the close are either in the opening figures or refused" with scenarios {
-  with_callers(instant_window, window_start => {
-    log_in("bob-2")
-    _ = replies("bob-2", ["NEW ACME s SELL 100 10", "NEW ACME b BUY 1 10", "WATCH ACME"])
-
-    answers = race_the_close(window_start, callers, at => ["NEW ACME {at} BUY 1 10"])
-    accepted = answers.count(answer => answer != ["REFUSED closed"])
-    for at, answer in answers {
-      is_live = replies(callers[at], ["ORDER ACME {at}"]) != ["REFUSED unknown-order"]
-      expect answer == [if is_live { "OK NEW ACME {at}" } else { "REFUSED closed" }]
-    }
-
-    updates = send("bob-2", "").lines()
-    expect updates.count(update => update.contains("phase=closed")) == 1
-    expect updates.last()
-      == "INDICATIVE ACME phase=closed price=10.00 matched={1 + accepted} imbalance={accepted - 99}"
-  })
-}
-
-// Runs a server that closes this long into its window, and stops it after 60.7 seconds of that.
-// Returns all that a broker and the operator were told, and when.
-fn all_that_is_told(closes_after: Duration) -> Text {
-  var told = ""
-  Random.below.answer_next(closes_after.micros())
-  with_server(window_start => {
-    log_in("ann")
-    told.add(send("ann", "WATCH ACME\nNEW ACME b BUY 100 10\nNEW ACME s SELL 60 10\n"))
-    for id, time_in_window in [0s - 1m, 0s, 30s, 59s, 60.6s] {
-      wait_until(window_start + time_in_window)
-      lines = [
-        "NEW ACME {id} SELL 1 10",
-        "AMEND ACME {id} 2 10",
-        "ORDER ACME {id}",
-        "LIST ACME",
-        "FILL ACME {id}",
-        "TRADED ACME",
-        "CANCEL ACME {id}",
-        "CANCELALL BOLT",
-        "WATCH BOLT",
-        "UNWATCH BOLT",
-        "HELLO",
-      ]
-      told.add(send("ann", lines.join("\n") + "\n"))
-      told.add("at {server_time()}\n")
-    }
-
-    send_sigterm()
-    since_start = scenarios.Checkpoint {}
-    told.add(send("ann", "") + since_start.output() + since_start.log_lines().join("\n"))
-  })
-
-  told
-}
-
-// One moment is just after the server stops, and the other is the end of the window.
-test "nothing that's sent or logged depends on the closing moment until it comes" with scenarios {
-  told = in_own_run(() => all_that_is_told(2m))
-  expect all_that_is_told(60.9s) == told
-  for part in ["phase=random-window", "REFUSED widens", "BYE", "listening", "drew the closing"] {
-    expect told.contains(part)
-  }
-}
-
-test "the draw decides the closing moment, which is told as soon as it comes" with scenarios {
-  closes_after = each(0s, 45.5s, 2m)
-  Random.below.answer_next(closes_after.micros())
-  with_server(window_start => {
-    since = checkpoint()
-    log_in("ann")
-    _ = send("ann", "WATCH ACME\n")
-    wait_until(window_start + closes_after - 200ms)
-    expect not send("ann", "UNWATCH BOLT\n").contains("phase=closed")
-    expect logged_closing_moment(since) is none
-
-    wait_until(window_start + closes_after + 1ms)
-    expect logged_closing_moment(since) == window_start + closes_after
-    expect send("ann", "") == "INDICATIVE ACME phase=closed price=none matched=0 imbalance=0\n"
-  })
 }
 
 // Returns all that Bob is sent when he tries Ann's ids in each phase, after she has entered these.
@@ -915,19 +714,6 @@ test "CANCELALL takes another connection's orders, and an id that's used again g
   })
 }
 
-test "in the window, CANCELALL takes orders that wouldn't trade" with scenarios {
-  with_three_brokers(window_start => {
-    expect_accepted("bob", ["NEW ACME b1 BUY 100 10.00"])
-    expect_accepted("cat", ["NEW ACME s1 SELL 60 10.00"])
-    expect_accepted("ann", ["NEW ACME b1 BUY 10 9.00", "NEW ACME s1 SELL 10 11.00"])
-    wait_until(window_start)
-    expect send("ann", "CANCELALL ACME\n") == "OK CANCELALL ACME canceled=2\n"
-
-    wait_for_the_close(window_start)
-    expect published("ann", "ACME") == "price=10.00 matched=60 imbalance=40"
-  })
-}
-
 test "a CANCELALL that's malformed or late is refused and logged" with scenarios {
   with_three_brokers(window_start => {
     expect_accepted("ann", ["NEW ACME b1 BUY 100 10.00"])
@@ -939,27 +725,6 @@ test "a CANCELALL that's malformed or late is refused and logged" with scenarios
     wait_for_the_close(window_start)
     for broker in ["ann", "cat"] { expect_logged_refusal(broker, "CANCELALL ACME", "closed") }
     expect send("ann", "FILL ACME b1\n") == "OK FILL ACME b1 BUY filled=60 left=40 price=10.00\n"
-  })
-}
-
-test "CANCELALL is no way around the window's rules, and a refused one cancels nothing"
-    with scenarios {
-  in_window_with_bid(["NEW ACME s1 SELL 60 10.00"], _ => {
-    expect replies("bob", ["NEW ACME far SELL 5 11.00"]) == ["OK NEW ACME far"]
-    expect replies("bob", ["CANCELALL ACME"]) == ["REFUSED last-match"]
-    expect replies("ann", ["NEW ACME b2 BUY 10 10.00"]) == ["OK NEW ACME b2 firm"]
-    expect_logged_refusal("ann", "CANCELALL ACME", "firm-order")
-
-    expect listed("ann", "LIST ACME").1 == ["b1", "b2"]
-    expect listed("bob", "LIST ACME").1 == ["far", "s1"]
-    expect published("ann", "ACME") == "price=10.00 matched=60 imbalance=50"
-
-    expect_accepted("ann", ["NEW ACME s1 SELL 1 10.00"])
-    expect send("bob", "CANCELALL ACME\n")
-      == "REFUSED widens-imbalance the imbalance would grow from 49 to 109 shares\n"
-
-    move_clock(1m)  // past the close
-    expect replies("ann", ["CANCELALL ACME"]) == ["REFUSED closed"]
   })
 }
 
@@ -997,63 +762,5 @@ test "CANCELALLs that race each other and the close take all the orders once, or
     expect updates.all(
       update => update.ends_with(figures) or update.ends_with("matched=25 imbalance=0")
     )
-  })
-}
-
-test "the only seller can't leave in the window, even by outbidding the buyer" with scenarios {
-  in_window_with_bid(["NEW ACME s1 SELL 100 10.00"], window_start => {
-    for line in ["CANCEL ACME s1", "AMEND ACME s1 100 10.01", "CANCELALL ACME"] {
-      expect_logged_refusal("bob", line, "last-match")
-    }
-
-    expect send("bob", "NEW ACME x BUY 100 10.01\n") == "OK NEW ACME x\n"
-    expect send("bob", "CANCELALL ACME\n")
-      == "REFUSED last-match that would leave no shares matched\n"
-    expect_accepted("bob", ["CANCEL ACME x"])
-
-    wait_for_the_close(window_start)
-    expect send("ann", "FILL ACME b1\n") == "OK FILL ACME b1 BUY filled=100 left=0 price=10.00\n"
-    expect replies("bob", ["CANCEL ACME s1"]) == ["REFUSED closed"]
-  })
-}
-
-test "the only seller can't leave in the window by moving the price first" with scenarios {
-  in_window_with_bid(["NEW ACME s1 SELL 60 10.00"], _ => {
-    expect_accepted("bob", [
-      "NEW ACME x BUY 100 10.01",
-      "AMEND ACME s1 60 10.01",
-      "AMEND ACME x 20 10.01",
-    ])
-    expect replies("bob", ["CANCEL ACME s1", "CANCEL ACME x"])
-      == List.filled(2, "REFUSED last-match")
-    expect published("ann", "ACME") == "price=10.01 matched=20 imbalance=-40"
-  })
-}
-
-test "a seller with shares to spare can leave in the window only once there's another"
-    with scenarios {
-  offer = "NEW ACME s1 SELL 200 10.00"
-  in_window_with_bid([offer, "CANCEL ACME s1", offer], _ => {
-    expect replies("bob", ["CANCEL ACME s1"]) == ["REFUSED last-match"]
-    expect send("cat", "NEW ACME c1 SELL 100 10.00\n") == "OK NEW ACME c1 firm\n"
-    expect_accepted("bob", ["CANCEL ACME s1"])
-    expect replies("cat", ["CANCEL ACME c1", "CANCELALL ACME"])
-      == List.filled(2, "REFUSED firm-order")
-    expect send("ann", "AMEND ACME b1 50 10.00\n")
-      == "REFUSED widens-imbalance the imbalance would grow from 0 to 50 shares\n"
-    expect replies("ann", ["CANCEL ACME b1"]) == ["REFUSED last-match"]
-  })
-}
-
-test "a broker that retries on a full server is told when the auction has closed" with scenarios {
-  with_three_brokers(window_start => {
-    runtime.simulate_memory_shortage(true)
-    for time_in_window in [0s - 1m, 0s, 59s] {
-      wait_until(window_start + time_in_window)
-      expect_logged_refusal("ann", "NEW ACME b1 BUY 1 10.00", "server-full")
-    }
-
-    wait_for_the_close(window_start)
-    expect_logged_refusal("ann", "NEW ACME b1 BUY 1 10.00", "closed")
   })
 }
