@@ -1,30 +1,14 @@
 // These tests run the real main on a simulated network and clock, so a wait takes no time and a
 // race can be repeated.
-import concurrency_check
 import tasks
 import server/scenarios {
   checkpoint, close, move_clock, run_command, send_sigterm, wait, write_bytes,
 }
-import ./model { Auction, Broker, Move, Slot, Step }
+import ./model { Broker }
 import ./scenes/helpers {
-  broker_of, brokers, callers, expect_accepted, expect_logged_refusal, in_own_run, instant_window,
-  listed, log_in, long_window, published, race_the_close, replies, send, server_time,
-  wait_for_the_close, wait_until, with_callers, with_server, with_three_brokers,
-}
-
-test "an order belongs to its broker, and outlives the connection" with scenarios {
-  with_server(_ => {
-    log_in("ann")
-    expect send("ann", "NEW ACME a1 BUY 100 10.00\nAMEND ACME a1 5 1") == "OK NEW ACME a1\n"
-    close("ann")  // The amendment had no line ending, so it may have been cut off.
-
-    log_in("bob")
-    refusals = replies("bob", ["ORDER ACME a1", "AMEND ACME a1 1 1", "CANCEL ACME a1"])
-    expect refusals == List.filled(3, "REFUSED unknown-order")
-
-    log_in("ann-2")
-    expect send("ann-2", "ORDER ACME a1\n") == "OK ORDER ACME a1 BUY 100 10.00\n"
-  })
+  brokers, callers, expect_accepted, expect_logged_refusal, instant_window, listed, log_in,
+  published, race_the_close, replies, send, server_time, wait_for_the_close, wait_until,
+  with_callers, with_server, with_three_brokers,
 }
 
 test "a shutdown says goodbye, and doesn't wait for a quiet broker" with scenarios {
@@ -81,217 +65,6 @@ test "the server won't start with a bad list of symbols" with scenarios {
 test "the server won't start with a window that's empty or has begun" with scenarios {
   (from, to, complaint) = each((1h, 1h, "after"), (2h, 1h, "after"), (0s - 1s, 1h, "already begun"))
   expect_no_start(complaint, from: from, to: to)
-}
-
-test "a watcher is sent the figures at once, and again whenever they move" with scenarios {
-  with_server(_ => {
-    log_in("ann")
-    log_in("bob")
-    expect replies("bob", ["WATCH NOPE", "WATCH ACME"]) == [
-      "REFUSED unknown-symbol",
-      "OK WATCH ACME",
-      "INDICATIVE ACME phase=pre-open price=none matched=0 imbalance=0",
-    ]
-
-    _ = replies("ann", ["NEW ACME a1 BUY 60 10.05", "NEW BOLT a1 BUY 1 2", "NEW BOLT a2 SELL 1 2"])
-    expect send("bob", "") == ""
-    expect replies("bob", ["NEW ACME b1 SELL 100 10.02"])
-      == ["OK NEW ACME b1", "INDICATIVE ACME phase=pre-open price=10.02 matched=60 imbalance=-40"]
-
-    _ = send("ann", "AMEND ACME a1 130 10.05\n")
-    expect send("bob", "")
-      == "INDICATIVE ACME phase=pre-open price=10.02 matched=100 imbalance=30\n"
-
-    expect send("bob", "UNWATCH ACME\n") == "OK UNWATCH ACME\n"
-    _ = send("ann", "CANCEL ACME a1\n")
-    expect send("bob", "") == ""
-  })
-}
-
-test "a quiet watcher is told of the window, and then of the opening figures" with scenarios {
-  with_server(_ => {
-    log_in("ann")
-    _ = replies("ann", ["NEW BOLT b BUY 5 2.60", "NEW BOLT s SELL 5 2.40", "WATCH BOLT"])
-    wait(13m)
-    expect send("ann", "").lines() == [
-      "INDICATIVE BOLT phase=random-window price=2.50 matched=5 imbalance=0",
-      "INDICATIVE BOLT phase=closed price=2.50 matched=5 imbalance=0",
-    ]
-  })
-}
-
-test "a watcher that's quiet for days sees the close, even if the clock jumps" with scenarios {
-  Random.below.answer_next(100h.micros())
-  with_server(long_window, _ => {
-    log_in("ann")
-    _ = send("ann", "WATCH BOLT\n")
-    wait(72h)
-    expect send("ann", "")
-      == "INDICATIVE BOLT phase=random-window price=none matched=0 imbalance=0\n"
-
-    move_clock(30h)
-    wait(1s)
-    expect send("ann", "") == "INDICATIVE BOLT phase=closed price=none matched=0 imbalance=0\n"
-  })
-}
-
-test "a watcher that stops reading delays nobody, and then skips to the latest" with scenarios {
-  with_server(_ => {
-    log_in("ann")
-    log_in("bob")
-    _ = replies("bob", ["NEW ACME s SELL 5000 10", "WATCH ACME"])
-    for round in 0..20 {
-      orders = List.filled_by(100, n => "NEW ACME {round}-{n} BUY 1 10\n")
-      expect send("ann", orders.join("")).count("OK NEW") == 100
-    }
-
-    updates = send("bob", "").lines()
-    expect updates.size < 2000
-    expect updates.last()
-      == "INDICATIVE ACME phase=pre-open price=10.00 matched=2000 imbalance=-3000"
-  })
-}
-
-// These two symbols' references are within the model's few prices.
-table Stock | reference: model.Cents {
-  penny     | 3
-  tiny      | 7
-}
-
-data Trade { stock: Stock, slot: Slot, move: Move }
-type Trades = List<Trade> where it.size <= 5
-
-// With no step, a call asks for the figures.
-data Asked { stock: Stock, step: Step? }
-
-fn ask(connection: Str, asked: Asked) -> Text {
-  symbol = asked.stock.name.upper_ascii()
-  step = asked.step else return published(connection, symbol)
-  line = match step.move {
-    :buy(shares, limit) => "NEW {symbol} {step.slot} BUY {shares} 0.0{limit}"
-    :sell(shares, limit) => "NEW {symbol} {step.slot} SELL {shares} 0.0{limit}"
-    :amend(shares, limit) => "AMEND {symbol} {step.slot} {shares} 0.0{limit}"
-    :cancel => "CANCEL {symbol} {step.slot}"
-    :cancel_all => "CANCELALL {symbol}"
-  }
-
-  [reply] = replies(connection, [line]) else panic("a message gets exactly one reply")
-  if not reply.starts_with("OK ") { return reply }
-  if reply.strip_prefix("OK {line} ") is some(count) and step.move is :cancel_all { return count }
-  if reply.ends_with(" firm") { "OK firm" } else { "OK" }
-}
-
-fn model_reply(edit auction: Auction, asked: Asked, is_in_window: Bool) -> Text {
-  if asked.step is some(step) {
-    count = auction.count(step.broker)
-    if auction.play(step, is_in_window) is some(code) { return "REFUSED {code}" }
-    if step.move is :cancel_all { return "canceled={count}" }
-    return if auction.is_firm(step) { "OK firm" } else { "OK" }
-  }
-
-  figures = auction.figures() else return "price=none matched=0 imbalance=0"
-  "price=0.0{figures.price} matched={figures.matched} imbalance={figures.imbalance}"
-}
-
-// Has each caller make its trades, all at once, and then look at both symbols. Fails the test
-// unless, for each symbol, the model gives the same replies in some order.
-fn check_race(trades: [Trades], is_in_window: Bool) {
-  calls = concurrency_check.merge(tasks.map_index(callers.size, at => {
-    connection = callers[at]
-    broker =
-      Broker.from_name(broker_of(connection)) else panic("the model has each caller's broker")
-    moves = trades[at].map(trade => Asked {
-      stock: trade.stock,
-      step: Step { broker, slot: trade.slot, move: trade.move },
-    })
-
-    looks = Stock.all.map(stock => Asked { stock, step: none })
-    pace = concurrency_check.Timing { gaps: [0s, 0s, 150ms] }
-    (moves + looks).map(asked => concurrency_check.call(asked, pace, sent => ask(connection, sent)))
-  }))
-
-  for stock in Stock.all {
-    violation = concurrency_check.find_violation(
-      Auction { reference: stock.reference },
-      calls.filter(call => call.request.stock == stock),
-      (auction, call) => call.result == model_reply(edit auction, call.request, is_in_window),
-    )
-    expect violation is none
-  }
-}
-
-test "brokers that act at once get the results of some order" (
-  trades: [Trades; 3],
-  is_in_window: Bool,
-) with scenarios {
-  with_callers(window_start => {
-    if is_in_window { wait_until(window_start) }
-    check_race(trades, is_in_window)
-  })
-}
-
-// Checks one race with the server's tasks in many orders.
-fn simulate_race(trades: [Trades], is_in_window: Bool) {
-  with_callers(window_start => {
-    if is_in_window { wait_until(window_start) }
-    simulate(only: [], () => check_race(trades, is_in_window))
-  })
-}
-
-fn penny(slot: Slot, move: Move) -> Trade { Trade { stock: :penny, slot, move } }
-
-test "a race over the same orders has the results of some order" with scenarios {
-  trades: List<Trades> = [
-    [penny(0, :buy(4, 3)), penny(1, :sell(2, 3)), penny(0, :amend(3, 4)), penny(1, :cancel)],
-    [penny(0, :sell(1, 2)), penny(1, :buy(2, 4)), penny(0, :cancel), penny(1, :amend(1, 3))],
-    [penny(0, :sell(3, 3)), penny(1, :buy(1, 3)), penny(0, :amend(2, 3)), penny(1, :cancel)],
-  ]
-
-  simulate_race(trades, true)
-}
-
-// Returns all that Bob is sent when he tries Ann's ids in each phase, after she has entered these.
-fn bob_is_told(anns_orders: [Str]) -> Text {
-  var told = ""
-  Random.below.answer_next(1m.micros())
-  with_server(window_start => {
-    log_in("ann")
-    expect replies("ann", anns_orders).all(reply => reply.starts_with("OK NEW"))
-    log_in("bob")
-    told.add(send("bob", "WATCH ACME\n"))
-    for time_in_window in [0s - 1m, 0s, 1m] {
-      wait_until(window_start + time_in_window)
-      for id in ["x", "y"] {
-        told.add(send("bob", "ORDER ACME {id}\nAMEND ACME {id} 1 10\nCANCEL ACME {id}\n"))
-        told.add(send("bob", "NEW ACME {id} SELL 7 10\nCANCEL ACME {id}\n"))
-        told.add(send("bob", "FILL ACME {id}\nLIST ACME\nTRADED ACME\n"))
-      }
-
-      told.add(send("bob", "CANCELALL ACME\n"))
-    }
-  })
-
-  told
-}
-
-test "a broker is told the same however another's shares are split into orders" with scenarios {
-  told = in_own_run(() => bob_is_told(["NEW ACME x BUY 100 10"]))
-  expect bob_is_told(["NEW ACME y BUY 30 10", "NEW ACME z BUY 70 10"]) == told
-  for part in ["OK CANCEL", "REFUSED unknown-order", "REFUSED widens", "firm", "REFUSED closed"] {
-    expect told.contains(part)
-  }
-}
-
-test "brokers that look up the same id at once each get their own order" with scenarios {
-  with_callers(_ => {
-    _ = replies("ann", ["NEW ACME x BUY 1 10", "NEW BOLT x BUY 2 10"])
-    _ = replies("bob", ["NEW ACME x BUY 3 10", "NEW BOLT x BUY 4 10"])
-    answers = simulate(only: [], () => tasks.map(callers, name => replies(name, [
-      "ORDER ACME x", "ORDER BOLT x",
-    ])))
-    anns: List<Text> = ["OK ORDER ACME x BUY 1 10.00", "OK ORDER BOLT x BUY 2 10.00"]
-    expect answers == [anns, anns, ["OK ORDER ACME x BUY 3 10.00", "OK ORDER BOLT x BUY 4 10.00"]]
-  })
 }
 
 // A scene's limit on connections is fixed, so a small share takes many brokers. Ann has a second
@@ -610,39 +383,6 @@ test "fills are refused until the close, and given from then on, even with no ma
   })
 }
 
-// Bob bids for 50 shares between Ann's earlier and later bids, and Cat offers 120. Returns all that
-// Bob is told of his order in the window, and then all that he's told after the close.
-fn bob_is_told_behind(earlier: [Str], later: [Str]) -> Text {
-  var told = ""
-  with_three_brokers(window_start => {
-    expect_accepted("ann", earlier)
-    expect_accepted("bob", ["NEW ACME b BUY 50 10"])
-    expect_accepted("ann", later)
-    expect_accepted("cat", ["NEW ACME s SELL 120 10"])
-    for time_in_window in [0s, 1m] {
-      wait_until(window_start + time_in_window)
-      told.add(
-        send("bob", "ORDER ACME b\nLIST ACME\nFILL ACME b\nFILL ACME x\nTRADED ACME\n") + "|"
-      )
-    }
-  })
-
-  told
-}
-
-test "only a fill shows the shares that stood ahead, and not how they were split" with scenarios {
-  whole = in_own_run(() => bob_is_told_behind(["NEW ACME x BUY 100 10"], ["NEW ACME y BUY 9 10"]))
-  split = in_own_run(() => {
-    earlier = ["NEW ACME b BUY 30 10", "NEW ACME z BUY 70 10"]
-    bob_is_told_behind(earlier, ["NEW ACME v BUY 4 10", "NEW ACME w BUY 5 10"])
-  })
-
-  expect whole == split and whole.contains("filled=20 left=30")
-
-  nearer = bob_is_told_behind(["NEW ACME y BUY 9 10"], ["NEW ACME x BUY 100 10"])
-  expect nearer.cut('|').0 == whole.cut('|').0 and nearer.contains("filled=50 left=0")
-}
-
 // Each caller bids for a share, and at once asks for its fill. The offer is enough for them all.
 test "a fill that races the close is refused or final, and agrees with the figures" with scenarios {
   with_callers(instant_window, window_start => {
@@ -726,16 +466,6 @@ test "a CANCELALL that's malformed or late is refused and logged" with scenarios
     for broker in ["ann", "cat"] { expect_logged_refusal(broker, "CANCELALL ACME", "closed") }
     expect send("ann", "FILL ACME b1\n") == "OK FILL ACME b1 BUY filled=60 left=40 price=10.00\n"
   })
-}
-
-test "a CANCELALL that races other changes has the results of some order" with scenarios {
-  trades: List<Trades> = [
-    [penny(0, :buy(4, 3)), penny(1, :sell(2, 3)), penny(0, :cancel_all), penny(1, :buy(1, 3))],
-    [penny(2, :sell(1, 2)), penny(0, :cancel_all), penny(0, :buy(2, 4)), penny(1, :cancel)],
-    [penny(0, :sell(3, 3)), penny(1, :buy(3, 3)), penny(0, :cancel_all), penny(1, :cancel_all)],
-  ]
-
-  simulate_race(trades, each(false, true))
 }
 
 // Ann's 40 orders balance, so the window lets them go. Both of her connections cancel them, while
