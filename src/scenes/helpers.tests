@@ -107,11 +107,13 @@ pub fn expect_accepted(connection: Str, lines: [Str]) {
   expect replies(connection, lines) == lines.map(line => "OK {line.words().list()[..3].join(" ")}")
 }
 
-pub fn expect_logged_refusal(connection: Str, line: Str, code: Str) {
+// The log has to show the whole line, unless `shown` says otherwise.
+pub fn expect_logged_refusal(connection: Str, line: Str, code: Str, shown: Str? = none) {
   since = checkpoint()
   expect replies(connection, [line]) == ["REFUSED {code}"]
+  message = shown else line
   expect since.log_lines()
-    .any(logged => logged.contains("code=\"{code}\"") and logged.contains("message=\"{line}\""))
+    .any(logged => logged.contains("code=\"{code}\"") and logged.contains("message=\"{message}\""))
 }
 
 // Returns a symbol's figures, as in "price=10.00 matched=60 imbalance=40".

@@ -1,7 +1,8 @@
 // Finding a logged-in broker's lines, and giving each one reply.
 import server/scenarios { write_bytes }
 import ./helpers {
-  expect_accepted, log_in, replies, send, server_time, wait_until, with_server, without_explanation,
+  expect_accepted, expect_logged_refusal, log_in, replies, send, server_time, wait_for_the_close,
+  wait_until, with_server, with_three_brokers, without_explanation,
 }
 
 test "each line gets one reply, in order, whichever symbol it's for" with scenarios {
@@ -27,6 +28,38 @@ test "each line gets one reply, in order, whichever symbol it's for" with scenar
 
     answers = simulate(only: [], () => replies("ann", exchange.map(pair => pair.0[..])))
     expect answers == exchange.map(pair => pair.1)
+  })
+}
+
+test "a number may have spare zeros or a bare point, and tabs may part the words" with scenarios {
+  with_three_brokers(_ => {
+    expect_accepted("ann", [
+      "NEW ACME a BUY 007 .5",
+      "NEW ACME b SELL 1 5.",
+      "NEW\tACME\tc\tSELL\t1\t6.500",
+    ])
+    expect replies("ann", ["NEW ACME d BUY +1 1", "LIST ACME"]) == [
+      "REFUSED bad-quantity",
+      "OK LIST ACME count=3 more=0",
+      "ITEM ACME a BUY 7 0.50",
+      "ITEM ACME b SELL 1 5.00",
+      "ITEM ACME c SELL 1 6.50",
+    ]
+  })
+}
+
+test "a line with several faults gets the same refusal before the close and after" with scenarios {
+  with_three_brokers(window_start => {
+    if each(false, true) { wait_for_the_close(window_start) }
+    for (line, code) in [
+      ("NEW NOPE a/b SHORT 0 0", "bad-id"),
+      ("NEW NOPE a SHORT 0 0", "bad-side"),
+      ("NEW NOPE a BUY 0 0", "bad-quantity"),
+      ("NEW NOPE a BUY 1 0", "bad-price"),
+      ("NEW NOPE a BUY 1 1", "unknown-symbol"),
+    ] {
+      expect_logged_refusal("ann", line, code)
+    }
   })
 }
 

@@ -1,7 +1,10 @@
 // LIST, which gives a broker its orders a page at a time.
 import tasks
 import server/scenarios
-import ./helpers { callers, listed, log_in, replies, send, with_callers, with_server }
+import ./helpers {
+  callers, expect_accepted, listed, log_in, replies, send, with_callers, with_server,
+  with_three_brokers,
+}
 
 fn enter_250_orders(connection: Str) {
   lines = List.filled_by(250, n => "NEW ACME o{n + 1} BUY 1 1.00\n")
@@ -33,6 +36,14 @@ test "LIST gives a broker's own orders, 100 at a time, in the byte order of thei
       "REFUSED bad-id",
       "REFUSED bad-message",
     ]
+  })
+}
+
+test "LIST sorts every kind of character in an id by its byte" with scenarios {
+  with_three_brokers(_ => {
+    for id in ["a", "_", "A", "9", ".", "-"] { expect_accepted("ann", ["NEW ACME {id} BUY 1 1"]) }
+    expect listed("ann", "LIST ACME").1 == ["-", ".", "9", "A", "_", "a"]
+    expect listed("ann", "LIST ACME Z").1 == ["_", "a"]
   })
 }
 

@@ -1,6 +1,6 @@
 // What the log shows of a refused line, which is never a token.
 import server/scenarios { checkpoint, write_bytes }
-import ./helpers { log_in, replies, with_server }
+import ./helpers { expect_logged_refusal, log_in, replies, send, with_server, with_three_brokers }
 
 test "refusals are logged, and tokens aren't" with scenarios {
   with_server(_ => {
@@ -25,6 +25,14 @@ test "a LOGIN that's run into an order line isn't logged" with scenarios {
     expect not since.was_logged("token-for-ann")
     expect since.was_logged(`message="NEW ACME x BUY 1 1.00"`)
     expect since.was_logged(`message="CANCEL ACME"`)
+  })
+}
+
+test "the log shows nothing of a WATCH, and cuts an id short at the word LOGIN" with scenarios {
+  with_three_brokers(_ => {
+    expect_logged_refusal("ann", "WATCH NOPE", "unknown-symbol", shown: "")
+    expect_logged_refusal("ann", "NEW ACME xLOGINy BUY 0 1", "bad-quantity", shown: "NEW ACME x")
+    expect send("ann", "NEW ACME xLOGINy BUY 1 1\n") == "OK NEW ACME xLOGINy\n"
   })
 }
 

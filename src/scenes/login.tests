@@ -53,6 +53,13 @@ test "a first line that's too long is refused and logged, without what was sent"
   })
 }
 
+test "a first line that's too long is refused without waiting for its ending" with scenarios {
+  with_server(_ => {
+    expect send("stranger", "LOGIN " + "x".repeat(300))
+      == "REFUSED line-too-long a line has at most 256 bytes\n"
+  })
+}
+
 // The last three begin as a browser's protocols do: HTTP, TLS and STUN.
 const greetings: List<List<u8>> = [
   [],

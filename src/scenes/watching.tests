@@ -1,6 +1,8 @@
 // WATCH, UNWATCH and the INDICATIVE lines.
 import server/scenarios { move_clock, wait }
-import ./helpers { log_in, long_window, replies, send, with_server }
+import ./helpers {
+  expect_accepted, log_in, long_window, replies, send, with_server, with_three_brokers,
+}
 
 test "a watcher is sent the figures at once, and again whenever they move" with scenarios {
   with_server(_ => {
@@ -24,6 +26,22 @@ test "a watcher is sent the figures at once, and again whenever they move" with 
     expect send("bob", "UNWATCH ACME\n") == "OK UNWATCH ACME\n"
     _ = send("ann", "CANCEL ACME a1\n")
     expect send("bob", "") == ""
+  })
+}
+
+test "a second WATCH repeats the figures, but doesn't watch them twice" with scenarios {
+  with_three_brokers(_ => {
+    for _ in 0..2 {
+      expect replies("cat", ["WATCH ACME"])
+        == ["OK WATCH ACME", "INDICATIVE ACME phase=pre-open price=none matched=0 imbalance=0"]
+    }
+
+    expect_accepted("ann", ["NEW ACME b BUY 5 10", "NEW ACME s SELL 5 10"])
+    expect send("cat", "") == "INDICATIVE ACME phase=pre-open price=10.00 matched=5 imbalance=0\n"
+
+    expect send("cat", "UNWATCH ACME\n") == "OK UNWATCH ACME\n"
+    expect_accepted("ann", ["CANCEL ACME s"])
+    expect send("cat", "") == ""
   })
 }
 

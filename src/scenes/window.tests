@@ -28,6 +28,30 @@ test "from the start of the window, a cancel that widens the imbalance is refuse
   })
 }
 
+test "a refused amendment gives the imbalance at the price that it would have led to"
+    with scenarios {
+  with_three_brokers(window_start => {
+    expect_accepted("ann", ["NEW ACME b1 BUY 100 10.00"])
+    expect_accepted("bob", ["NEW ACME s1 SELL 60 10.00"])
+    expect_accepted("cat", ["NEW ACME s1 SELL 7777 12.00"])
+    wait_until(window_start)
+
+    expect send("ann", "AMEND ACME b1 100 12.00\n")
+      == "REFUSED widens-imbalance the imbalance would grow from 40 to 7737 shares\n"
+    expect send("ann", "ORDER ACME b1\n") == "OK ORDER ACME b1 BUY 100 10.00\n"
+  })
+}
+
+test "a broker can move the price in the window and back, if no step leaves more over"
+    with scenarios {
+  in_window_with_bid(["NEW ACME s1 SELL 100 10.00"], _ => {
+    expect_accepted("bob", ["NEW ACME s2 SELL 1000 20.00", "NEW ACME b2 BUY 1100 20.00"])
+    expect published("cat", "ACME") == "price=20.00 matched=1100 imbalance=0"
+    expect_accepted("bob", ["CANCEL ACME b2"])
+    expect published("cat", "ACME") == "price=10.00 matched=100 imbalance=0"
+  })
+}
+
 // 40 shares are bid and 60 offered, so each cancel is harmless alone, but not after another.
 test "cancels that race in the window can't widen the imbalance together" with scenarios {
   with_callers(_ => {
