@@ -1,7 +1,7 @@
 // Has the built server cancel 10,000 orders at once: each at its own price, and when it's full.
 import net
 import settings
-import ./harness { converse, expect_line, log_in, price_text, with_server }
+import ./harness { Script, converse, converse_as, expect_line, price_text, with_server }
 
 fn main() {
   port = settings.port("PORT") else panic("PORT isn't set")
@@ -14,27 +14,23 @@ fn main() {
   with_server(port, symbols, 1h, "16M", () => enter_and_cancel(port, symbols))
 }
 
-fn ask_as(port: net.Port, broker: Str, lines: Str) -> Text {
-  converse(port, [log_in(broker) + lines])[0]
-}
-
 // Enters 10,000 buys of one share.
 fn enter_buys(port: net.Port, broker: Str, symbol: Str, cents_for: fn(Int) -> Int) {
   lines = List.filled_by(10_000, n => "NEW {symbol} {n} BUY 1 {price_text(cents_for(n))}\n")
-  if ask_as(port, broker, lines.join("")).count("OK NEW ") != 10_000 {
+  if converse_as(port, broker, lines.join("")).count("OK NEW ") != 10_000 {
     panic("an order for {symbol} was refused")
   }
 }
 
 fn expect_count(replies: Str, symbol: Str, count: Int) {
-  if not replies.ends_with("\nOK CANCELALL {symbol} canceled={count}\n") {
+  if replies != "OK CANCELALL {symbol} canceled={count}\n" {
     panic("{count} orders should have gone, but the replies were {replies}")
   }
 }
 
 fn expect_canceled(port: net.Port, broker: Str, symbol: Str, count: Size) {
   started = Clock.monotonic()
-  replies = ask_as(port, broker, "CANCELALL {symbol}\n")
+  replies = converse_as(port, broker, "CANCELALL {symbol}\n")
   time_taken = Clock.monotonic() - started
   expect_count(replies, symbol, count)
   if time_taken > 250ms { panic("CANCELALL took {time_taken}") }
@@ -43,7 +39,7 @@ fn expect_canceled(port: net.Port, broker: Str, symbol: Str, count: Size) {
 fn cancel_at_the_limit(port: net.Port) {
   for _ in 0..2 {
     enter_buys(port, "ann", "ACME", n => n + 1)
-    expect_line(ask_as(port, "ann", "NEW ACME extra BUY 1 1\n"), "REFUSED too-many-orders ")
+    expect_line(converse_as(port, "ann", "NEW ACME extra BUY 1 1\n"), "REFUSED too-many-orders ")
     expect_canceled(port, "ann", "ACME", 10_000)
   }
 }
@@ -60,9 +56,9 @@ fn enter_until_full(port: net.Port, brokers: [Text]) -> (List<Size>, Text) {
         "NEW ACME {first + n} BUY 1 {price_text(at * 10_000 + first + n + 1)}\n"
       })
 
-      replies = ask_as(port, broker, lines.join(""))
+      replies = converse_as(port, broker, lines.join(""))
       counts[at] += replies.count("OK NEW ")
-      if replies.lines()[1..].find_where(reply => not reply.starts_with("OK ")) is some(refused) {
+      if replies.lines().find_where(reply => not reply.starts_with("OK ")) is some(refused) {
         expect_line(replies, "REFUSED server-full ")
         return (counts, lines[refused])
       }
@@ -76,10 +72,10 @@ fn enter_until_full(port: net.Port, brokers: [Text]) -> (List<Size>, Text) {
 fn cancel_when_full(port: net.Port, brokers: [Text]) {
   (counts, refused_line) = enter_until_full(port, brokers)
   expect_canceled(port, brokers[0], "ACME", 10_000)
-  expect_line(ask_as(port, brokers[counts.size - 1], refused_line), "OK NEW ACME ")
+  expect_line(converse_as(port, brokers[counts.size - 1], refused_line), "OK NEW ACME ")
 
   counts_now = [0] + counts[1..counts.size - 1] + [counts[counts.size - 1] + 1]
-  scripts = brokers[..counts.size].map(broker => log_in(broker) + "CANCELALL ACME\n")
+  scripts = brokers[..counts.size].map(broker => Script { broker, lines: "CANCELALL ACME\n" })
   for at, replies in converse(port, scripts) { expect_count(replies, "ACME", counts_now[at]) }
 }
 

@@ -4,7 +4,7 @@ import net
 import settings
 import tasks
 import ./harness {
-  ask, connect, converse, expect_line, log_in, price_text, read_lines, send, with_server,
+  Script, converse, converse_as, expect_line, log_in, price_text, read_lines, send, with_server,
 }
 
 const time_to_enter = 12s
@@ -47,8 +47,8 @@ fn enter_orders(port: net.Port, brokers: [Text], line_for: fn(Int) -> Text) -> L
   var accepted = brokers.map(_ => List<Int>()), is_full = false
   for first in 0..10_000 by batch_size {
     lines = List.filled_by(batch_size, n => line_for(first + n)).join("")
-    for at, replies in converse(port, brokers.map(broker => log_in(broker) + lines)) {
-      for n, reply in replies.lines()[1..] {
+    for at, replies in converse(port, brokers.map(broker => Script { broker, lines })) {
+      for n, reply in replies.lines() {
         if reply.starts_with("OK NEW ") {
           accepted[at].push(first + n)
         } else {
@@ -67,7 +67,7 @@ fn enter_orders(port: net.Port, brokers: [Text], line_for: fn(Int) -> Text) -> L
 // Returns the last figures.
 fn wait_for_the_close(port: net.Port, broker: Str) -> Text {
   loop {
-    replies = converse(port, [log_in(broker) + "WATCH ACME\nUNWATCH ACME\n"])[0]
+    replies = converse_as(port, broker, "WATCH ACME\nUNWATCH ACME\n")
     if replies.contains("phase=closed") { return replies }
     _ = tasks.sleep(100ms)
   }
@@ -83,7 +83,11 @@ fn ask_when_full(port: net.Port, brokers: [Text]) {
   if not (30_000 <= ids.sum(own => own.size) < 120_000) { panic("it was full too soon, or never") }
   matched = number_in(wait_for_the_close(port, brokers[0]), "matched")
 
-  scripts = List.filled_by(brokers.size, at => log_in(brokers[at]) + questions_about(ids[at]))
+  scripts = List.filled_by(brokers.size, at => Script {
+    broker: brokers[at],
+    lines: questions_about(ids[at]),
+  })
+
   var bought = 0, sold = 0
   for at, replies in converse(port, scripts) {
     totals = agreed_totals(ids[at], replies)
@@ -142,7 +146,7 @@ fn time_the_fills(port: net.Port, brokers: [Text]) {
 fn time_to_ask(port: net.Port, brokers: [Text], command: Str) -> Duration {
   lines = List.filled_by(10_000, id => "{command} ACME {id}\n").join("")
   started = Clock.monotonic()
-  for replies in converse(port, brokers.map(broker => log_in(broker) + lines)) {
+  for replies in converse(port, brokers.map(broker => Script { broker, lines })) {
     if replies.count("OK {command} ") != 10_000 { panic("a {command} wasn't answered") }
   }
 
@@ -156,15 +160,14 @@ fn longest_name(n: Int) -> Text { n.zero_pad(40) }
 fn list_the_longest(port: net.Port, brokers: [Text], symbols: [Text]) {
   name_of = List.filled_by(10_000, n => "{symbols[n % symbols.size]} {longest_name(n)}")
   accepted = enter_orders(port, brokers, n => "NEW {name_of[n]} SELL 1000000000 1\n")
-  scripts = List.filled_by(
-    brokers.size,
-    at => log_in(brokers[at])
-      + accepted[at]
-        .map(n => {
-          "AMEND {name_of[n]} 1000000000 {price_text(99_000_000_000 + at * 10_000 + n)}\n"
-        })
-        .join(""),
-  )
+  scripts = List.filled_by(brokers.size, at => {
+    amendments = accepted[at].map(n => {
+      "AMEND {name_of[n]} 1000000000 {price_text(99_000_000_000 + at * 10_000 + n)}\n"
+    })
+
+    Script { broker: brokers[at], lines: amendments.join("") }
+  })
+
   for at, replies in converse(port, scripts) {
     if replies.count("OK AMEND") != accepted[at].size { panic("an amendment wasn't accepted") }
   }
@@ -172,14 +175,15 @@ fn list_the_longest(port: net.Port, brokers: [Text], symbols: [Text]) {
   pages = 600
   var clients = List<Conns<Int>>()
   for broker in brokers {
-    var client = connect(port, 1)
-    expect_line(ask(edit client, log_in(broker)), "OK LOGIN {broker}")
+    var client = log_in(port, [broker])
     send(edit client, 0, ("LIST {symbols[0]}".pad_end(256) + "\n").repeat(pages))
     clients.push(client)
   }
 
   _ = tasks.sleep(3s)
   for edit client in clients {
-    if read_lines(edit client, 101 * pages).count("ITEM ") != 100 * pages { panic("a LIST failed") }
+    if read_lines(edit client, [101 * pages])[0].count("ITEM ") != 100 * pages {
+      panic("a LIST failed")
+    }
   }
 }

@@ -1,5 +1,4 @@
 // Fills the built server with orders, and checks what its brokers are then told.
-import conns { Conns }
 import net
 import random
 import settings
@@ -23,19 +22,9 @@ fn main() {
   with_server(port, few, 1h, "64M", ["ann"], () => send_anyhow(port, few, 85))
 }
 
-// Returns a connection for each of these brokers.
-fn log_all_in(port: net.Port, brokers: [Text]) -> Conns<Int> {
-  var clients = connect(port, brokers.size)
-  for greeting in exchange(edit clients, brokers.map(broker => log_in(broker))) {
-    expect_line(greeting, "OK LOGIN ")
-  }
-
-  clients
-}
-
 fn pause_after_a_batch(port: net.Port, brokers: [Text]) {
   counts = fill(port, brokers, ["ACME"])
-  var clients = log_all_in(port, brokers)
+  var clients = log_in(port, brokers)
   _ = exchange(edit clients, counts.map(count => look_ups(count) + "CANCEL AC"))
   pause(edit clients, 2s)
   for at, reply in exchange(edit clients, brokers.map(_ => Text("ME o1\n"))) {
@@ -54,7 +43,7 @@ fn look_ups(order_count: Int) -> Text {
 
 fn pause_among_strangers(port: net.Port, symbols: [Text]) {
   _ = fill(port, ["ann"], symbols)
-  var ann = log_all_in(port, ["ann"])
+  var ann = log_in(port, ["ann"])
   send(edit ann, 0, "CANCEL AC")
   pause(edit ann, 100ms)
 
@@ -68,7 +57,7 @@ fn pause_among_strangers(port: net.Port, symbols: [Text]) {
 
 fn retry_past_the_close(port: net.Port, brokers: [Text]) {
   _ = fill(port, brokers, ["ACME"])
-  var client = log_all_in(port, [brokers[11]])
+  var client = log_in(port, [brokers[11]])
   var told = ask(edit client, "WATCH ACME\n"), sent = 0
   while told.count("REFUSED closed ") < 5 {
     reply = ask(edit client, "NEW ACME r{sent} BUY 1 10.00\n")
@@ -92,7 +81,7 @@ fn send_anyhow(port: net.Port, market: [Text], connections: Size) {
   talks = List.filled_by(connections, _ => draw_talk(edit rng))
 
   _ = fill(port, ["ann"], market)
-  var clients = log_all_in(port, List.filled(connections, "ann"))
+  var clients = log_in(port, List.filled(connections, "ann"))
   var replies = talks.map(_ => Text(""))
   for part in 0..3 {
     if part > 0 { pause(edit clients, 1.5s) }

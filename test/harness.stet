@@ -7,6 +7,9 @@ import tasks
 
 pub const three_brokers: List<Text> = ["ann", "bob", "cy"]
 
+// How long a connection waits for the server.
+const patience = 60s
+
 // The window begins after `delay`, and lasts a second.
 pub fn with_server<E>(
   port: net.Port,
@@ -57,7 +60,7 @@ pub fn with_server_if_it_starts<E>(
 
 fn token_for(broker: Str) -> Text { "token-for-{broker}-0123456789" }
 
-pub fn log_in(broker: Str) -> Text { "LOGIN {token_for(broker)}\n" }
+pub fn login_line(broker: Str) -> Text { "LOGIN {token_for(broker)}\n" }
 
 pub fn price_text(cents: Int) -> Text { "{cents / 100}.{(cents % 100).zero_pad(2)}" }
 
@@ -65,17 +68,43 @@ pub fn expect_line(replies: Str, start: Str) {
   if not replies.lines().any(line => line.starts_with(start)) { panic("no {start} in {replies}") }
 }
 
-// Sends each script on a connection of its own, all at once, and closes the sending side. Returns
-// all that came back on each.
-pub fn converse(port: net.Port, scripts: [Text]) -> List<Text> {
+// Opens a connection for each broker, and has them all log in at once. Each has to be let in, or
+// to get `refusal` if that's given.
+pub fn log_in(port: net.Port, brokers: [Text], refusal: Str? = none) -> Conns<Int> {
+  group(log_in_sockets(port, brokers, refusal))
+}
+
+// The same, with plain sockets, which unlike a Conns can be closed with no wait for the server.
+pub fn log_in_sockets(port: net.Port, brokers: [Text], refusal: Str? = none) -> List<net.Conn> {
+  sockets = open_sockets(port, brokers.size)
+  for at, broker in brokers { sockets[at].add(login_line(broker)) }
+  for at, broker in brokers {
+    reply = tasks.limit_waits(patience, () => sockets[at].next()) else []
+    expect_line(reply.utf8_lossy(), refusal else "OK LOGIN {broker}")
+  }
+
+  sockets
+}
+
+// All that a broker sends on one connection, after its LOGIN.
+pub data Script { broker: Text, lines: Text }
+
+// Sends each script on a connection of its own, all at once and without waiting for the reply to
+// LOGIN, and closes the sending side. Returns all that came back on each after that reply.
+pub fn converse(port: net.Port, scripts: [Script]) -> List<Text> {
   converse_until(port, scripts, _ => true)
 }
 
-// The same, but each sending side stays open until what has come back is enough.
-pub fn converse_until(port: net.Port, scripts: [Text], is_enough: fn(Str) -> Bool) -> List<Text> {
+// The same, for just one script.
+pub fn converse_as(port: net.Port, broker: Str, lines: Str) -> Text {
+  converse(port, [Script { broker, lines }])[0]
+}
+
+// As `converse`, but each sending side stays open until what has come back is enough.
+pub fn converse_until(port: net.Port, scripts: [Script], is_enough: fn(Str) -> Bool) -> List<Text> {
   var clients = connect(port, scripts.size)
   for at, script in scripts {
-    send(edit clients, at, script)
+    send(edit clients, at, login_line(script.broker) + script.lines)
     if is_enough("") { clients.shutdown(at) }
   }
 
@@ -87,25 +116,26 @@ pub fn converse_until(port: net.Port, scripts: [Text], is_enough: fn(Str) -> Boo
     }
   }
 
-  replies
-}
-
-// Has this many connections all send each round of lines, and get a reply to each line before any
-// sends the next round. Returns all that came back on each.
-pub fn converse_in_step(port: net.Port, count: Size, rounds: [Text]) -> List<Text> {
-  var clients = connect(port, count)
-  var replies = List.filled(count, Text(""))
-  for round in rounds {
-    for at, text in exchange(edit clients, List.filled(count, round)) { replies[at].add(text) }
-  }
-
-  replies
+  List.filled_by(scripts.size, at => {
+    Text(
+      replies[at].strip_prefix("OK LOGIN {scripts[at].broker}\n")
+        else panic("a LOGIN got {replies[at]}")
+    )
+  })
 }
 
 // Sends each connection its text, all at once, and returns the replies to the lines that ended.
 pub fn exchange(edit clients: Conns<Int>, texts: [Text]) -> List<Text> {
   for at, text in texts { send(edit clients, at, text) }
-  var replies = texts.map(_ => Text("")), lines_owed = texts.sum(text => text.count("\n"))
+  read_lines(edit clients, texts.map(text => text.count("\n")))
+}
+
+// The same, for a connection that's the only one in `client`.
+pub fn ask(edit client: Conns<Int>, line: Str) -> Text { exchange(edit client, [line])[0] }
+
+// Waits for this many lines from each connection, and returns them.
+pub fn read_lines(edit clients: Conns<Int>, counts: [Int]) -> List<Text> {
+  var replies = counts.map(_ => Text("")), lines_owed = counts.sum()
   while lines_owed > 0 {
     if clients.is_empty() { panic("a line got no reply") }
     for (at, text) in receive(edit clients) {
@@ -130,8 +160,7 @@ pub fn fill(port: net.Port, brokers: [Text], symbols: [Text]) -> List<Int> {
   batch_size = 50  // Each refusal is logged, so this keeps them few.
   var counts = brokers.map(_ => 0)
   for at, broker in brokers {
-    var client = connect(port, 1)
-    expect_line(ask(edit client, log_in(broker)), "OK LOGIN {broker}")
+    var client = log_in(port, [broker])
     for symbol in symbols {
       for first in 0..10_000 by batch_size {
         lines = List.filled_by(batch_size, n => "NEW {symbol} o{first + n} BUY 1 10.00\n")
@@ -149,17 +178,24 @@ pub fn fill(port: net.Port, brokers: [Text], symbols: [Text]) -> List<Int> {
   panic("the server was never full")
 }
 
+// Opens connections that haven't logged in.
+pub fn connect(port: net.Port, count: Size) -> Conns<Int> { group(open_sockets(port, count)) }
+
+fn open_sockets(port: net.Port, count: Size) -> List<net.Conn> {
+  List.filled_by(count, _ => net.connect("127.0.0.1", port))
+}
+
 // The connections are numbered from 0.
-pub fn connect(port: net.Port, count: Size) -> Conns<Int> {
+fn group(take sockets: List<net.Conn>) -> Conns<Int> {
   var clients = Conns<Int>.new(conns.Limits {
     max_unsent_bytes: 1 << 20,
-    max_connections: count,
-    idle_timeout: 60s,
-    write_timeout: 60s,
+    max_connections: sockets.size,
+    idle_timeout: patience,
+    write_timeout: patience,
   })
 
-  for at in 0..count {
-    if not clients.add(at, net.connect("127.0.0.1", port)) { panic("too many connections") }
+  for at, socket in take sockets {
+    if not clients.add(at, socket) { panic("too many connections") }
   }
 
   clients
@@ -167,25 +203,6 @@ pub fn connect(port: net.Port, count: Size) -> Conns<Int> {
 
 pub fn send(edit clients: Conns<Int>, at: Int, lines: Str) {
   if clients.send(at, lines) is not :queued { panic("lines couldn't be sent") }
-}
-
-// Sends a line on a connection that's the only one in `client`, and returns the reply.
-pub fn ask(edit client: Conns<Int>, line: Str) -> Text {
-  send(edit client, 0, line)
-  read_lines(edit client, 1)
-}
-
-pub fn read_lines(edit client: Conns<Int>, count: Size) -> Text {
-  var replies = "", lines_owed: Int = count
-  while lines_owed > 0 {
-    if client.is_empty() { panic("a line got no reply") }
-    for (_, text) in receive(edit client) {
-      replies.add(text)
-      lines_owed -= text.count("\n")
-    }
-  }
-
-  replies
 }
 
 // Closes the sending side of the only connection in `client`, and waits for the server to close

@@ -4,8 +4,8 @@ import net
 import settings
 import tasks
 import ./harness {
-  ask, connect, converse, converse_in_step, converse_until, expect_line, log_in, price_text,
-  read_lines, send, three_brokers, with_server, with_server_if_it_starts,
+  Script, ask, connect, converse_as, converse_until, exchange, expect_line, log_in, login_line,
+  price_text, read_lines, send, three_brokers, with_server, with_server_if_it_starts,
 }
 
 const symbols: List<Text> = ["ACME", "BOLT", "CORK", "DYNE"]
@@ -31,7 +31,7 @@ data Batch { broker: Text, symbol: Text, first: Int, end: Int }
 // which is the most memory that they can come to take. First each broker gets one to look up.
 fn fill_and_spread(port: net.Port) -> List<Batch> {
   for broker in three_brokers {
-    expect_line(converse(port, [log_in(broker) + "NEW S0 x BUY 1 1\n"])[0], "OK NEW S0 x")
+    expect_line(converse_as(port, broker, "NEW S0 x BUY 1 1\n"), "OK NEW S0 x")
   }
 
   batches = enter_until_full(port)
@@ -54,7 +54,7 @@ fn fill_the_memory(port: net.Port, market: [Text]) {
   cancel_among_strangers(port)
 
   script = "NEW ACME extra BUY 1 1\nORDER ACME extra\nORDER ACME 0\nCANCEL ACME 0\nWATCH ACME\n"
-  last = converse(port, [log_in("ann") + script])[0]
+  last = converse_as(port, "ann", script)
   expect_line(last, "REFUSED server-full the server has no room for more orders")
   expect_line(last, "REFUSED unknown-order ")
   expect_line(last, "OK ORDER ACME 0 BUY 1 0.02")
@@ -88,11 +88,11 @@ fn serve_every_connection(port: net.Port, market: [Text]) {
   loop {
     var client = connect(port, 1)
     broker = three_brokers[clients.size % three_brokers.size]
-    greeting = ask(edit client, log_in(broker))
+    greeting = ask(edit client, login_line(broker))
     if greeting == "BYE the server has too many connections\n" { break }
     expect_line(greeting, "OK LOGIN {broker}")
     send(edit client, 0, watches)
-    replies = read_lines(edit client, 2 * market.size)  // Each WATCH brings an update too.
+    replies = read_lines(edit client, [2 * market.size])[0]  // Each WATCH brings an update too.
     if replies.count("OK WATCH") != market.size { panic("a WATCH wasn't acknowledged") }
     clients.push(client)
   }
@@ -101,7 +101,7 @@ fn serve_every_connection(port: net.Port, market: [Text]) {
   long_line = "ORDER S0 x".pad_end(256) + "\n"
   for edit client in clients { send(edit client, 0, long_line.repeat(500)) }
   for edit client in clients {
-    if read_lines(edit client, 500).count("OK ORDER") != 500 { panic("a look-up failed") }
+    if read_lines(edit client, [500])[0].count("OK ORDER") != 500 { panic("a look-up failed") }
   }
 
   for edit client in clients { client.abort(0) }
@@ -109,9 +109,7 @@ fn serve_every_connection(port: net.Port, market: [Text]) {
 
 // The strangers are more than the server has room for, and never finish their first line.
 fn cancel_among_strangers(port: net.Port) {
-  var ann = connect(port, 1)
-  expect_line(ask(edit ann, log_in("ann")), "OK LOGIN ann")
-
+  var ann = log_in(port, ["ann"])
   var strangers = connect(port, 600)
   for at in 0..600 { _ = strangers.send(at, "LOGIN x") }
   _ = tasks.sleep(1s)
@@ -143,11 +141,11 @@ fn enter_until_full(port: net.Port) -> List<Batch> {
 
 // Sends a line for each order, and returns the replies.
 fn send_batch(port: net.Port, batch: Batch, line_for: fn(Int) -> Text) -> List<Text> {
-  var script = log_in(batch.broker)
-  for n in batch.first..batch.end { script.add("{line_for(n)}\n") }
-  replies = converse(port, [script])[0].lines().map(reply => Text(reply))
-  if replies.size != 1 + batch.end - batch.first { panic("a line got no reply") }
-  copy replies[1..]
+  var lines = ""
+  for n in batch.first..batch.end { lines.add("{line_for(n)}\n") }
+  replies = converse_as(port, batch.broker, lines).lines().map(reply => Text(reply))
+  if replies.size != batch.end - batch.first { panic("a line got no reply") }
+  replies
 }
 
 fn expect_accepted(port: net.Port, batch: Batch, line_for: fn(Int) -> Text) {
@@ -166,7 +164,7 @@ fn enter_and_cancel(port: net.Port, market: [Text]) {
 // Many connections watch every symbol through the window and the close, and are each owed a line
 // for all of them at the same moment.
 fn watch_everything(port: net.Port, market: [Text]) {
-  script = log_in("ann") + market.map(symbol => "WATCH {symbol}\n").join("")
+  script = Script { broker: "ann", lines: market.map(symbol => "WATCH {symbol}\n").join("") }
   told =
     converse_until(port, List.filled(crowd, script), replies => has_seen_close(replies, market))
   for replies in told {
@@ -182,14 +180,16 @@ fn has_seen_close(replies: Str, market: [Text]) -> Bool {
 // Many connections go through the symbols together, so each owner in turn has them all waiting.
 fn look_up_in_bursts(port: net.Port, market: [Text]) {
   entries = market.map(symbol => "NEW {symbol} x BUY 1 1\n").join("")
-  if converse(port, [log_in("ann") + entries])[0].count("OK NEW") != market.size {
+  if converse_as(port, "ann", entries).count("OK NEW") != market.size {
     panic("there was no room for an order in each book")
   }
 
-  look_ups = market.map(symbol => "ORDER {symbol} x\n".repeat(6))
-  for replies in converse_in_step(port, crowd, [log_in("ann")] + look_ups) {
-    if replies.count("OK ORDER") != 6 * market.size { panic("a look-up got no reply") }
+  var clients = log_in(port, List.filled(crowd, "ann"))
+  for symbol in market {
+    for replies in exchange(edit clients, List.filled(crowd, "ORDER {symbol} x\n".repeat(6))) {
+      if replies.count("OK ORDER") != 6 { panic("a look-up got no reply") }
+    }
   }
 
-  expect_line(converse(port, [log_in("ann") + "NEW S0 y BUY 1 1\n"])[0], "OK NEW S0 y")
+  expect_line(converse_as(port, "ann", "NEW S0 y BUY 1 1\n"), "OK NEW S0 y")
 }

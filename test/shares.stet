@@ -1,10 +1,9 @@
 // Runs the built server with few connections, and has one broker try to take them all.
-import conns { Conns }
 import net
 import settings
 import tasks
 import ./harness {
-  ask, connect, converse, expect_line, hang_up, log_in, price_text, with_server,
+  ask, converse_as, expect_line, hang_up, log_in, log_in_sockets, price_text, with_server,
   with_server_if_it_starts,
 }
 
@@ -23,43 +22,36 @@ fn main() {
   for (count, should_start) in [(21, true), (22, false), (30, false)] {
     brokers = List.filled_by(count, n => "broker-{n}")
     has_started = with_server_if_it_starts(port, ["ACME"], 1h, "16M", brokers, () => {
-      _clients = brokers.map(broker => try_login(port, broker, "OK LOGIN {broker}"))
+      _clients = brokers.map(broker => log_in(port, [broker]))
     })
 
     if has_started != should_start { panic("the server was wrong about {count} brokers") }
   }
 }
 
-// Returns a new connection, whose LOGIN has to get this reply.
-fn try_login(port: net.Port, broker: Str, reply: Str) -> Conns<Int> {
-  var client = connect(port, 1)
-  expect_line(ask(edit client, log_in(broker)), reply)
-  client
-}
-
 fn take_more_than_a_share(port: net.Port) {
-  var anns = List.filled_by(share, _ => try_login(port, "ann", "OK LOGIN ann"))
+  var anns = List.filled_by(share, _ => log_in(port, ["ann"]))
 
   // She keeps her end of these open, and they're more than the server has room for.
-  _refused = List.filled_by(100, _ => try_login(port, "ann", too_many))
-  _bobs = List.filled_by(share, _ => try_login(port, "bob", "OK LOGIN bob"))
+  _refused = List.filled_by(100, _ => log_in(port, ["ann"], too_many))
+  _bobs = List.filled_by(share, _ => log_in(port, ["bob"]))
   expect_line(ask(edit anns[0], "NEW ACME a BUY 1 1\n"), "OK NEW ACME a")
 
   hang_up(edit anns[1])
-  anns[1] = try_login(port, "ann", "OK LOGIN ann")
-  _ = try_login(port, "ann", too_many)
+  anns[1] = log_in(port, ["ann"])
+  _ = log_in(port, ["ann"], too_many)
 
   anns[2].abort(0)
-  anns[2] = try_login(port, "ann", "OK LOGIN ann")
-  _ = try_login(port, "ann", too_many)
+  anns[2] = log_in(port, ["ann"])
+  _ = log_in(port, ["ann"], too_many)
 }
 
 // The server can find a reset and the next LOGIN both waiting. That's rare, so this tries often.
 fn reconnect_at_once(port: net.Port) {
-  var anns = List.filled_by(share, _ => try_login(port, "ann", "OK LOGIN ann"))
+  var anns = List.filled_by(share, _ => log_in(port, ["ann"]))
   for round in 0..10_000 {
     anns[round % share].abort(0)
-    anns[round % share] = try_login(port, "ann", "OK LOGIN ann")
+    anns[round % share] = log_in(port, ["ann"])
   }
 }
 
@@ -68,7 +60,7 @@ fn reconnect_at_once(port: net.Port) {
 fn reconnect_when_busy(port: net.Port, brokers: [Text]) {
   for at, broker in brokers[..11] {
     lines = List.filled_by(4000, n => "NEW ACME o{n} BUY 1 {price_text(at * 4000 + n + 1)}\n")
-    _ = converse(port, [log_in(broker) + lines.join("")])
+    _ = converse_as(port, broker, lines.join(""))
   }
 
   tasks.cancel_when(
@@ -78,7 +70,10 @@ fn reconnect_when_busy(port: net.Port, brokers: [Text]) {
 }
 
 fn amend_until_canceled(port: net.Port, broker: Str) {
-  socket = open_as(port, broker) catch e { panic("{broker} couldn't connect: {e}") }
+  socket = log_in_sockets(port, [broker]).remove(0) catch e {
+    panic("{broker} couldn't connect: {e}")
+  }
+
   var reply = List<u8>()
   while Net.write(socket, "AMEND ACME o0 1 1.00\n") is :sent
       and Net.read(socket, edit reply, 256) is :ok(_) {
@@ -88,22 +83,14 @@ fn amend_until_canceled(port: net.Port, broker: Str) {
 
 fn leave_lines_behind(port: net.Port, broker: Str) {
   for _ in 0..1500 {
-    socket = open_as(port, broker)
+    socket = log_in_sockets(port, [broker]).remove(0)
     socket.add("ORDER ACME o1\n")
     Net.close(socket)
   }
 
-  kept = open_as(port, broker)
+  kept = log_in_sockets(port, [broker]).remove(0)
   started = Clock.monotonic()
-  _ = try_login(port, broker, too_many)
+  _ = log_in(port, [broker], too_many)
   if Clock.monotonic() - started > 1s { panic("a refusal took over a second") }
   Net.close(kept)
-}
-
-// Returns a plain socket, which unlike a Conns can be closed with no wait for the server.
-fn open_as(port: net.Port, broker: Str) -> net.Conn {
-  socket = net.connect("127.0.0.1", port)
-  socket.add(log_in(broker))
-  expect_line((socket.next() else []).utf8_lossy(), "OK LOGIN {broker}")
-  socket
 }
