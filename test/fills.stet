@@ -4,14 +4,16 @@ import net
 import settings
 import tasks
 import ./harness {
-  Script, converse, converse_as, expect_line, log_in, price_text, read_lines, send, with_server,
+  Script, converse, converse_as, expect_line, log_in, numbered_brokers, price_text, read_lines,
+  send, with_server,
 }
+import ./loading { Load, enter_orders, fill }
 
 const time_to_enter = 12s
 
 fn main() {
   port = settings.port("PORT") else panic("PORT isn't set")
-  brokers = List.filled_by(21, n => "broker-{n}")
+  brokers = numbered_brokers(21)
   with_server(
     port,
     ["ACME"],
@@ -40,30 +42,6 @@ fn crossing_order(id: Int) -> Text {
   "NEW ACME {id} {side} {1 + id % 97} {price_text(9995 + id % 11)}\n"
 }
 
-// The brokers all enter orders at once, until one is refused or each has 10,000. Returns the
-// numbers of each broker's orders that were accepted.
-fn enter_orders(port: net.Port, brokers: [Text], line_for: fn(Int) -> Text) -> List<List<Int>> {
-  batch_size = 50  // Each refusal is logged, so this keeps them few.
-  var accepted = brokers.map(_ => List<Int>()), is_full = false
-  for first in 0..10_000 by batch_size {
-    lines = List.filled_by(batch_size, n => line_for(first + n)).join("")
-    for at, replies in converse(port, brokers.map(broker => Script { broker, lines })) {
-      for n, reply in replies.lines() {
-        if reply.starts_with("OK NEW ") {
-          accepted[at].push(first + n)
-        } else {
-          expect_line(reply, "REFUSED server-full ")
-          is_full = true
-        }
-      }
-    }
-
-    if is_full { break }
-  }
-
-  accepted
-}
-
 // Returns the last figures.
 fn wait_for_the_close(port: net.Port, broker: Str) -> Text {
   loop {
@@ -79,8 +57,9 @@ fn number_in(line: Str, name: Str) -> Int {
 }
 
 fn ask_when_full(port: net.Port, brokers: [Text]) {
-  ids = enter_orders(port, brokers, crossing_order).map(own => own.map(n => "{n}").sorted())
-  if not (30_000 <= ids.sum(own => own.size) < 120_000) { panic("it was full too soon, or never") }
+  entered = fill(port, Load { brokers, is_at_once: true }, (_, n) => crossing_order(n))
+  ids = entered.accepted.map(own => own.map(n => "{n}").sorted())
+  if ids.sum(own => own.size) < 30_000 { panic("it was full too soon") }
   matched = number_in(wait_for_the_close(port, brokers[0]), "matched")
 
   scripts = List.filled_by(brokers.size, at => Script {
@@ -131,9 +110,8 @@ fn agreed_totals(ids: [Text], replies: Str) -> (Int, Int) {
 
 // The first FILL has the book's fills worked out, which counts toward the time.
 fn time_the_fills(port: net.Port, brokers: [Text]) {
-  if enter_orders(port, brokers, crossing_order).sum(own => own.size) != 100_000 {
-    panic("the book isn't full")
-  }
+  entered = enter_orders(port, Load { brokers, is_at_once: true }, (_, n) => crossing_order(n))
+  if entered.accepted.sum(own => own.size) != 100_000 { panic("the book isn't full") }
 
   _ = wait_for_the_close(port, brokers[0])
   fills = time_to_ask(port, brokers, "FILL")
@@ -159,7 +137,8 @@ fn longest_name(n: Int) -> Text { n.zero_pad(40) }
 // Then every connection asks for more pages than its socket can hold, before any of them reads.
 fn list_the_longest(port: net.Port, brokers: [Text], symbols: [Text]) {
   name_of = List.filled_by(10_000, n => "{symbols[n % symbols.size]} {longest_name(n)}")
-  accepted = enter_orders(port, brokers, n => "NEW {name_of[n]} SELL 1000000000 1\n")
+  load = Load { brokers, is_at_once: true }
+  accepted = fill(port, load, (_, n) => "NEW {name_of[n]} SELL 1000000000 1\n").accepted
   scripts = List.filled_by(brokers.size, at => {
     amendments = accepted[at].map(n => {
       "AMEND {name_of[n]} 1000000000 {price_text(99_000_000_000 + at * 10_000 + n)}\n"

@@ -3,27 +3,39 @@ import net
 import random
 import settings
 import tasks
-import ./harness { ask, connect, exchange, expect_line, fill, log_in, pause, send, with_server }
+import ./harness {
+  ask, connect, exchange, expect_line, log_in, numbered_brokers, numbered_symbols, pause, send,
+  with_server,
+}
+import ./loading { Load, fill }
 
 fn main() {
   port = settings.port("PORT") else panic("PORT isn't set")
-  brokers = List.filled_by(12, n => "broker-{n}")
+  brokers = numbered_brokers(12)
   with_server(port, ["ACME"], 1h, "16M", brokers, () => pause_after_a_batch(port, brokers))
   with_server(port, ["ACME"], 12s, "16M", brokers, () => retry_past_the_close(port, brokers))
 
-  symbols: List<Text> = ["ACME"] + List.filled_by(29, n => "S{n}")
+  symbols: List<Text> = ["ACME"] + numbered_symbols(29)
   with_server(port, symbols, 1h, "16M", () => pause_among_strangers(port, symbols))
 
   // With only one broker, its share is every connection: 21 at 16 MB, and 85 at 64 MB.
-  market = List.filled_by(1500, n => "S{n}")
+  market = numbered_symbols(1500)
   few = market[..30]
   with_server(port, few, 1h, "16M", ["ann"], () => send_anyhow(port, few, 21))
   with_server(port, market, 1h, "16M", ["ann"], () => send_anyhow(port, market, 21))
   with_server(port, few, 1h, "64M", ["ann"], () => send_anyhow(port, few, 85))
 }
 
+// One broker after another bids for a share at 10.00, up to 10,000 times for each symbol, with ids
+// that count up from o0. Returns the number of orders that each has.
+fn fill_with_bids(port: net.Port, brokers: [Text], symbols: [Text]) -> List<Size> {
+  load = Load { brokers, orders_each: 10_000 * symbols.size }
+  entered = fill(port, load, (_, n) => "NEW {symbols[n / 10_000]} o{n % 10_000} BUY 1 10.00\n")
+  entered.accepted.map(own => own.size)
+}
+
 fn pause_after_a_batch(port: net.Port, brokers: [Text]) {
-  counts = fill(port, brokers, ["ACME"])
+  counts = fill_with_bids(port, brokers, ["ACME"])
   var clients = log_in(port, brokers)
   _ = exchange(edit clients, counts.map(count => look_ups(count) + "CANCEL AC"))
   pause(edit clients, 2s)
@@ -42,7 +54,7 @@ fn look_ups(order_count: Int) -> Text {
 }
 
 fn pause_among_strangers(port: net.Port, symbols: [Text]) {
-  _ = fill(port, ["ann"], symbols)
+  _ = fill_with_bids(port, ["ann"], symbols)
   var ann = log_in(port, ["ann"])
   send(edit ann, 0, "CANCEL AC")
   pause(edit ann, 100ms)
@@ -56,7 +68,7 @@ fn pause_among_strangers(port: net.Port, symbols: [Text]) {
 }
 
 fn retry_past_the_close(port: net.Port, brokers: [Text]) {
-  _ = fill(port, brokers, ["ACME"])
+  _ = fill_with_bids(port, brokers, ["ACME"])
   var client = log_in(port, [brokers[11]])
   var told = ask(edit client, "WATCH ACME\n"), sent = 0
   while told.count("REFUSED closed ") < 5 {
@@ -80,7 +92,7 @@ fn send_anyhow(port: net.Port, market: [Text], connections: Size) {
   var rng = random.new(seed)
   talks = List.filled_by(connections, _ => draw_talk(edit rng))
 
-  _ = fill(port, ["ann"], market)
+  _ = fill_with_bids(port, ["ann"], market)
   var clients = log_in(port, List.filled(connections, "ann"))
   var replies = talks.map(_ => Text(""))
   for part in 0..3 {

@@ -62,6 +62,10 @@ fn token_for(broker: Str) -> Text { "token-for-{broker}-0123456789" }
 
 pub fn login_line(broker: Str) -> Text { "LOGIN {token_for(broker)}\n" }
 
+pub fn numbered_brokers(count: Size) -> List<Text> { List.filled_by(count, n => "broker-{n}") }
+
+pub fn numbered_symbols(count: Size) -> List<Text> { List.filled_by(count, n => "S{n}") }
+
 pub fn price_text(cents: Int) -> Text { "{cents / 100}.{(cents % 100).zero_pad(2)}" }
 
 pub fn expect_line(replies: Str, start: Str) {
@@ -98,6 +102,14 @@ pub fn converse(port: net.Port, scripts: [Script]) -> List<Text> {
 // The same, for just one script.
 pub fn converse_as(port: net.Port, broker: Str, lines: Str) -> Text {
   converse(port, [Script { broker, lines }])[0]
+}
+
+// The same, and each line has to be acknowledged.
+pub fn expect_accepted(port: net.Port, broker: Str, lines: [Text]) {
+  text = converse_as(port, broker, lines.join(""))
+  replies = text.lines()
+  if replies.size != lines.size { panic("a line got no reply") }
+  for reply in replies { expect_line(reply, "OK ") }
 }
 
 // As `converse`, but each sending side stays open until what has come back is enough.
@@ -152,30 +164,6 @@ pub fn pause(edit clients: Conns<Int>, time: Duration) {
   for (_, text) in tasks.limit_waits(time, () => receive(edit clients)) {
     panic("a quiet broker was sent {text}")
   }
-}
-
-// One broker after another enters up to 10,000 orders for each symbol, until one is refused.
-// Returns the number that each has for the first symbol, whose ids count up from o0.
-pub fn fill(port: net.Port, brokers: [Text], symbols: [Text]) -> List<Int> {
-  batch_size = 50  // Each refusal is logged, so this keeps them few.
-  var counts = brokers.map(_ => 0)
-  for at, broker in brokers {
-    var client = log_in(port, [broker])
-    for symbol in symbols {
-      for first in 0..10_000 by batch_size {
-        lines = List.filled_by(batch_size, n => "NEW {symbol} o{first + n} BUY 1 10.00\n")
-        replies = exchange(edit client, [lines.join("")])[0]
-        if symbol == symbols[0] { counts[at] += replies.count("OK NEW ") }
-        if replies.count("OK NEW ") < batch_size {
-          expect_line(replies, "REFUSED server-full ")
-          hang_up(edit client)
-          return counts
-        }
-      }
-    }
-  }
-
-  panic("the server was never full")
 }
 
 // Opens connections that haven't logged in.

@@ -4,16 +4,18 @@ import net
 import settings
 import tasks
 import ./harness {
-  Script, ask, connect, converse_as, converse_until, exchange, expect_line, log_in, login_line,
-  price_text, read_lines, send, three_brokers, with_server, with_server_if_it_starts,
+  Script, ask, connect, converse_as, converse_until, exchange, expect_accepted, expect_line, log_in,
+  login_line, numbered_symbols, price_text, read_lines, send, three_brokers, with_server,
+  with_server_if_it_starts,
 }
+import ./loading { Load, fill }
 
 const symbols: List<Text> = ["ACME", "BOLT", "CORK", "DYNE"]
 const crowd = 38  // nearly all the connections that 32 MB allows
 
 fn main() {
   port = settings.port("PORT") else panic("PORT isn't set")
-  market = List.filled_by(4000, n => "S{n}")
+  market = numbered_symbols(4000)
   small_market = market[..500]
   with_server(port, symbols + small_market, 1h, "16M", () => fill_the_memory(port, small_market))
   for count in [1500, 2000, 2300, 3000, 8000] { fill_a_market_of(port, count) }
@@ -24,8 +26,12 @@ fn main() {
   with_server(port, market, 1h, "32M", ["ann"], () => look_up_in_bursts(port, market))
 }
 
-// The orders from `first` up to `end` that a broker has for one symbol.
-data Batch { broker: Text, symbol: Text, first: Int, end: Int }
+// Orders that a broker has for one symbol, which are changed on one connection.
+data Batch { broker: Text, symbol: Text, ids: List<Int> }
+
+fn change_each(port: net.Port, batch: Batch, line_for: fn(Int) -> Text) {
+  expect_accepted(port, batch.broker, batch.ids.map(id => "{line_for(id)}\n"))
+}
 
 // Enters orders at one price until there's no room, and then amends each to a price of its own,
 // which is the most memory that they can come to take. First each broker gets one to look up.
@@ -34,13 +40,18 @@ fn fill_and_spread(port: net.Port) -> List<Batch> {
     expect_line(converse_as(port, broker, "NEW S0 x BUY 1 1\n"), "OK NEW S0 x")
   }
 
-  batches = enter_until_full(port)
+  load = Load { brokers: three_brokers, orders_each: 10_000 * symbols.size, batch_size: 250 }
+  entered = fill(port, load, (_, n) => "NEW {symbols[n / 10_000]} {n % 10_000} BUY 1 0.01\n")
+  var batches = List<Batch>()
+  for at, broker in load.brokers {
+    for numbers in entered.accepted[at].chunks(load.batch_size) {
+      ids = numbers.map(n => n % 10_000)
+      batches.push(Batch { broker, symbol: symbols[numbers[0] / 10_000], ids })
+    }
+  }
+
   for at, batch in batches {
-    expect_accepted(
-      port,
-      batch,
-      n => "AMEND {batch.symbol} {n} 1 {price_text(at * 10_000 + n + 2)}",
-    )
+    change_each(port, batch, n => "AMEND {batch.symbol} {n} 1 {price_text(at * 10_000 + n + 2)}")
   }
 
   batches
@@ -48,7 +59,7 @@ fn fill_and_spread(port: net.Port) -> List<Batch> {
 
 fn fill_the_memory(port: net.Port, market: [Text]) {
   batches = fill_and_spread(port)
-  if batches.sum(batch => batch.end - batch.first) < 30_000 { panic("it was full too soon") }
+  if batches.sum(batch => batch.ids.size) < 30_000 { panic("it was full too soon") }
 
   serve_every_connection(port, market)
   cancel_among_strangers(port)
@@ -62,16 +73,14 @@ fn fill_the_memory(port: net.Port, market: [Text]) {
   expect_line(last, "INDICATIVE ACME phase=pre-open ")
 
   // Cancels make room again.
-  for batch in batches[1..] {
-    expect_accepted(port, batch, n => "CANCEL {batch.symbol} {n}")
-  }
+  for batch in batches[1..] { change_each(port, batch, n => "CANCEL {batch.symbol} {n}") }
 
-  expect_accepted(port, batches[1], n => "NEW {batches[1].symbol} {n} BUY 1 0.01")
+  change_each(port, batches[1], n => "NEW {batches[1].symbol} {n} BUY 1 0.01")
 }
 
 // However many symbols there are, the server either refuses to start, or goes on serving when full.
 fn fill_a_market_of(port: net.Port, count: Size) {
-  market = List.filled_by(count, n => "S{n}")
+  market = numbered_symbols(count)
   has_started = with_server_if_it_starts(port, symbols + market, 1h, "16M", () => {
     _ = fill_and_spread(port)
     serve_every_connection(port, market)
@@ -117,47 +126,11 @@ fn cancel_among_strangers(port: net.Port) {
   for at in 0..600 { strangers.abort(at) }
 }
 
-// Returns the orders that were accepted before the first that wasn't.
-fn enter_until_full(port: net.Port) -> List<Batch> {
-  batch_size = 250  // Each refusal is logged, so this keeps them few.
-  var batches = List<Batch>()
-  for broker in three_brokers {
-    for symbol in symbols {
-      for first in 0..10_000 by batch_size {
-        batch = Batch { broker, symbol, first, end: first + batch_size }
-        replies = send_batch(port, batch, n => "NEW {symbol} {n} BUY 1 0.01")
-        refused_at = replies.find_where(reply => not reply.starts_with("OK "))
-        batches.push(Batch { ..batch, end: first + (refused_at else batch_size) })
-        if refused_at is some(at) {
-          expect_line(replies[at], "REFUSED server-full ")
-          return batches
-        }
-      }
-    }
-  }
-
-  panic("the server was never full")
-}
-
-// Sends a line for each order, and returns the replies.
-fn send_batch(port: net.Port, batch: Batch, line_for: fn(Int) -> Text) -> List<Text> {
-  var lines = ""
-  for n in batch.first..batch.end { lines.add("{line_for(n)}\n") }
-  replies = converse_as(port, batch.broker, lines).lines().map(reply => Text(reply))
-  if replies.size != batch.end - batch.first { panic("a line got no reply") }
-  replies
-}
-
-fn expect_accepted(port: net.Port, batch: Batch, line_for: fn(Int) -> Text) {
-  for reply in send_batch(port, batch, line_for) { expect_line(reply, "OK ") }
-}
-
 // In all, this enters far more orders than the server can hold at once.
 fn enter_and_cancel(port: net.Port, market: [Text]) {
   for symbol in market {
-    batch = Batch { broker: "ann", symbol, first: 0, end: 10_000 }
-    expect_accepted(port, batch, n => "NEW {symbol} {n} BUY 1 0.01")
-    expect_accepted(port, batch, n => "CANCEL {symbol} {n}")
+    expect_accepted(port, "ann", List.filled_by(10_000, n => "NEW {symbol} {n} BUY 1 0.01\n"))
+    expect_accepted(port, "ann", List.filled_by(10_000, n => "CANCEL {symbol} {n}\n"))
   }
 }
 

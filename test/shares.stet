@@ -3,8 +3,8 @@ import net
 import settings
 import tasks
 import ./harness {
-  ask, converse_as, expect_line, hang_up, log_in, log_in_sockets, price_text, with_server,
-  with_server_if_it_starts,
+  ask, converse_as, expect_line, hang_up, log_in, log_in_sockets, numbered_brokers, price_text,
+  with_server, with_server_if_it_starts,
 }
 
 const share = 28  // of the 85 connections that 64 MB allows, for each of three brokers
@@ -17,10 +17,10 @@ fn main() {
   with_server(port, ["ACME"], 1h, "64M", () => reconnect_at_once(port))
 
   // 16 MB allows 21 connections.
-  twelve = List.filled_by(12, n => "broker-{n}")
+  twelve = numbered_brokers(12)
   with_server(port, ["ACME"], 1h, "16M", twelve, () => reconnect_when_busy(port, twelve))
   for (count, should_start) in [(21, true), (22, false), (30, false)] {
-    brokers = List.filled_by(count, n => "broker-{n}")
+    brokers = numbered_brokers(count)
     has_started = with_server_if_it_starts(port, ["ACME"], 1h, "16M", brokers, () => {
       _clients = brokers.map(broker => log_in(port, [broker]))
     })
