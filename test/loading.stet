@@ -58,3 +58,11 @@ pub fn fill(port: net.Port, load: Load, line_for: fn(Int, Int) -> Text) -> Enter
   if entered.first_refused is none { panic("the server was never full") }
   entered
 }
+
+// One broker after another bids for a share at 10.00, up to 10,000 times for each symbol, with ids
+// that count up from o0. Returns the number of orders that each has.
+pub fn fill_with_bids(port: net.Port, brokers: [Text], symbols: [Text]) -> List<Size> {
+  load = Load { brokers, orders_each: 10_000 * symbols.size }
+  entered = fill(port, load, (_, n) => "NEW {symbols[n / 10_000]} o{n % 10_000} BUY 1 10.00\n")
+  entered.accepted.map(own => own.size)
+}

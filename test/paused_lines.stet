@@ -1,4 +1,5 @@
-// Fills the built server with orders, and checks what its brokers are then told.
+// Has brokers pause partway through their lines on a server that's full of orders. Every line still
+// has to be answered.
 import net
 import random
 import settings
@@ -7,13 +8,12 @@ import ./harness {
   ask, connect, exchange, expect_line, log_in, numbered_brokers, numbered_symbols, pause, send,
   with_server,
 }
-import ./loading { Load, fill }
+import ./loading { fill_with_bids }
 
 fn main() {
   port = settings.port("PORT") else panic("PORT isn't set")
   brokers = numbered_brokers(12)
   with_server(port, ["ACME"], 1h, "16M", brokers, () => pause_after_a_batch(port, brokers))
-  with_server(port, ["ACME"], 12s, "16M", brokers, () => retry_past_the_close(port, brokers))
 
   symbols: List<Text> = ["ACME"] + numbered_symbols(29)
   with_server(port, symbols, 1h, "16M", () => pause_among_strangers(port, symbols))
@@ -24,14 +24,6 @@ fn main() {
   with_server(port, few, 1h, "16M", ["ann"], () => send_anyhow(port, few, 21))
   with_server(port, market, 1h, "16M", ["ann"], () => send_anyhow(port, market, 21))
   with_server(port, few, 1h, "64M", ["ann"], () => send_anyhow(port, few, 85))
-}
-
-// One broker after another bids for a share at 10.00, up to 10,000 times for each symbol, with ids
-// that count up from o0. Returns the number of orders that each has.
-fn fill_with_bids(port: net.Port, brokers: [Text], symbols: [Text]) -> List<Size> {
-  load = Load { brokers, orders_each: 10_000 * symbols.size }
-  entered = fill(port, load, (_, n) => "NEW {symbols[n / 10_000]} o{n % 10_000} BUY 1 10.00\n")
-  entered.accepted.map(own => own.size)
 }
 
 fn pause_after_a_batch(port: net.Port, brokers: [Text]) {
@@ -65,23 +57,6 @@ fn pause_among_strangers(port: net.Port, symbols: [Text]) {
   pause(edit ann, 2s)
   expect_line(ask(edit ann, "ME o1\n"), "OK CANCEL ACME o1")
   for at in 0..15 { strangers.abort(at) }
-}
-
-fn retry_past_the_close(port: net.Port, brokers: [Text]) {
-  _ = fill_with_bids(port, brokers, ["ACME"])
-  var client = log_in(port, [brokers[11]])
-  var told = ask(edit client, "WATCH ACME\n"), sent = 0
-  while told.count("REFUSED closed ") < 5 {
-    reply = ask(edit client, "NEW ACME r{sent} BUY 1 10.00\n")
-    told.add(reply)
-    sent += 1
-
-    // Any room that comes free is used up at once, so that the server is still full at the close.
-    if reply.contains("REFUSED ") { _ = tasks.sleep(50ms) }
-
-    (_, after_close) = told.cut_text("phase=closed")
-    if after_close?.contains("server-full") == true { panic("it said server-full after the close") }
-  }
 }
 
 // Every connection sends lines of every kind, and pauses twice, at any byte. However far ahead of

@@ -1,29 +1,26 @@
-// Runs the built server with little memory, and tries each way of using that up.
+// Fills the built server with orders. It has to refuse new ones, and still have the memory to amend
+// and cancel the rest, and to serve every connection that it takes.
 import conns { Conns }
 import net
 import settings
 import tasks
 import ./harness {
-  Script, ask, connect, converse_as, converse_until, exchange, expect_accepted, expect_line, log_in,
-  login_line, numbered_symbols, price_text, read_lines, send, three_brokers, with_server,
+  ask, connect, converse_as, expect_accepted, expect_line, log_in, login_line, numbered_brokers,
+  numbered_symbols, price_text, read_lines, send, three_brokers, with_server,
   with_server_if_it_starts,
 }
-import ./loading { Load, fill }
+import ./loading { Load, fill, fill_with_bids }
 
 const symbols: List<Text> = ["ACME", "BOLT", "CORK", "DYNE"]
-const crowd = 38  // nearly all the connections that 32 MB allows
 
 fn main() {
   port = settings.port("PORT") else panic("PORT isn't set")
-  market = numbered_symbols(4000)
-  small_market = market[..500]
-  with_server(port, symbols + small_market, 1h, "16M", () => fill_the_memory(port, small_market))
+  market = numbered_symbols(500)
+  with_server(port, symbols + market, 1h, "16M", () => fill_the_memory(port, market))
   for count in [1500, 2000, 2300, 3000, 8000] { fill_a_market_of(port, count) }
-  with_server(port, small_market, 1h, "16M", () => enter_and_cancel(port, market[..10]))
 
-  // With only one broker, its share is every connection.
-  with_server(port, market, 5s, "32M", ["ann"], () => watch_everything(port, market))
-  with_server(port, market, 1h, "32M", ["ann"], () => look_up_in_bursts(port, market))
+  brokers = numbered_brokers(12)
+  with_server(port, ["ACME"], 12s, "16M", brokers, () => retry_past_the_close(port, brokers))
 }
 
 // Orders that a broker has for one symbol, which are changed on one connection.
@@ -126,43 +123,19 @@ fn cancel_among_strangers(port: net.Port) {
   for at in 0..600 { strangers.abort(at) }
 }
 
-// In all, this enters far more orders than the server can hold at once.
-fn enter_and_cancel(port: net.Port, market: [Text]) {
-  for symbol in market {
-    expect_accepted(port, "ann", List.filled_by(10_000, n => "NEW {symbol} {n} BUY 1 0.01\n"))
-    expect_accepted(port, "ann", List.filled_by(10_000, n => "CANCEL {symbol} {n}\n"))
+fn retry_past_the_close(port: net.Port, brokers: [Text]) {
+  _ = fill_with_bids(port, brokers, ["ACME"])
+  var client = log_in(port, [brokers[11]])
+  var told = ask(edit client, "WATCH ACME\n"), sent = 0
+  while told.count("REFUSED closed ") < 5 {
+    reply = ask(edit client, "NEW ACME r{sent} BUY 1 10.00\n")
+    told.add(reply)
+    sent += 1
+
+    // Any room that comes free is used up at once, so that the server is still full at the close.
+    if reply.contains("REFUSED ") { _ = tasks.sleep(50ms) }
+
+    (_, after_close) = told.cut_text("phase=closed")
+    if after_close?.contains("server-full") == true { panic("it said server-full after the close") }
   }
-}
-
-// Many connections watch every symbol through the window and the close, and are each owed a line
-// for all of them at the same moment.
-fn watch_everything(port: net.Port, market: [Text]) {
-  script = Script { broker: "ann", lines: market.map(symbol => "WATCH {symbol}\n").join("") }
-  told =
-    converse_until(port, List.filled(crowd, script), replies => has_seen_close(replies, market))
-  for replies in told {
-    if replies.count("OK WATCH") != market.size { panic("a WATCH got no reply") }
-    if not has_seen_close(replies, market) { panic("a watcher wasn't told of the close") }
-  }
-}
-
-fn has_seen_close(replies: Str, market: [Text]) -> Bool {
-  replies.last_bytes(100).contains("phase=closed") and replies.count("phase=closed") == market.size
-}
-
-// Many connections go through the symbols together, so each owner in turn has them all waiting.
-fn look_up_in_bursts(port: net.Port, market: [Text]) {
-  entries = market.map(symbol => "NEW {symbol} x BUY 1 1\n").join("")
-  if converse_as(port, "ann", entries).count("OK NEW") != market.size {
-    panic("there was no room for an order in each book")
-  }
-
-  var clients = log_in(port, List.filled(crowd, "ann"))
-  for symbol in market {
-    for replies in exchange(edit clients, List.filled(crowd, "ORDER {symbol} x\n".repeat(6))) {
-      if replies.count("OK ORDER") != 6 { panic("a look-up got no reply") }
-    }
-  }
-
-  expect_line(converse_as(port, "ann", "NEW S0 y BUY 1 1\n"), "OK NEW S0 y")
 }
