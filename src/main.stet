@@ -20,8 +20,8 @@ claim never uses book.Book.apply except [owners.answer]
 claim never uses book.Book.cancel_all except [owners.answer]
 claim never uses Market.publish except [owners.answer]
 
-// talk.refuse logs each refusal, and is the only way to word one after LOGIN.
-claim never uses protocol.refusal_line except [talk.refuse]
+// A refusal is only worded by the two functions that log it.
+claim never uses protocol.refusal_line except [talk.refuse, talk.refuse_login]
 
 // A schedule is only asked about the present, and only the timer sleeps by it. Anything else could
 // find out the closing moment.

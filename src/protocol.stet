@@ -1,4 +1,4 @@
-// Reads the lines that a broker sends after LOGIN, and words the replies. README.md lists them.
+// Reads the lines that a client sends, and words every line that it's sent. README.md lists them.
 import ./book { Change, Fill, Item, Page, Traded }
 import ./depth { Indicative }
 import ./market { Update }
@@ -9,6 +9,9 @@ const max_name_size = 40
 
 const name_characters =
   ascii_set_where(byte => byte.is_letter() or byte.is_digit() or byte is '.' | '-' | '_')
+
+pub const bye_when_full = "BYE the server has too many connections\n"
+pub const bye_when_stopping = "BYE the server is stopping\n"
 
 type Money = Decimal(2)
 
@@ -22,6 +25,14 @@ pub type Request =
   | watch(symbol: Text)
   | unwatch(symbol: Text)
 
+// Returns the token in a connection's first line.
+pub fn parse_login(line: [u8]) -> Text fails Refusal {
+  text = line.utf8_lossy()
+  ["LOGIN", token] = text.words().list() else fail :login_required
+  token
+}
+
+// Reads any later line.
 pub fn parse(line: [u8]) -> Request fails Refusal {
   text = line.utf8() else fail :bad_message
   match text.words().list() {
@@ -94,6 +105,12 @@ pub fn parse_price(word: Str) -> Price fails Refusal {
 }
 
 fn price_text(price: Price) -> Text { Money.units(price).text() }
+
+pub fn welcome_line(broker: Str) -> Text { "OK LOGIN {broker}\n" }
+
+pub fn watch_line(symbol: Str) -> Text { "OK WATCH {symbol}\n" }
+
+pub fn unwatch_line(symbol: Str) -> Text { "OK UNWATCH {symbol}\n" }
 
 pub fn acknowledgement(symbol: Str, id: Str, change: Change, is_firm: Bool) -> Text {
   command = match change {

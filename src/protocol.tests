@@ -15,6 +15,14 @@ test "each command is read" {
   expect parse("UNWATCH ACME") == :unwatch("ACME")
 }
 
+test "a first line has to be LOGIN and one token" {
+  expect parse_login(" LOGIN\tsecret ") == "secret"
+  expect parse_login(each("", "LOGIN", "LOGIN a b", "login a", "WATCH ACME")) fails :login_required
+}
+
+// No scene gets this refusal, since only a public address is slowed down.
+expect refusal_line(:try_later) == "REFUSED try-later your address has sent too many bad tokens\n"
+
 test "the limits that the refusals state are the real ones" {
   id = "x".repeat(40)
   largest = Change.amend(max_quantity, max_price)

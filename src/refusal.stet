@@ -1,6 +1,10 @@
-// Why a message is refused. A broker is sent the code, for its program, and then the explanation.
+// Why a line is refused. A client is sent the code, for its program, and then the explanation.
 
 pub type Refusal =
+  | login_required
+  | bad_token
+  | try_later
+  | too_many_connections
   | line_too_long
   | bad_message
   | bad_id
@@ -22,6 +26,10 @@ pub fn Refusal.code(self) -> Text { @name.replace("_", "-") }
 
 pub fn Refusal.explanation(self) -> Text {
   match self {
+    :login_required => "send LOGIN and your token first"
+    :bad_token => "no broker has that token"
+    :try_later => "your address has sent too many bad tokens"
+    :too_many_connections => "you have as many connections as one broker may"
     :line_too_long => "a line has at most 256 bytes"
     :bad_message => "that isn't a known command with the right number of words"
     :bad_id => "an id is 1 to 40 letters, digits, dots, dashes or underscores"

@@ -192,11 +192,11 @@ fn carry_out(request: protocol.Request, broker: Str, watcher: WatcherKey) -> Tex
     }
     :watch(symbol) => {
       Market.watch(watcher, symbol)
-      "OK WATCH {symbol}\n"
+      protocol.watch_line(symbol)
     }
     :unwatch(symbol) => {
       Market.unwatch(watcher, symbol)
-      "OK UNWATCH {symbol}\n"
+      protocol.unwatch_line(symbol)
     }
   }
 }
@@ -247,55 +247,48 @@ fn log_in(edit connection: listener.Connection, brokers: config.Tokens) -> Place
     fails == listener.Connection.send failed _
   }
 
+  broker = identify(edit connection, brokers) catch Refusal(refusal) {
+    refuse_login(edit connection, refusal)
+    return none
+  }
+
+  place = places.find(broker, connection.socket) else {
+    refuse_login(edit connection, :too_many_connections, broker)
+    return none
+  }
+
+  connection.send(protocol.welcome_line(broker))
+  place
+}
+
+// Reads the first line, and returns the broker whose token it has.
+fn identify(edit connection: listener.Connection, brokers: config.Tokens) -> Text {
   connection.mark_idle()
-  line = connection.read_line(lines.max_size) catch :too_long {
-    refusal = Refusal.line_too_long
-    refuse_login(edit connection, refusal.code(), refusal.explanation())
-    return none
+
+  // This mustn't use lines.Reader. The listener could then never evict a stranger to make room, or
+  // time out one that sends nothing, and a line that's too long would only be refused at its end.
+  line = connection.read_line(lines.max_size) catch :too_long { fail Refusal.line_too_long }
+  match auth_throttle.verify_token_text(connection.socket, protocol.parse_login(line), brokers) {
+    :valid(broker) => broker
+    :invalid => fail Refusal.bad_token
+    :try_later => fail Refusal.try_later
   }
-
-  text = line.utf8_lossy()
-  ["LOGIN", token] = text.words().list() else {
-    refuse_login(edit connection, "login-required", "send LOGIN and your token first")
-    return none
-  }
-
-  match auth_throttle.verify_token_text(connection.socket, token, brokers) {
-    :valid(broker) => {
-      place = places.find(broker, connection.socket) else {
-        explanation = "you have as many connections as one broker may"
-        refuse_login(edit connection, "too-many-connections", explanation, broker)
-        return none
-      }
-
-      connection.send("OK LOGIN {broker}\n")
-      return place
-    }
-    :invalid => refuse_login(edit connection, "bad-token", "no broker has that token")
-    :try_later =>
-      refuse_login(edit connection, "try-later", "your address has sent too many bad tokens")
-  }
-
-  none
 }
 
 // The log doesn't show the line, which could be a token with a slip in it.
-fn refuse_login(
-  edit connection: listener.Connection,
-  code: Str,
-  explanation: Str,
-  broker: Str? = none,
-) {
+fn refuse_login(edit connection: listener.Connection, refusal: Refusal, broker: Str? = none) {
+  claim logging.info called
+
   address = connection.address()?.text() else "unknown"
   var fields: List<(LogLine, LogLine)> = [
     ("address", "{address}"),
-    ("code", "{code}"),
-    ("reason", "{explanation}"),
+    ("code", "{refusal.code()}"),
+    ("reason", "{refusal.explanation()}"),
   ]
 
   if broker is some(name) { fields.insert(0, ("broker", "{name}")) }
   logging.info("refused", fields)
-  connection.send("REFUSED {code} {explanation}\n")
+  connection.send(protocol.refusal_line(refusal))
 }
 
 // The listener calls this whenever a connection ends, unless handle_connection returned normally.
@@ -307,9 +300,9 @@ pub fn send_goodbye(socket: net.Conn, reason: listener.EndReason) {
     :full => {
       address = Sockets.peer_address(socket)?.endpoint()?.address.text() else "unknown"
       logging.info("turned away", [("address", "{address}")])
-      _ = Net.write(socket, "BYE the server has too many connections\n")
+      _ = Net.write(socket, protocol.bye_when_full)
     }
-    :draining => _ = Net.write(socket, "BYE the server is stopping\n")
+    :draining => _ = Net.write(socket, protocol.bye_when_stopping)
     :idle | :too_long | :stopped(_) | :closed | :aborted => {}
   }
 }
