@@ -83,32 +83,32 @@ fn answer_next_line(
   claim lines.Reader.next_or.calls.size <= 1
   claim listener.Connection.send.calls.size <= 1
   claim if succeeds {
-    (listener.Connection.send returned _) != (read_message returned none)
+    (listener.Connection.send returned _) != (lines.Reader.next_or returned none)
   }
 
   // It's the reply to that line, which is carried out once.
   claim reply_to.calls.size <= 1
-  claim before reply_to(_, _, message) { last read_message returned some(line) and line == message }
-  claim before listener.Connection.send(_, bytes) {
-    (last reply_to returned reply and bytes == reply.bytes)
-      or (read_message failed :too_long and last refuse returned refusal and bytes == refusal.bytes)
+  claim before reply_to(_, _, message) {
+    last lines.Reader.next_or returned some(line) and line == message
   }
 
-  line = read_message(edit connection, edit reader, watcher) catch :too_long {
+  claim before listener.Connection.send(_, bytes) {
+    (last reply_to returned reply and bytes == reply.bytes)
+      or (lines.Reader.next_or failed :too_long
+        and last refuse returned refusal
+        and bytes == refusal.bytes)
+  }
+
+  line = reader.next_or(
+    edit connection,
+    watcher,
+    () => Market.has_updates(watcher),
+  ) catch :too_long {
     connection.send(refuse(broker, [], :line_too_long))
     return
   }
 
   if line is some(message) { connection.send(reply_to(broker, watcher, message)) }
-}
-
-// Returns the next line, or none if there are updates to send first.
-fn read_message(
-  edit connection: listener.Connection,
-  edit reader: lines.Reader,
-  watcher: WatcherKey,
-) -> List<u8>? {
-  reader.next_or(edit connection, watcher, () => Market.has_updates(watcher))
 }
 
 fn reply_to(broker: Str, watcher: WatcherKey, line: [u8]) -> Text {
