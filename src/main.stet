@@ -7,6 +7,9 @@ import server/config
 import server/listener
 import server/mailbox
 import ./book
+import ./dispatch
+import ./listening
+import ./login
 import ./market { Market }
 import ./owners { Calls, Inboxes, Listing }
 import ./places { Places }
@@ -21,7 +24,7 @@ claim never uses book.Book.cancel_all except [owners.answer]
 claim never uses Market.publish except [owners.answer]
 
 // A refusal is only worded by the two functions that log it.
-claim never uses protocol.refusal_line except [talk.refuse, talk.refuse_login]
+claim never uses protocol.refusal_line except [dispatch.refuse, login.refuse]
 
 // A schedule is only asked about the present, and only the timer sleeps by it. Anything else could
 // find out the closing moment.
@@ -52,7 +55,7 @@ fn main() {
   Options { listen: address, symbols, window_start, window_end } = cli.read<Options>("preopen")
   listings = read_listings(symbols)
   brokers = config.tokens_from_env("BROKERS")
-  limits = talk.options(listings.size)
+  limits = listening.options(listings.size)
   share = share_out(limits.effective_max_connections(), brokers.names().size)
 
   // A restart mustn't reopen an auction that has closed, or give it a second closing moment.
@@ -71,7 +74,7 @@ fn main() {
       limits,
       port => Console.line("listening on {address.line_with_port(port)}"),
       connection => talk.handle_connection(edit connection, brokers),
-      talk.send_goodbye,
+      listening.send_goodbye,
       background: () => { _ = tasks.all(market.keep_time, () => owners.run(listings)) },
     )
     if not has_listened { tasks.quit(1) }

@@ -3,8 +3,8 @@
 import sim
 import tasks
 import server/scenarios { checkpoint, start, wait, write_bytes }
+import ../listening
 import ../main
-import ../talk
 
 pub const brokers =
   "BROKERS=ann:token-for-ann-0123456789,bob:token-for-bob-0123456789,cat:token-for-cat-0123456789"
@@ -21,7 +21,7 @@ pub const callers: List<Text> = ["ann", "ann-2", "bob"]
 // A scene's limit on connections is fixed, so a small share takes many brokers. Ann has a second
 // token, which mustn't bring her a second share.
 pub fn tokens_for_share(share: Int) -> Text {
-  others = talk.options(4).effective_max_connections() / share - 3
+  others = listening.options(4).effective_max_connections() / share - 3
   "{brokers},ann:spare-token-0123456789"
     + List.filled_by(others, n => ",{n}:token-for-{n}-0123456789").join("")
 }
