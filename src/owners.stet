@@ -8,6 +8,7 @@ import ./market { Market }
 import ./order { Order, OrderKey, Price }
 import ./refusal { Refusal }
 import ./room { LiveOrders }
+import ./schedule { Phase }
 
 pub data Listing { symbol: Text, reference: Price }
 
@@ -92,109 +93,81 @@ fn own_book(listing: Listing) {
 }
 
 fn answer(edit book: Book, call: Call) -> Answer fails Refusal {
-  // A book is only given the caller's own change, with the phase that the clock has just given.
+  // The book is only given the caller's own request, with the phase that the clock has just given.
   claim before Market.phase_at(now) { last Clock.now returned time and time == now }
   claim before Book.apply(_, key, change, phase) {
-    key == call.key
-      and call.action == :change(change)
-      and last Market.phase_at returned due
-      and due == phase
+    key == call.key and call.action == :change(change) and is_latest(phase)
   }
 
-  // A change is acknowledged if the book took it, and is refused if not.
-  claim Book.apply.calls.size <= 1
-  claim (succeeds and result is :changed(_)) == Book.apply returned _
-  claim if call.action is :look_up or (fails and call.action is :change(_)) {
-    identical(book, old book)
-  }
-
-  // The same goes for canceling all, which always reaches the book, and is for the caller's orders.
   claim before Book.cancel_all(_, broker, phase) {
-    call.action is :cancel_all and broker == call.key.broker and last Market.phase_at returned phase
+    broker == call.key.broker and call.action is :cancel_all and is_latest(phase)
   }
 
+  claim before Book.list(_, start, phase) { start == call.key and is_latest(phase) }
+  claim before Book.fill(_, key, phase) { key == call.key and is_latest(phase) }
+  claim before Book.traded(_, broker, phase) { broker == call.key.broker and is_latest(phase) }
+
+  // A change reaches the book once, unless it's a new order and memory is short.
+  claim Book.apply.calls.size <= 1
   claim Book.cancel_all.calls.size == if call.action is :cancel_all { 1 } else { 0 }
-  claim (succeeds and result is :canceled(_)) == Book.cancel_all returned _
-  claim every Book.cancel_all(_, _, _) failed refusal {
-    fails given and given == refusal and identical(book, old book)
-  }
-
-  // Whatever is asked, a book can lose its last match only before the window.
-  claim if (old book).indicative is not none and book.indicative is none {
-    last Market.phase_at returned :pre_open
-  }
-
-  // A report may have the fills worked out, but it changes nothing else.
-  claim if call.action is not :change(_) | :cancel_all { book.is_as_it_was(old book) }
-
-  // The acknowledgement says whether the order is firm.
-  claim if succeeds and result is :changed(is_firm) {
-    is_firm == (book.order(call.key) is some(order) and order.is_firm)
-  }
-
-  // A look-up shows the order under the caller's own key, and nothing else.
-  claim if call.action is :look_up {
-    if book.order(call.key) is some(order) {
-      succeeds and result == :found(order)
-    } else {
-      fails :unknown_order
-    }
-  }
-
-  // A report is the book's own, on the caller's orders, in the phase that the clock has just given.
-  claim before Book.list(_, start, phase) {
-    start == call.key and last Market.phase_at returned phase
-  }
-
-  claim before Book.fill(_, key, phase) { key == call.key and last Market.phase_at returned phase }
-  claim before Book.traded(_, broker, phase) {
-    broker == call.key.broker and last Market.phase_at returned phase
-  }
-
-  claim if succeeds {
-    match result {
-      :canceled(count) => call.action is :cancel_all and Book.cancel_all returned count
-      :listed(page) => call.action is :list and Book.list returned page
-      :filled(fill) => call.action is :fill and Book.fill returned fill
-      :traded(traded) => call.action is :traded and Book.traded returned traded
-      :changed(_) | :found(_) | :refused(_) => call.action is :change(_) | :look_up
-    }
-  }
-
-  // It's only refused if the book refuses it, and as not closed only before the close.
-  claim if fails and call.action is :list | :fill | :traded {
-    Book.fill failed _ or Book.traded failed _
-  }
-
-  claim if fails :not_closed { last Market.phase_at returned phase and phase is not :closed }
-
-  // Figures are published for each change that a book takes, and never otherwise.
-  claim before Market.publish(symbol, _) {
-    symbol == call.symbol and (Book.apply returned _ or Book.cancel_all returned _)
-  }
-
-  claim if succeeds and call.action is :change(_) {
-    result is :changed(_) and Market.publish(call.symbol, book.indicative) called
-  }
-
-  claim if succeeds and call.action is :cancel_all {
-    result is :canceled(_) and Market.publish(call.symbol, book.indicative) called
-  }
-
-  // Every change reaches the book unless memory is short, and the book's refusal is passed on.
   claim if call.action is :change(_) {
     Book.apply called or (fails :server_full and room.has_room_for_an_order returned false)
   }
 
-  claim every Book.apply(_, _, _, _) failed refusal { fails given and given == refusal }
+  claim if fails :server_full { call.action is :change(:enter(_)) }
 
-  // Whatever else is wrong with a change, it's refused as closed just if the auction is.
+  // The answer is the book's own, and a change is acknowledged just if the book took it.
+  claim if succeeds {
+    match call.action {
+      :change(_) => result == :changed(book.order(call.key) is some(order) and order.is_firm)
+      :cancel_all => result is :canceled(count) and Book.cancel_all returned count
+      :look_up => book.order(call.key) is some(order) and result == :found(order)
+      :list => result is :listed(page) and Book.list returned page
+      :fill => result is :filled(fill) and Book.fill returned fill
+      :traded => result is :traded(traded) and Book.traded returned traded
+    }
+  }
+
+  claim (succeeds and result is :changed(_)) == Book.apply returned _
+  claim (succeeds and result is :canceled(_)) == Book.cancel_all returned _
+
+  // So is a refusal.
+  claim every Book.apply(_, _, _, _) failed refusal { fails given and given == refusal }
+  claim every Book.cancel_all(_, _, _) failed refusal { fails given and given == refusal }
+  claim if fails and call.action is :look_up {
+    fails :unknown_order and book.order(call.key) is none
+  }
+
+  claim if fails and call.action is :list | :fill | :traded {
+    Book.fill failed _ or Book.traded failed _
+  }
+
+  // Whatever else is wrong with a change, it's refused as closed just if the auction is. Nothing
+  // gets `not_closed` then.
   claim if call.action is :change(_) | :cancel_all {
     last Market.phase_at returned phase and (phase is :closed) == fails :closed
   }
 
-  // Lack of memory never stops anything but a new order.
-  claim if call.action is not :change(:enter(_)) { never fails :server_full }
+  claim if fails :not_closed { last Market.phase_at returned phase and phase is not :closed }
+
+  // Only an accepted change alters the book, though a report may have its fills worked out.
+  claim match call.action {
+    :change(_) | :cancel_all => succeeds or identical(book, old book)
+    :look_up => identical(book, old book)
+    :list | :fill | :traded => book.is_as_it_was(old book)
+  }
+
+  // Whatever is asked, a book can lose its last match only before the window.
+  claim if (old book).indicative is not none and book.indicative is none { is_latest(:pre_open) }
+
+  // Figures are published for each change that the book takes, and never otherwise.
+  claim if succeeds and call.action is :change(_) | :cancel_all {
+    Market.publish(call.symbol, book.indicative) called
+  }
+
+  claim before Market.publish(symbol, _) {
+    symbol == call.symbol and (Book.apply returned _ or Book.cancel_all returned _)
+  }
 
   match call.action {
     :look_up => :found(book.order(call.key) else fail :unknown_order)
@@ -202,13 +175,17 @@ fn answer(edit book: Book, call: Call) -> Answer fails Refusal {
     :fill => :filled(book.fill(call.key, Market.phase_at(Clock.now())))
     :traded => :traded(book.traded(call.key.broker, Market.phase_at(Clock.now())))
     :change(change) => {
-      lacks_room = change is :enter(_) and not room.has_room_for_an_order()
       orders_before = book.order_count()
 
       // Nothing can wait in this block, so the auction can't close partway through it.
       atomic Market {
         phase = Market.phase_at(Clock.now())
-        if lacks_room and phase is not :closed { fail :server_full }
+
+        // After the close, the book's `closed` comes first, so that a broker stops retrying.
+        if change is :enter(_) and phase is not :closed and not room.has_room_for_an_order() {
+          fail :server_full
+        }
+
         book.apply(call.key, change, phase)
         Market.publish(call.symbol, book.indicative)
       }
@@ -227,4 +204,9 @@ fn answer(edit book: Book, call: Call) -> Answer fails Refusal {
       :canceled(count)
     }
   }
+}
+
+// Whether the phase has been read, and this is what the latest reading gave.
+spec fn is_latest(phase: Phase) -> Bool {
+  last Market.phase_at returned read_phase and read_phase == phase
 }
