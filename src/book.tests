@@ -206,7 +206,7 @@ fn expect_same_fills(take book: Book, auction: Auction) {
   for (order, shares) in auction.fills() {
     key = OrderKey { broker: order.broker.name, id: "{order.slot}" }
     expect book.fill(key, :closed).shares == shares
-    page = book.list(OrderKey { broker: key.broker, id: "" }, :closed)
+    page = book.list(key.broker, "", :closed)
     expect page.items.any(item => item.id == key.id and item.filled == shares)
   }
 

@@ -4,20 +4,21 @@ import server/listener
 import server/mailbox
 import ./feed { WatcherKey }
 import ./market { Market }
-import ./order { OrderKey }
-import ./owners { Action, Answer, Call, Calls }
-import ./protocol
+import ./owners { Call, Calls }
+import ./protocol { Command }
 import ./refusal { Refusal }
+import ./request { Answer, Request }
 
 pub fn reply_to(broker: Str, watcher: WatcherKey, line: [u8]) -> Text {
   // An owner is asked once at most, and just what the line says.
   claim mailbox.call.calls.size <= 1
   claim before mailbox.call<Call, Answer>(_, call, _) {
-    protocol.parse(line) returns request and asks_for(call, request)
+    protocol.parse(line) returns :ask(request) and call.request == request
   }
 
   // An order message is acknowledged if its owner made the change, and otherwise gets the refusal.
-  claim if succeeds and protocol.parse(line) returns :change(symbol, id, change) {
+  claim if succeeds
+      and protocol.parse(line) returns :ask(Request { symbol, action: :change(id, change) }) {
     any mailbox.call<Call, Answer>(_, _, _) returned answer {
       match answer {
         :refused(refusal) => result == protocol.refusal_line(refusal)
@@ -27,7 +28,7 @@ pub fn reply_to(broker: Str, watcher: WatcherKey, line: [u8]) -> Text {
     }
   }
 
-  claim if succeeds and protocol.parse(line) returns :cancel_all(symbol) {
+  claim if succeeds and protocol.parse(line) returns :ask(Request { symbol, action: :cancel_all }) {
     any mailbox.call<Call, Answer>(_, _, _) returned answer {
       match answer {
         :refused(refusal) => result == protocol.refusal_line(refusal)
@@ -42,52 +43,10 @@ pub fn reply_to(broker: Str, watcher: WatcherKey, line: [u8]) -> Text {
   }
 }
 
-spec fn asks_for(call: Call, request: protocol.Request) -> Bool {
-  match request {
-    :change(symbol, id, change) =>
-      call.symbol == symbol and call.key.id == id and call.action == :change(change)
-    :cancel_all(symbol) => call.symbol == symbol and call.action is :cancel_all
-    :look_up(symbol, id) => call.symbol == symbol and call.key.id == id and call.action is :look_up
-    :list(symbol, after) => call.symbol == symbol and call.key.id == after and call.action is :list
-    :fill(symbol, id) => call.symbol == symbol and call.key.id == id and call.action is :fill
-    :traded(symbol) => call.symbol == symbol and call.action is :traded
-    :watch(_) | :unwatch(_) => false
-  }
-}
-
 // Returns the acknowledgement, or fails with the refusal.
-fn carry_out(request: protocol.Request, broker: Str, watcher: WatcherKey) -> Text {
-  match request {
-    :change(symbol, id, change) => {
-      :changed(is_firm) = ask_owner(symbol, OrderKey { broker, id }, :change(change))
-        else panic("a change is made or refused")
-      protocol.acknowledgement(symbol, id, change, is_firm)
-    }
-    :cancel_all(symbol) => {
-      :canceled(count) = ask_owner(symbol, OrderKey { broker, id: "" }, :cancel_all)
-        else panic("the orders are canceled, or that's refused")
-      protocol.canceled_line(symbol, count)
-    }
-    :look_up(symbol, id) => {
-      :found(order) = ask_owner(symbol, OrderKey { broker, id }, :look_up)
-        else panic("a look-up finds its order or is refused")
-      protocol.order_line(symbol, id, order)
-    }
-    :list(symbol, after) => {
-      :listed(page) = ask_owner(symbol, OrderKey { broker, id: after }, :list)
-        else panic("a list is given or refused")
-      protocol.page_lines(symbol, page)
-    }
-    :fill(symbol, id) => {
-      :filled(fill) =
-        ask_owner(symbol, OrderKey { broker, id }, :fill) else panic("a fill is given or refused")
-      protocol.fill_line(symbol, id, fill)
-    }
-    :traded(symbol) => {
-      :traded(traded) = ask_owner(symbol, OrderKey { broker, id: "" }, :traded)
-        else panic("totals are given or refused")
-      protocol.traded_line(symbol, traded)
-    }
+fn carry_out(command: Command, broker: Str, watcher: WatcherKey) -> Text {
+  match command {
+    :ask(request) => protocol.answer_lines(request, ask_owner(broker, request))
     :watch(symbol) => {
       Market.watch(watcher, symbol)
       protocol.watch_line(symbol)
@@ -99,11 +58,9 @@ fn carry_out(request: protocol.Request, broker: Str, watcher: WatcherKey) -> Tex
   }
 }
 
-fn ask_owner(symbol: Str, key: OrderKey, action: Action) -> Answer {
+fn ask_owner(broker: Str, request: Request) -> Answer {
   // This only fails at a shutdown. The change may have been made, so neither reply would be true.
-  answer = mailbox.call(Calls, Call { symbol, key, action }) catch _ {
-    fail listener.EndReason.aborted
-  }
+  answer = mailbox.call(Calls, Call { broker, request }) catch _ { fail listener.EndReason.aborted }
 
   if answer is :refused(refusal) { fail refusal }
   answer

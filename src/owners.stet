@@ -3,28 +3,18 @@
 // Calls go to a single mailbox, and `route` hands each to its owner, which replies through it.
 import tasks
 import server/mailbox
-import ./book { Book, Change, Fill, Page, Traded }
+import ./book { Book }
 import ./market { Market }
-import ./order { Order, OrderKey, Price }
+import ./order { OrderKey, Price }
 import ./refusal { Refusal }
+import ./request { Answer, Request }
 import ./room { LiveOrders }
 import ./schedule { Phase }
 
 pub data Listing { symbol: Text, reference: Price }
 
-pub type Action = change(Change) | cancel_all | look_up | list | fill | traded
-
-// The key's id is empty if the line names none. A list begins after it.
-pub data Call { symbol: Text, key: OrderKey, action: Action }
-
-pub type Answer =
-  | changed(is_firm: Bool)
-  | canceled(count: Size)
-  | found(Order)
-  | listed(Page)
-  | filled(Fill)
-  | traded(Traded)
-  | refused(Refusal)
+// A request, and the broker that sent it.
+pub data Call { broker: Text, request: Request }
 
 pub shared port Calls = mailbox.Mailbox<Call, Answer>
 
@@ -74,8 +64,8 @@ pub fn run(listings: [Listing]) {
 
 fn route() {
   while mailbox.receive(Calls) is some((ticket, call)) {
-    if Inboxes.has(call.symbol) {
-      Inboxes.add(call.symbol, (ticket, call))
+    if Inboxes.has(call.request.symbol) {
+      Inboxes.add(call.request.symbol, (ticket, call))
     } else {
       Calls.reply(ticket, :refused(:unknown_symbol))
     }
@@ -88,42 +78,50 @@ fn own_book(listing: Listing) {
   var book = Book.new(listing.reference)
   job_added = Inboxes.job_added(listing.symbol)
   while job_added.wait_for_item(() => Inboxes.next(listing.symbol)) is :ok((ticket, call)) {
-    Calls.reply(ticket, answer(edit book, call) catch refusal { :refused(refusal) })
+    reply = answer(edit book, call.broker, call.request) catch refusal { :refused(refusal) }
+    Calls.reply(ticket, reply)
   }
 }
 
-fn answer(edit book: Book, call: Call) -> Answer fails Refusal {
+fn answer(edit book: Book, broker: Str, request: Request) -> Answer fails Refusal {
   // The book is only given the caller's own request, with the phase that the clock has just given.
   claim before Market.phase_at(now) { last Clock.now returned time and time == now }
   claim before Book.apply(_, key, change, phase) {
-    key == call.key and call.action == :change(change) and is_latest(phase)
+    key.broker == broker and request.action == :change(key.id, change) and is_latest(phase)
   }
 
-  claim before Book.cancel_all(_, broker, phase) {
-    broker == call.key.broker and call.action is :cancel_all and is_latest(phase)
+  claim before Book.cancel_all(_, whose, phase) {
+    whose == broker and request.action is :cancel_all and is_latest(phase)
   }
 
-  claim before Book.list(_, start, phase) { start == call.key and is_latest(phase) }
-  claim before Book.fill(_, key, phase) { key == call.key and is_latest(phase) }
-  claim before Book.traded(_, broker, phase) { broker == call.key.broker and is_latest(phase) }
+  claim before Book.list(_, whose, after, phase) {
+    whose == broker and request.action == :list(after) and is_latest(phase)
+  }
+
+  claim before Book.fill(_, key, phase) {
+    key.broker == broker and request.action == :fill(key.id) and is_latest(phase)
+  }
+
+  claim before Book.traded(_, whose, phase) { whose == broker and is_latest(phase) }
 
   // A change reaches the book once, unless it's a new order and memory is short.
   claim Book.apply.calls.size <= 1
-  claim Book.cancel_all.calls.size == if call.action is :cancel_all { 1 } else { 0 }
-  claim if call.action is :change(_) {
+  claim Book.cancel_all.calls.size == if request.action is :cancel_all { 1 } else { 0 }
+  claim if request.action is :change(_, _) {
     Book.apply called or (fails :server_full and room.has_room_for_an_order returned false)
   }
 
-  claim if fails :server_full { call.action is :change(:enter(_)) }
+  claim if fails :server_full { request.action is :change(_, :enter(_)) }
 
   // The answer is the book's own, and a change is acknowledged just if the book took it.
   claim if succeeds {
-    match call.action {
-      :change(_) => result == :changed(book.order(call.key) is some(order) and order.is_firm)
+    match request.action {
+      :change(id, _) =>
+        result == :changed(book.order(OrderKey { broker, id }) is some(order) and order.is_firm)
       :cancel_all => result is :canceled(count) and Book.cancel_all returned count
-      :look_up => book.order(call.key) is some(order) and result == :found(order)
-      :list => result is :listed(page) and Book.list returned page
-      :fill => result is :filled(fill) and Book.fill returned fill
+      :look_up(id) => book.order(OrderKey { broker, id }) is some(order) and result == :found(order)
+      :list(_) => result is :listed(page) and Book.list returned page
+      :fill(_) => result is :filled(fill) and Book.fill returned fill
       :traded => result is :traded(traded) and Book.traded returned traded
     }
   }
@@ -134,47 +132,48 @@ fn answer(edit book: Book, call: Call) -> Answer fails Refusal {
   // So is a refusal.
   claim every Book.apply(_, _, _, _) failed refusal { fails given and given == refusal }
   claim every Book.cancel_all(_, _, _) failed refusal { fails given and given == refusal }
-  claim if fails and call.action is :look_up {
-    fails :unknown_order and book.order(call.key) is none
+  claim if fails and request.action is :look_up(id) {
+    fails :unknown_order and book.order(OrderKey { broker, id }) is none
   }
 
-  claim if fails and call.action is :list | :fill | :traded {
+  claim if fails and request.action is :list(_) | :fill(_) | :traded {
     Book.fill failed _ or Book.traded failed _
   }
 
   // Whatever else is wrong with a change, it's refused as closed just if the auction is. Nothing
   // gets `not_closed` then.
-  claim if call.action is :change(_) | :cancel_all {
+  claim if request.action is :change(_, _) | :cancel_all {
     last Market.phase_at returned phase and (phase is :closed) == fails :closed
   }
 
   claim if fails :not_closed { last Market.phase_at returned phase and phase is not :closed }
 
   // Only an accepted change alters the book, though a report may have its fills worked out.
-  claim match call.action {
-    :change(_) | :cancel_all => succeeds or identical(book, old book)
-    :look_up => identical(book, old book)
-    :list | :fill | :traded => book.is_as_it_was(old book)
+  claim match request.action {
+    :change(_, _) | :cancel_all => succeeds or identical(book, old book)
+    :look_up(_) => identical(book, old book)
+    :list(_) | :fill(_) | :traded => book.is_as_it_was(old book)
   }
 
   // Whatever is asked, a book can lose its last match only before the window.
   claim if (old book).indicative is not none and book.indicative is none { is_latest(:pre_open) }
 
   // Figures are published for each change that the book takes, and never otherwise.
-  claim if succeeds and call.action is :change(_) | :cancel_all {
-    Market.publish(call.symbol, book.indicative) called
+  claim if succeeds and request.action is :change(_, _) | :cancel_all {
+    Market.publish(request.symbol, book.indicative) called
   }
 
-  claim before Market.publish(symbol, _) {
-    symbol == call.symbol and (Book.apply returned _ or Book.cancel_all returned _)
+  claim before Market.publish(published, _) {
+    published == request.symbol and (Book.apply returned _ or Book.cancel_all returned _)
   }
 
-  match call.action {
-    :look_up => :found(book.order(call.key) else fail :unknown_order)
-    :list => :listed(book.list(call.key, Market.phase_at(Clock.now())))
-    :fill => :filled(book.fill(call.key, Market.phase_at(Clock.now())))
-    :traded => :traded(book.traded(call.key.broker, Market.phase_at(Clock.now())))
-    :change(change) => {
+  match request.action {
+    :look_up(id) => :found(book.order(OrderKey { broker, id }) else fail :unknown_order)
+    :list(after) => :listed(book.list(broker, after, Market.phase_at(Clock.now())))
+    :fill(id) => :filled(book.fill(OrderKey { broker, id }, Market.phase_at(Clock.now())))
+    :traded => :traded(book.traded(broker, Market.phase_at(Clock.now())))
+    :change(id, change) => {
+      key = OrderKey { broker, id }
       orders_before = book.order_count()
 
       // Nothing can wait in this block, so the auction can't close partway through it.
@@ -186,17 +185,17 @@ fn answer(edit book: Book, call: Call) -> Answer fails Refusal {
           fail :server_full
         }
 
-        book.apply(call.key, change, phase)
-        Market.publish(call.symbol, book.indicative)
+        book.apply(key, change, phase)
+        Market.publish(request.symbol, book.indicative)
       }
 
       LiveOrders.add(book.order_count() - orders_before)
-      :changed(book.is_firm(call.key))
+      :changed(book.is_firm(key))
     }
     :cancel_all => {
       count = atomic Market {
-        canceled = book.cancel_all(call.key.broker, Market.phase_at(Clock.now()))
-        Market.publish(call.symbol, book.indicative)
+        canceled = book.cancel_all(broker, Market.phase_at(Clock.now()))
+        Market.publish(request.symbol, book.indicative)
         canceled
       }
 

@@ -1,4 +1,6 @@
 import ./metering { memory_left, metered }
+import ./order { Order }
+import ./request { Action }
 import ./schedule { Schedule }
 
 const most_callers = 100
@@ -14,14 +16,14 @@ type Waves = List<Wave> where it.size <= 6
 fn call_at_once(symbol: Str, wave: Wave) {
   tasks.each_index(wave.callers, n => {
     action: Action = match wave.deed {
-      :look_up => :look_up
-      :enter => :change(:enter(Order { side: :buy, quantity: 1, limit: 1 }))
-      :amend => :change(:amend(1, n + 1))
-      :cancel => :change(:cancel)
+      :look_up => :look_up("x")
+      :enter => :change("x", :enter(Order { side: :buy, quantity: 1, limit: 1 }))
+      :amend => :change("x", :amend(1, n + 1))
+      :cancel => :change("x", :cancel)
       :cancel_all => :cancel_all
     }
 
-    _ = mailbox.call(Calls, Call { symbol, key: OrderKey { broker: "{n}", id: "x" }, action })
+    _ = mailbox.call(Calls, Call { broker: "{n}", request: Request { symbol, action } })
   })
 }
 

@@ -4,6 +4,7 @@ import ./depth { Indicative }
 import ./market { Update }
 import ./order { Order, Price, Quantity, Side }
 import ./refusal { Refusal }
+import ./request { Action, Answer, Request }
 
 const max_name_size = 40
 
@@ -15,15 +16,8 @@ pub const bye_when_stopping = "BYE the server is stopping\n"
 
 type Money = Decimal(2)
 
-pub type Request =
-  | change(symbol: Text, id: Text, change: Change)
-  | cancel_all(symbol: Text)
-  | look_up(symbol: Text, id: Text)
-  | list(symbol: Text, after: Text)
-  | fill(symbol: Text, id: Text)
-  | traded(symbol: Text)
-  | watch(symbol: Text)
-  | unwatch(symbol: Text)
+// A line either asks something of a book, or changes what its connection watches.
+pub type Command = ask(Request) | watch(symbol: Text) | unwatch(symbol: Text)
 
 // Returns the token in a connection's first line.
 pub fn parse_login(line: [u8]) -> Text fails Refusal {
@@ -33,32 +27,27 @@ pub fn parse_login(line: [u8]) -> Text fails Refusal {
 }
 
 // Reads any later line.
-pub fn parse(line: [u8]) -> Request fails Refusal {
+pub fn parse(line: [u8]) -> Command fails Refusal {
   text = line.utf8() else fail :bad_message
   match text.words().list() {
-    ["NEW", symbol, id, side, quantity, limit] => :change(
-      symbol,
-      parse_id(id),
-      :enter(Order {
-        side: parse_side(side),
-        quantity: parse_quantity(quantity),
-        limit: parse_price(limit),
-      }),
-    )
+    ["NEW", symbol, id, side, quantity, limit] =>
+      ask(symbol, :change(parse_id(id), :enter(parse_order(side, quantity, limit))))
     ["AMEND", symbol, id, quantity, limit] =>
-      :change(symbol, parse_id(id), :amend(parse_quantity(quantity), parse_price(limit)))
-    ["CANCEL", symbol, id] => :change(symbol, parse_id(id), :cancel)
-    ["CANCELALL", symbol] => :cancel_all(symbol)
-    ["ORDER", symbol, id] => :look_up(symbol, parse_id(id))
-    ["LIST", symbol] => :list(symbol, "")
-    ["LIST", symbol, id] => :list(symbol, parse_id(id))
-    ["FILL", symbol, id] => :fill(symbol, parse_id(id))
-    ["TRADED", symbol] => :traded(symbol)
+      ask(symbol, :change(parse_id(id), :amend(parse_quantity(quantity), parse_price(limit))))
+    ["CANCEL", symbol, id] => ask(symbol, :change(parse_id(id), :cancel))
+    ["CANCELALL", symbol] => ask(symbol, :cancel_all)
+    ["ORDER", symbol, id] => ask(symbol, :look_up(parse_id(id)))
+    ["LIST", symbol] => ask(symbol, :list(""))
+    ["LIST", symbol, id] => ask(symbol, :list(parse_id(id)))
+    ["FILL", symbol, id] => ask(symbol, :fill(parse_id(id)))
+    ["TRADED", symbol] => ask(symbol, :traded)
     ["WATCH", symbol] => :watch(symbol)
     ["UNWATCH", symbol] => :unwatch(symbol)
     else => fail :bad_message
   }
 }
+
+fn ask(symbol: Str, take action: Action) -> Command { :ask(Request { symbol, action }) }
 
 // Returns what the log may show of a line. Anything but an order message could hold a token, as a
 // repeated LOGIN does, and so could an order message that has lost its line ending.
@@ -82,6 +71,10 @@ pub fn is_name(word: Str) -> Bool {
 fn parse_id(word: Str) -> Text fails Refusal {
   if not is_name(word) { fail :bad_id }
   word
+}
+
+fn parse_order(side: Str, quantity: Str, limit: Str) -> Order fails Refusal {
+  Order { side: parse_side(side), quantity: parse_quantity(quantity), limit: parse_price(limit) }
 }
 
 fn parse_side(word: Str) -> Side fails Refusal {
@@ -112,6 +105,20 @@ pub fn watch_line(symbol: Str) -> Text { "OK WATCH {symbol}\n" }
 
 pub fn unwatch_line(symbol: Str) -> Text { "OK UNWATCH {symbol}\n" }
 
+// Returns the reply to a request that wasn't refused.
+pub fn answer_lines(request: Request, answer: Answer) -> Text {
+  symbol = request.symbol
+  match (request.action, answer) {
+    (:change(id, change), :changed(is_firm)) => acknowledgement(symbol, id, change, is_firm)
+    (:cancel_all, :canceled(count)) => canceled_line(symbol, count)
+    (:look_up(id), :found(order)) => order_line(symbol, id, order)
+    (:list(_), :listed(page)) => page_lines(symbol, page)
+    (:fill(id), :filled(fill)) => fill_line(symbol, id, fill)
+    (:traded, :traded(traded)) => traded_line(symbol, traded)
+    else => panic("owners.answer gives each action its own kind of answer")
+  }
+}
+
 pub fn acknowledgement(symbol: Str, id: Str, change: Change, is_firm: Bool) -> Text {
   command = match change {
     :enter(_) => "NEW"
@@ -126,11 +133,11 @@ pub fn canceled_line(symbol: Str, count: Size) -> Text {
   "OK CANCELALL {symbol} canceled={count}\n"
 }
 
-pub fn order_line(symbol: Str, id: Str, order: Order) -> Text {
+fn order_line(symbol: Str, id: Str, order: Order) -> Text {
   "OK ORDER {symbol} {id} {terms(order)}{firm_mark(order.is_firm)}\n"
 }
 
-pub fn page_lines(symbol: Str, page: Page) -> Text {
+fn page_lines(symbol: Str, page: Page) -> Text {
   var lines = "OK LIST {symbol} count={page.items.size} more={page.more}\n"
   for Item { id, order, filled } in page.items {
     fill = if filled is some(shares) { " filled={shares}" } else { "" }
@@ -140,12 +147,12 @@ pub fn page_lines(symbol: Str, page: Page) -> Text {
   lines
 }
 
-pub fn fill_line(symbol: Str, id: Str, fill: Fill) -> Text {
+fn fill_line(symbol: Str, id: Str, fill: Fill) -> Text {
   shares = "filled={fill.shares} left={fill.order.quantity - fill.shares}"
   "OK FILL {symbol} {id} {side_text(fill.order.side)} {shares} price={opening_text(fill.price)}\n"
 }
 
-pub fn traded_line(symbol: Str, traded: Traded) -> Text {
+fn traded_line(symbol: Str, traded: Traded) -> Text {
   Traded { bought, sold, price } = traded
   "OK TRADED {symbol} bought={bought} sold={sold} price={opening_text(price)}\n"
 }

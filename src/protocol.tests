@@ -1,16 +1,18 @@
 import ./order { max_price, max_quantity }
 
+fn for_acme(action: Action) -> Command { :ask(Request { symbol: "ACME", action }) }
+
 test "each command is read" {
   order = Order { side: :sell, quantity: 100, limit: 1005 }
-  expect parse("NEW ACME a-1 SELL 100 10.05") == :change("ACME", "a-1", :enter(order))
-  expect parse("AMEND ACME a-1 5 10.5") == :change("ACME", "a-1", :amend(5, 1050))
-  expect parse(" CANCEL  ACME a-1 ") == :change("ACME", "a-1", :cancel)
-  expect parse("CANCELALL ACME") == :cancel_all("ACME")
-  expect parse("ORDER ACME a-1") == :look_up("ACME", "a-1")
-  expect parse("LIST ACME") == :list("ACME", "")
-  expect parse("LIST ACME a-1") == :list("ACME", "a-1")
-  expect parse("FILL ACME a-1") == :fill("ACME", "a-1")
-  expect parse("TRADED ACME") == :traded("ACME")
+  expect parse("NEW ACME a-1 SELL 100 10.05") == for_acme(:change("a-1", :enter(order)))
+  expect parse("AMEND ACME a-1 5 10.5") == for_acme(:change("a-1", :amend(5, 1050)))
+  expect parse(" CANCEL  ACME a-1 ") == for_acme(:change("a-1", :cancel))
+  expect parse("CANCELALL ACME") == for_acme(:cancel_all)
+  expect parse("ORDER ACME a-1") == for_acme(:look_up("a-1"))
+  expect parse("LIST ACME") == for_acme(:list(""))
+  expect parse("LIST ACME a-1") == for_acme(:list("a-1"))
+  expect parse("FILL ACME a-1") == for_acme(:fill("a-1"))
+  expect parse("TRADED ACME") == for_acme(:traded)
   expect parse("WATCH ACME") == :watch("ACME")
   expect parse("UNWATCH ACME") == :unwatch("ACME")
 }
@@ -26,8 +28,8 @@ expect refusal_line(:try_later) == "REFUSED try-later your address has sent too 
 test "the limits that the refusals state are the real ones" {
   id = "x".repeat(40)
   largest = Change.amend(max_quantity, max_price)
-  expect parse("AMEND ACME {id} 1000000000 1000000000.00") == :change("ACME", id, largest)
-  expect parse("AMEND ACME x 1 0.01") == :change("ACME", "x", :amend(1, 1))
+  expect parse("AMEND ACME {id} 1000000000 1000000000.00") == for_acme(:change(id, largest))
+  expect parse("AMEND ACME x 1 0.01") == for_acme(:change("x", :amend(1, 1)))
   expect parse("CANCEL ACME {id}x") fails :bad_id
 }
 
@@ -57,7 +59,7 @@ test "an order that's shown can be entered as it's written" (
 ) {
   order = Order { side, quantity, limit }
   line = order_line("ACME", "a", order).replace("OK ORDER", "NEW")
-  expect parse(line) == :change("ACME", "a", :enter(order))
+  expect parse(line) == for_acme(:change("a", :enter(order)))
 }
 
 test "any bytes are either read or refused in one line" (line: List<u8>) {

@@ -83,14 +83,14 @@ fn Book.allocation_in(edit self, phase: Phase) -> Allocation? {
   @allocation
 }
 
-// Lists a broker's orders from just after `start`, whose id needn't be live and may be empty.
-pub fn Book.list(edit self, start: OrderKey, phase: Phase) -> Page {
+// Lists a broker's orders whose ids sort after `after`, which needn't be live and may be empty.
+pub fn Book.list(edit self, broker: Str, after: Str, phase: Phase) -> Page {
   claim @is_as_it_was(old self)
 
   // Each item is that broker's order, with its fill just if the auction has closed.
   claim every item in result.items {
-    item.id > start.id
-      and @orders.entry(OrderKey { broker: start.broker, id: item.id }) is some(entry)
+    item.id > after
+      and @orders.entry(OrderKey { broker, id: item.id }) is some(entry)
       and item.order == entry.order
       and if item.filled is some(shares) {
         phase is :closed and shares == @fill_due(entry)
@@ -100,14 +100,14 @@ pub fn Book.list(edit self, start: OrderKey, phase: Phase) -> Page {
   }
 
   // They're the first 100 in the order of their ids, or all if there are fewer.
-  claim result.items.size == min(100, @orders.count_after(start.broker, start.id))
-  claim result.items.size + result.more == @orders.count_after(start.broker, start.id)
+  claim result.items.size == min(100, @orders.count_after(broker, after))
+  claim result.items.size + result.more == @orders.count_after(broker, after)
   claim every i in 0..result.items.size {
     every j in i + 1..result.items.size { result.items[i].id < result.items[j].id }
   }
 
   claim every id: Text {
-    if id > start.id and @order(OrderKey { broker: start.broker, id }) is not none {
+    if id > after and @order(OrderKey { broker, id }) is not none {
       (any item in result.items { item.id == id })
         or (result.items.size == 100 and every item in result.items { item.id < id })
     }
@@ -118,9 +118,9 @@ pub fn Book.list(edit self, start: OrderKey, phase: Phase) -> Page {
   }
 
   allocation = @allocation_in(phase)
-  (ids, more) = @orders.ids_after(start.broker, start.id, page_size)
+  (ids, more) = @orders.ids_after(broker, after, page_size)
   items = ids.map(id => {
-    entry = @orders.entry(OrderKey { broker: start.broker, id }) else panic("a listed id is live")
+    entry = @orders.entry(OrderKey { broker, id }) else panic("a listed id is live")
     Item { id, order: entry.order, filled: allocation.map(made => made.filled(entry)) }
   })
 

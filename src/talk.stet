@@ -9,9 +9,10 @@ import ./feed { WatcherKey }
 import ./lines { Reader }
 import ./login { log_in }
 import ./market { Market }
-import ./owners { Answer, Call }
+import ./owners { Call }
 import ./places { Places }
 import ./protocol
+import ./request { Answer }
 
 // However the connection ends, its Watcher is dropped, and that takes it off the feed.
 unique type Watcher { key: WatcherKey } cleanup Market.leave(key)
@@ -20,7 +21,7 @@ pub fn handle_connection(edit connection: listener.Connection, brokers: config.T
   // An owner is only asked about the orders of the broker that signed in on this connection.
   claim log_in.calls.size <= 1
   claim before mailbox.call<Call, Answer>(_, call, _) {
-    any log_in(_, _) returned some(held) { call.key.broker == held.broker }
+    any log_in(_, _) returned some(held) { call.broker == held.broker }
   }
 
   // Nothing else reads a line or sends one, so the replies keep the lines' order.
