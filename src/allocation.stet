@@ -9,10 +9,10 @@ import ./ledger { Entry, Ledger }
 import ./order { Order, Side, max_price }
 
 // Where an order stands on its side: the rank of its limit, and then its time. The least is first.
-type Place = (Int, Int)
+type QueuePosition = (Int, Int)
 
-// The place of the last order to trade on a side, and the shares that are left for it.
-data Cutoff { place: Place, shares: Int }
+// The position of the last order to trade on a side, and the shares that are left for it.
+data Cutoff { position: QueuePosition, shares: Int }
 
 pub type Allocation { buy: Cutoff, sell: Cutoff }
 
@@ -40,11 +40,13 @@ pub fn Allocation.new(orders: Ledger, depth: Depth, opening: Indicative?) -> All
 // The shares that one of the book's orders trades.
 pub fn Allocation.filled(self, entry: Entry) -> Int {
   cutoff = if entry.order.side is :buy { @buy } else { @sell }
-  if place_of(entry) < cutoff.place { return entry.order.quantity }
-  if place_of(entry) == cutoff.place { cutoff.shares } else { 0 }
+  if position_of(entry) < cutoff.position { return entry.order.quantity }
+  if position_of(entry) == cutoff.position { cutoff.shares } else { 0 }
 }
 
-fn place_of(entry: Entry) -> Place { (rank_of(entry.order.side, entry.order.limit), entry.time) }
+fn position_of(entry: Entry) -> QueuePosition {
+  (rank_of(entry.order.side, entry.order.limit), entry.time)
+}
 
 // The best limit that there could be has rank 0.
 fn rank_of(side: Side, limit: Int) -> Int {
@@ -68,7 +70,7 @@ fn find_cutoff(orders: Ledger, depth: Depth, side: Side, matched: Int) -> Cutoff
   proof ledger.times_differ(orders)
   proof depth_shows(orders, depth, side, limit_of(side, rank - 1))
   proof searches_meet(orders.entries(), orders.next_time, side, matched, rank, time)
-  Cutoff { place: (rank, time), shares: left - queued(orders, side, limit, time) }
+  Cutoff { position: (rank, time), shares: left - queued(orders, side, limit, time) }
 }
 
 // The shares at just this limit whose orders came before `time`.

@@ -1,5 +1,5 @@
 // One symbol's pre-open book, and the rules for changing it.
-part privacy, reports, withdrawal
+part privacy, reports, cancel_all
 
 import ./allocation { Allocation }
 import ./depth { Depth, Indicative }

@@ -1,4 +1,6 @@
-// The rules for fills, in the ticket's terms, and the proof that a cutoff on each side keeps them.
+// The fill that each order is due, by price and then time, and the proof that a cutoff on each side
+// gives just that. The two lemmas for NOTES.md's rules have no callers, since proving them is all
+// that they're for.
 part of allocation
 
 // The better limit is ahead, and then the earlier order.
@@ -21,7 +23,8 @@ pub spec fn fill_due(entry: Entry, entries: [Entry], opening: Indicative?) -> In
   min(max(figures.matched - ahead, 0), entry.order.quantity)
 }
 
-// No order trades beyond its quantity or its limit.
+// Rule 9 in NOTES.md: no order trades beyond its quantity or its limit. The rest of that rule, that
+// the fills add up, is in `is_fair`.
 pub proof fn keeps_to_terms(entry: Entry, entries: [Entry], opening: Indicative?) {
   claim 0 <= fill_due(entry, entries, opening) <= entry.order.quantity
   claim if fill_due(entry, entries, opening) > 0 {
@@ -30,7 +33,7 @@ pub proof fn keeps_to_terms(entry: Entry, entries: [Entry], opening: Indicative?
   }
 }
 
-// No order gets a share while one ahead of it on its side is left short.
+// Rule 10 in NOTES.md: no order gets a share while one ahead of it on its side is left short.
 pub proof fn nobody_jumps_the_queue(
   first: Entry,
   later: Entry,
@@ -83,7 +86,7 @@ spec fn queued_in(entries: [Entry], side: Side, limit: Int, time: Int) -> Int {
   )
 }
 
-// The shares on a side that stand before a place.
+// The shares on a side that stand before a position.
 spec fn before(entries: [Entry], side: Side, rank: Int, time: Int) -> Int {
   entries.sum(entry => if stands_before(entry, side, rank, time) {
     entry.order.quantity
@@ -99,7 +102,7 @@ spec fn stands_before(entry: Entry, side: Side, rank: Int, time: Int) -> Bool {
 
 // Whether the matched shares run out at just this cutoff.
 spec fn Cutoff.ends(self, entries: [Entry], side: Side, matched: Int) -> Bool {
-  (rank, time) = @place
+  (rank, time) = @position
   if matched == 0 { return rank == 0 and time == 0 and @shares == 0 }
   before(entries, side, rank, time) < matched <= before(entries, side, rank, time + 1)
     and @shares == matched - before(entries, side, rank, time)
@@ -199,8 +202,8 @@ proof fn gets_its_due(
 
   spec entry = entries[at]
   spec side = entry.order.side
-  (rank, time) = place_of(entry)
-  (last_rank, last_time) = allocation.cutoff(side).place
+  (rank, time) = position_of(entry)
+  (last_rank, last_time) = allocation.cutoff(side).position
   prove entries.sum(other => if is_ahead(other, entry) { other.order.quantity } else { 0 })
     == before(entries, side, rank, time)
   stands_alone(entries, end, at)
@@ -222,8 +225,8 @@ proof fn before_grows(
 
 proof fn stands_alone(entries: [Entry], end: Int, at: Int) {
   require ledger.have_own_times(entries, end), 0 <= at < entries.size
-  claim before(entries, entries[at].order.side, place_of(entries[at]).0, entries[at].time + 1)
-    == before(entries, entries[at].order.side, place_of(entries[at]).0, entries[at].time)
+  claim before(entries, entries[at].order.side, position_of(entries[at]).0, entries[at].time + 1)
+    == before(entries, entries[at].order.side, position_of(entries[at]).0, entries[at].time)
       + entries[at].order.quantity
 }
 

@@ -4,7 +4,7 @@ part ledger_lemmas
 
 import ./order { Order, OrderKey }
 
-// An order, and when it took its place, counted in the orders and amendments before that.
+// An order, and when it joined the queue, counted in the orders and amendments before that.
 pub data Entry { order: Order, time: Int }
 
 // One broker's orders, by id, and the most that it has had since the last trim.

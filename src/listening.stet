@@ -20,7 +20,7 @@ pub fn options(symbol_count: Size) -> listener.Options {
     http: true,
     // These two decide how many connections fit. A connection opens no file besides its socket.
     files_per_connection: 0,
-    memory_per_connection: room.share_for_connection(symbol_count),
+    memory_per_connection: room.bytes_budgeted_per_connection(symbol_count),
     // These only end a connection whose task has gone wrong. The time is the listener's default,
     // and the memory is a round figure, far above what room.stet expects a connection to take.
     limits: tasks.Limits { cpu: :per_slice(10s), memory: 32 << 20 },

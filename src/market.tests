@@ -45,8 +45,8 @@ fn most_memory_for(events: [Event]) -> Int {
   most
 }
 
-// The listener takes as many connections as fit, so one that outgrows its share can use up the
-// memory. Beyond what that share has for watching, it can spare 8 KB for a batch of updates.
+// The listener takes as many connections as fit, so one that outgrows its budget can use up the
+// memory. Beyond what that budget has for watching, it can spare 8 KB for a batch of updates.
 test "whatever a watcher watches and is owed, it fits in its connection's memory" (events: Events) {
   most = metered(() => most_memory_for(events))
   expect most <= feed.bytes_per_watcher(symbol_count) + (8 << 10)

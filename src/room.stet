@@ -32,8 +32,9 @@ pub fn has_room_for_symbols(count: Size) -> Bool {
   config.has_memory_for_growth(count * (bytes_per_owner + (2 << 10)))
 }
 
-// Orders can take 70% of the memory, and the runtime starts to end connections at about 90%, so
-// connections get a sixth. The listener would give them half, so it's told three times their size.
-pub fn share_for_connection(symbol_count: Size) -> Int {
+// What the listener is told that a connection takes. Orders can take 70% of the memory, and the
+// runtime starts to end connections at about 90%, so connections get a sixth. The listener would
+// give them half, so it's told three times their size.
+pub fn bytes_budgeted_per_connection(symbol_count: Size) -> Int {
   3 * (bytes_per_connection + feed.bytes_per_watcher(symbol_count))
 }
