@@ -1,5 +1,5 @@
 // One symbol's pre-open book, and the rules for changing it.
-part privacy, reports, cancel_all
+part cancel_all, privacy, reports, window_spec
 
 import ./allocation { Allocation }
 import ./depth { Depth, Indicative }
@@ -46,9 +46,6 @@ pub fn Book.is_firm(self, key: OrderKey) -> Bool { @order(key)?.is_firm else fal
 
 pub fn Book.order_count(self) -> Size { @orders.size }
 
-// The absolute imbalance, which is 0 while nothing matches.
-fn Book.left_over(self) -> Int { (@indicative?.imbalance else 0).abs() }
-
 pub fn Book.apply(edit self, key: OrderKey, change: Change, phase: Phase) fails Refusal {
   // A refused message changes nothing.
   claim if fails { identical(self, old self) }
@@ -76,8 +73,7 @@ pub fn Book.apply(edit self, key: OrderKey, change: Change, phase: Phase) fails 
   }
 
   // From the start of the window, the absolute imbalance grows only by a firm order.
-  claim if phase is not :pre_open
-      and (@indicative?.imbalance else 0).abs() > ((old @indicative)?.imbalance else 0).abs() {
+  claim if phase is not :pre_open and @absolute_imbalance() > (old self).absolute_imbalance() {
     (old self).order(key) is none and @is_firm(key)
   }
 
@@ -85,12 +81,12 @@ pub fn Book.apply(edit self, key: OrderKey, change: Change, phase: Phase) fails 
   claim if succeeds and @is_firm(key) {
     phase is :random_window
       and change is :enter(_)
-      and (@indicative?.imbalance else 0).abs() > ((old @indicative)?.imbalance else 0).abs()
+      and @absolute_imbalance() > (old self).absolute_imbalance()
   }
 
   // In the window, an accepted cancel or amendment never increases the absolute imbalance.
   claim if succeeds and phase is :random_window and change is not :enter(_) {
-    (@indicative?.imbalance else 0).abs() <= ((old @indicative)?.imbalance else 0).abs()
+    @absolute_imbalance() <= (old self).absolute_imbalance()
   }
 
   // From the start of the window, a book that has shares matched always has some.
@@ -112,8 +108,8 @@ pub fn Book.apply(edit self, key: OrderKey, change: Change, phase: Phase) fails 
 
   // A refusal for the imbalance gives the true figures.
   claim if fails :widens_imbalance(from, to) {
-    from == ((old @indicative)?.imbalance else 0).abs()
-      and (old self).would_leave_over(key, change, to)
+    from == (old self).absolute_imbalance()
+      and (old self).would_leave_over(:change(key, change), to)
       and to > from
   }
 
@@ -123,12 +119,12 @@ pub fn Book.apply(edit self, key: OrderKey, change: Change, phase: Phase) fails 
       and change is not :enter(_)
       and (old self).order(key) is some(order)
       and not order.is_firm {
-    if old @indicative is not none and (old self).would_match_none(key, change) {
+    if old @indicative is not none and (old self).would_match_none(:change(key, change)) {
       fails :last_match
     } else {
       (succeeds or fails :widens_imbalance(_, _)) and every shares: Int {
-        if (old self).would_leave_over(key, change, shares) {
-          succeeds == (shares <= ((old @indicative)?.imbalance else 0).abs())
+        if (old self).would_leave_over(:change(key, change), shares) {
+          succeeds == (shares <= (old self).absolute_imbalance())
         }
       }
     }
@@ -167,7 +163,7 @@ pub fn Book.apply(edit self, key: OrderKey, change: Change, phase: Phase) fails 
   var is_firm = false
   if phase is :random_window {
     if change is :enter(_) {
-      is_firm = (indicative?.imbalance else 0).abs() > @left_over()
+      is_firm = left_over(indicative) > left_over(@indicative)
     } else {
       @refuse_if_worse(indicative)
     }
@@ -204,9 +200,12 @@ fn Book.order_after(self, key: OrderKey, change: Change) -> Order? fails Refusal
 // The window's rules, for a cancel or an amendment that would leave these figures.
 fn Book.refuse_if_worse(self, indicative: Indicative?) fails Refusal {
   if indicative is none and @indicative is not none { fail :last_match }
-  left_over = (indicative?.imbalance else 0).abs()
-  if left_over > @left_over() { fail :widens_imbalance(@left_over(), left_over) }
+  (from, to) = (left_over(@indicative), left_over(indicative))
+  if to > from { fail :widens_imbalance(from, to) }
 }
+
+// The absolute imbalance, which is 0 while nothing matches. The claims have their own term for it.
+fn left_over(indicative: Indicative?) -> Int { (indicative?.imbalance else 0).abs() }
 
 spec fn is_outcome_of(change: Change, before: Order?, after: Order?) -> Bool {
   match change {
@@ -216,41 +215,4 @@ spec fn is_outcome_of(change: Change, before: Order?, after: Order?) -> Bool {
     :amend(quantity, limit) => before is some(order) and after == Order { ..order, quantity, limit }
     :cancel => before is not none and after is none
   }
-}
-
-spec fn Book.would_match_none(self, key: OrderKey, change: Change) -> Bool {
-  every price in 1..max_price + 1 { @trial(key, change, price).matched <= 0 }
-}
-
-// Whether a cancel or an amendment would leave this many shares over. That's at a price that would
-// match the most and then leave the fewest, and is 0 if no price would match any.
-spec fn Book.would_leave_over(self, key: OrderKey, change: Change, shares: Int) -> Bool {
-  if @would_match_none(key, change) { return shares == 0 }
-  any price in 1..max_price + 1 {
-    best = @trial(key, change, price)
-    shares == best.left_over
-      and every rival in 1..max_price + 1 { not @trial(key, change, rival).beats(best) }
-  }
-}
-
-// What an auction at one price would do after a cancel or an amendment.
-spec data Trial { matched: Int, left_over: Int }
-
-spec fn Book.trial(self, key: OrderKey, change: Change, price: Int) -> Trial {
-  var demand = @depth.demand(price), supply = @depth.supply(price)
-  if @order(key) is some(order) {
-    demand -= order.demand(price)
-    supply -= order.supply(price)
-    if change is :amend(quantity, limit) {
-      amended = Order { ..order, quantity, limit }
-      demand += amended.demand(price)
-      supply += amended.supply(price)
-    }
-  }
-
-  Trial { matched: min(demand, supply), left_over: (demand - supply).abs() }
-}
-
-spec fn Trial.beats(self, other: Trial) -> Bool {
-  if @matched == other.matched { @left_over < other.left_over } else { @matched > other.matched }
 }

@@ -240,9 +240,11 @@ test "whatever widens the imbalance in the window is in the book, unchanged, at 
   var book = Book.new(reference), widened = List<(OrderKey, Order?)>()
   for step in early { _ = refusal_of(edit book, step, :pre_open) }
   for step in late {
-    before = book.left_over()
+    before = left_over(book.indicative)
     _ = refusal_of(edit book, step, :random_window)
-    if book.left_over() > before { widened.push((key_for(step), book.order(key_for(step)))) }
+    if left_over(book.indicative) > before {
+      widened.push((key_for(step), book.order(key_for(step))))
+    }
   }
 
   for (key, order) in widened { expect order is not none and book.order(key) == order }

@@ -22,9 +22,7 @@ pub fn Book.cancel_all(edit self, broker: Str, phase: Phase) -> Size fails Refus
   claim @reference == old @reference
 
   // From the start of the window, it never increases the absolute imbalance.
-  claim if phase is not :pre_open {
-    (@indicative?.imbalance else 0).abs() <= ((old @indicative)?.imbalance else 0).abs()
-  }
+  claim if phase is not :pre_open { @absolute_imbalance() <= (old self).absolute_imbalance() }
 
   // Nor does it leave a book that had shares matched with none.
   claim if phase is not :pre_open and old @indicative is not none { @indicative is not none }
@@ -42,20 +40,20 @@ pub fn Book.cancel_all(edit self, broker: Str, phase: Phase) -> Size fails Refus
 
   // A refusal for the imbalance gives the true figures.
   claim if fails :widens_imbalance(from, to) {
-    from == ((old @indicative)?.imbalance else 0).abs()
-      and (old self).would_leave_over_without(broker, to)
+    from == (old self).absolute_imbalance()
+      and (old self).would_leave_over(:cancel_all(broker), to)
       and to > from
   }
 
   // With no firm order, it gets `last_match` just if it would take that away. Otherwise it's
   // accepted just if it wouldn't widen the imbalance.
   claim if phase is :random_window and not (old self).has_firm_order(broker) {
-    if old @indicative is not none and (old self).would_match_none_without(broker) {
+    if old @indicative is not none and (old self).would_match_none(:cancel_all(broker)) {
       fails :last_match
     } else {
       (succeeds or fails :widens_imbalance(_, _)) and every shares: Int {
-        if (old self).would_leave_over_without(broker, shares) {
-          succeeds == (shares <= ((old @indicative)?.imbalance else 0).abs())
+        if (old self).would_leave_over(:cancel_all(broker), shares) {
+          succeeds == (shares <= (old self).absolute_imbalance())
         }
       }
     }
@@ -104,24 +102,4 @@ fn depth_without(take depth: Depth, orders: Map<Text, Entry>) -> Depth {
 
 spec fn Book.has_firm_order(self, broker: Str) -> Bool {
   any key: OrderKey { key.broker == broker and @is_firm(key) }
-}
-
-spec fn Book.would_match_none_without(self, broker: Str) -> Bool {
-  every price in 1..max_price + 1 { @trial_without(broker, price).matched <= 0 }
-}
-
-// As `would_leave_over`, for the book without any of this broker's orders.
-spec fn Book.would_leave_over_without(self, broker: Str, shares: Int) -> Bool {
-  if @would_match_none_without(broker) { return shares == 0 }
-  any price in 1..max_price + 1 {
-    best = @trial_without(broker, price)
-    shares == best.left_over
-      and every rival in 1..max_price + 1 { not @trial_without(broker, rival).beats(best) }
-  }
-}
-
-spec fn Book.trial_without(self, broker: Str, price: Int) -> Trial {
-  demand = @depth.demand(price) - @orders.demand_of(broker, price)
-  supply = @depth.supply(price) - @orders.supply_of(broker, price)
-  Trial { matched: min(demand, supply), left_over: (demand - supply).abs() }
 }

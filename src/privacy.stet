@@ -18,11 +18,12 @@ pub fn hides_others_orders(
 
   proof same_figures(one, other)
   prove every price: Int {
-    one.trial(key, change, price) == other.trial(key, change, price)
+    one.trial(:change(key, change), price) == other.trial(:change(key, change), price)
   }
 
   prove every shares: Int {
-    one.would_leave_over(key, change, shares) == other.would_leave_over(key, change, shares)
+    one.would_leave_over(:change(key, change), shares)
+      == other.would_leave_over(:change(key, change), shares)
   }
 
   refusal = refusal_from(edit one, key, change, phase)
@@ -59,11 +60,12 @@ pub fn cancel_all_hides_others_orders(
   }
 
   prove every price: Int {
-    one.trial_without(broker, price) == other.trial_without(broker, price)
+    one.trial(:cancel_all(broker), price) == other.trial(:cancel_all(broker), price)
   }
 
   prove every shares: Int {
-    one.would_leave_over_without(broker, shares) == other.would_leave_over_without(broker, shares)
+    one.would_leave_over(:cancel_all(broker), shares)
+      == other.would_leave_over(:cancel_all(broker), shares)
   }
 
   prove one.has_firm_order(broker) == other.has_firm_order(broker)
