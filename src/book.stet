@@ -47,14 +47,54 @@ pub fn Book.is_firm(self, key: OrderKey) -> Bool { @order(key)?.is_firm else fal
 pub fn Book.order_count(self) -> Size { @orders.size }
 
 pub fn Book.apply(edit self, key: OrderKey, change: Change, phase: Phase) fails Refusal {
-  // A refused message changes nothing.
+  // This is when a change is refused, and why. The first case that fits decides.
+  claim if phase is :closed {
+    fails :closed
+  } else if change is :enter(_) {
+    if (old self).order(key) is not none {
+      fails :duplicate_order
+    } else if (old @orders).count(key.broker) >= 10_000 {  // the limit that README.md gives
+      fails :too_many_orders
+    } else {
+      succeeds
+    }
+  } else if (old self).order(key) is none {
+    fails :unknown_order
+  } else if (old self).is_firm(key) {
+    fails :firm_order
+  } else if phase is :pre_open {
+    succeeds
+  } else if (old self).would_take_last_match(:change(key, change)) {
+    fails :last_match
+  } else if (old self).would_widen_imbalance(:change(key, change)) {
+    fails :widens_imbalance(_, _)
+  } else {
+    succeeds
+  }
+
+  // A refusal for the imbalance gives the true figures.
+  claim if fails :widens_imbalance(from, to) {
+    from == (old self).absolute_imbalance()
+      and (old self).would_leave_over(:change(key, change), to)
+      and to > from
+  }
+
+  // A broker is never held to an order that wouldn't trade at the indicative price, unless it's
+  // firm.
+  claim if phase is not :closed and change is :cancel and (old self).order(key) is some(order) {
+    succeeds
+      or order.is_firm
+      or (old @indicative is some(stood)
+        and order.demand(stood.price) + order.supply(stood.price) > 0)
+  }
+
+  // A refused change does nothing.
   claim if fails { identical(self, old self) }
 
   // An accepted one does what it asked, and touches no other order.
   claim if succeeds { is_outcome_of(change, (old self).order(key), @order(key)) }
   claim every other: OrderKey { other == key or @order(other) == (old self).order(other) }
   claim @reference == old @reference
-  claim if phase is :closed { fails :closed }
 
   // Its order goes behind all the others in time, unless it's an amendment that keeps the price and
   // doesn't raise the quantity. No other order's time changes.
@@ -72,7 +112,13 @@ pub fn Book.apply(edit self, key: OrderKey, change: Change, phase: Phase) fails 
     other == key or @orders.entry(other) == (old @orders).entry(other)
   }
 
-  // From the start of the window, the absolute imbalance grows only by a firm order.
+  // SPEC.md's rule: during the random window, an accepted cancel or amendment never increases the
+  // absolute imbalance.
+  claim if succeeds and phase is :random_window and change is not :enter(_) {
+    @absolute_imbalance() <= (old self).absolute_imbalance()
+  }
+
+  // From the start of the window, it grows only by a new order, which is then firm.
   claim if phase is not :pre_open and @absolute_imbalance() > (old self).absolute_imbalance() {
     (old self).order(key) is none and @is_firm(key)
   }
@@ -84,72 +130,8 @@ pub fn Book.apply(edit self, key: OrderKey, change: Change, phase: Phase) fails 
       and @absolute_imbalance() > (old self).absolute_imbalance()
   }
 
-  // In the window, an accepted cancel or amendment never increases the absolute imbalance.
-  claim if succeeds and phase is :random_window and change is not :enter(_) {
-    @absolute_imbalance() <= (old self).absolute_imbalance()
-  }
-
   // From the start of the window, a book that has shares matched always has some.
   claim if phase is not :pre_open and old @indicative is not none { @indicative is not none }
-
-  // Until the close, a cancel or an amendment is refused only if there's no such order, if it's
-  // firm, or by the window's rules.
-  claim if phase is not :closed and change is not :enter(_) {
-    if (old self).order(key) is none {
-      fails :unknown_order
-    } else if (old self).is_firm(key) {
-      fails :firm_order
-    } else if phase is :pre_open {
-      succeeds
-    } else {
-      succeeds or fails :last_match or fails :widens_imbalance(_, _)
-    }
-  }
-
-  // A refusal for the imbalance gives the true figures.
-  claim if fails :widens_imbalance(from, to) {
-    from == (old self).absolute_imbalance()
-      and (old self).would_leave_over(:change(key, change), to)
-      and to > from
-  }
-
-  // Unless the order is firm, a change gets `last_match` just if it would take that away. Any other
-  // is accepted just if it wouldn't widen the imbalance.
-  claim if phase is :random_window
-      and change is not :enter(_)
-      and (old self).order(key) is some(order)
-      and not order.is_firm {
-    if old @indicative is not none and (old self).would_match_none(:change(key, change)) {
-      fails :last_match
-    } else {
-      (succeeds or fails :widens_imbalance(_, _)) and every shares: Int {
-        if (old self).would_leave_over(:change(key, change), shares) {
-          succeeds == (shares <= (old self).absolute_imbalance())
-        }
-      }
-    }
-  }
-
-  // A broker is never held to an order that wouldn't trade at the indicative price, unless it's
-  // firm.
-  claim if phase is not :closed and change is :cancel and (old self).order(key) is some(order) {
-    succeeds
-      or order.is_firm
-      or (old @indicative is some(stood)
-        and order.demand(stood.price) + order.supply(stood.price) > 0)
-  }
-
-  // Until the close, a new order is refused only if its id is in use, or its broker already has as
-  // many live orders as README.md allows.
-  claim if phase is not :closed and change is :enter(_) {
-    if (old self).order(key) is not none {
-      fails :duplicate_order
-    } else if (old @orders).count(key.broker) >= 10_000 {
-      fails :too_many_orders
-    } else {
-      succeeds
-    }
-  }
 
   if phase is :closed { fail :closed }
   before = @order(key)
@@ -165,6 +147,7 @@ pub fn Book.apply(edit self, key: OrderKey, change: Change, phase: Phase) fails 
     if change is :enter(_) {
       is_firm = left_over(indicative) > left_over(@indicative)
     } else {
+      proof figures_show(self, :change(key, change), depth, indicative)
       @refuse_if_worse(indicative)
     }
   }

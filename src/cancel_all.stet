@@ -3,6 +3,31 @@ part of book
 
 // Returns the number of orders that went.
 pub fn Book.cancel_all(edit self, broker: Str, phase: Phase) -> Size fails Refusal {
+  // This is when it's refused, and why. The first case that fits decides.
+  claim if phase is :closed {
+    fails :closed
+  } else if (old self).has_firm_order(broker) {
+    fails :firm_order
+  } else if phase is :pre_open {
+    succeeds
+  } else if (old self).would_take_last_match(:cancel_all(broker)) {
+    fails :last_match
+  } else if (old self).would_widen_imbalance(:cancel_all(broker)) {
+    fails :widens_imbalance(_, _)
+  } else {
+    succeeds
+  }
+
+  // A refusal for the imbalance gives the true figures.
+  claim if fails :widens_imbalance(from, to) {
+    from == (old self).absolute_imbalance()
+      and (old self).would_leave_over(:cancel_all(broker), to)
+      and to > from
+  }
+
+  // A broker with no orders is only refused after the close.
+  claim if phase is not :closed and (old @orders).count(broker) == 0 { succeeds }
+
   // A refused one changes nothing.
   claim if fails { identical(self, old self) }
 
@@ -27,38 +52,6 @@ pub fn Book.cancel_all(edit self, broker: Str, phase: Phase) -> Size fails Refus
   // Nor does it leave a book that had shares matched with none.
   claim if phase is not :pre_open and old @indicative is not none { @indicative is not none }
 
-  // It's refused only by the close, for a firm order, or by the window's rules.
-  claim if phase is :closed {
-    fails :closed
-  } else if (old self).has_firm_order(broker) {
-    fails :firm_order
-  } else if phase is :pre_open or (old @orders).count(broker) == 0 {
-    succeeds
-  } else {
-    succeeds or fails :last_match or fails :widens_imbalance(_, _)
-  }
-
-  // A refusal for the imbalance gives the true figures.
-  claim if fails :widens_imbalance(from, to) {
-    from == (old self).absolute_imbalance()
-      and (old self).would_leave_over(:cancel_all(broker), to)
-      and to > from
-  }
-
-  // With no firm order, it gets `last_match` just if it would take that away. Otherwise it's
-  // accepted just if it wouldn't widen the imbalance.
-  claim if phase is :random_window and not (old self).has_firm_order(broker) {
-    if old @indicative is not none and (old self).would_match_none(:cancel_all(broker)) {
-      fails :last_match
-    } else {
-      (succeeds or fails :widens_imbalance(_, _)) and every shares: Int {
-        if (old self).would_leave_over(:cancel_all(broker), shares) {
-          succeeds == (shares <= (old self).absolute_imbalance())
-        }
-      }
-    }
-  }
-
   if phase is :closed { fail :closed }
   own = @orders.orders_of(broker) else return 0
   prove every id, entry in own { @order(OrderKey { broker, id }) == entry.order }
@@ -66,6 +59,7 @@ pub fn Book.cancel_all(edit self, broker: Str, phase: Phase) -> Size fails Refus
 
   depth = depth_without(@depth, own)
   indicative = depth.indicative(@reference)
+  proof figures_show(self, :cancel_all(broker), depth, indicative)
   if phase is :random_window { @refuse_if_worse(indicative) }
 
   canceled = own.size

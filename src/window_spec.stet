@@ -36,17 +36,47 @@ spec fn Trial.beats(self, other: Trial) -> Bool {
   if @matched == other.matched { @left_over < other.left_over } else { @matched > other.matched }
 }
 
+// Whether this price would match the most, and then leave the fewest over.
+spec fn Book.would_be_best(self, proposal: Proposal, price: Int) -> Bool {
+  every rival in 1..max_price + 1 { not @trial(proposal, rival).beats(@trial(proposal, price)) }
+}
+
 spec fn Book.would_match_none(self, proposal: Proposal) -> Bool {
   every price in 1..max_price + 1 { @trial(proposal, price).matched <= 0 }
 }
 
-// Whether a proposal would leave this many shares over. That's at a price that would match the most
-// and then leave the fewest, and is 0 if no price would match any.
+// Whether a proposal would leave this absolute imbalance.
 spec fn Book.would_leave_over(self, proposal: Proposal, shares: Int) -> Bool {
   if @would_match_none(proposal) { return shares == 0 }
   any price in 1..max_price + 1 {
-    best = @trial(proposal, price)
-    shares == best.left_over
-      and every rival in 1..max_price + 1 { not @trial(proposal, rival).beats(best) }
+    @would_be_best(proposal, price) and @trial(proposal, price).left_over == shares
   }
+}
+
+spec fn Book.would_take_last_match(self, proposal: Proposal) -> Bool {
+  @indicative is not none and @would_match_none(proposal)
+}
+
+spec fn Book.would_widen_imbalance(self, proposal: Proposal) -> Bool {
+  not @would_match_none(proposal) and any price in 1..max_price + 1 {
+    @would_be_best(proposal, price) and @trial(proposal, price).left_over > @absolute_imbalance()
+  }
+}
+
+// The code judges a proposal by the figures of the depth that it would leave. Those agree with the
+// terms above.
+proof fn figures_show(book: Book, proposal: Proposal, depth: Depth, indicative: Indicative?) {
+  require depth.opens_at(indicative, book.reference)
+  require every price: Int {
+    book.trial(proposal, price).matched == min(depth.demand(price), depth.supply(price))
+      and book.trial(proposal, price).left_over == (depth.demand(price) - depth.supply(price)).abs()
+  }
+
+  spec shares = (indicative?.imbalance else 0).abs()
+
+  claim book.would_match_none(proposal) == (indicative is none)
+  claim book.would_leave_over(proposal, shares)
+  claim book.would_widen_imbalance(proposal) == (shares > book.absolute_imbalance())
+
+  prove if indicative is some(figures) { book.would_be_best(proposal, figures.price) }
 }
