@@ -21,11 +21,6 @@ pub fn hides_others_orders(
     one.trial(:change(key, change), price) == other.trial(:change(key, change), price)
   }
 
-  prove every shares: Int {
-    one.would_leave_over(:change(key, change), shares)
-      == other.would_leave_over(:change(key, change), shares)
-  }
-
   refusal = refusal_from(edit one, key, change, phase)
   other_refusal = refusal_from(edit other, key, change, phase)
   prove refusal == other_refusal

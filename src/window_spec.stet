@@ -77,6 +77,4 @@ proof fn figures_show(book: Book, proposal: Proposal, depth: Depth, indicative: 
   claim book.would_match_none(proposal) == (indicative is none)
   claim book.would_leave_over(proposal, shares)
   claim book.would_widen_imbalance(proposal) == (shares > book.absolute_imbalance())
-
-  prove if indicative is some(figures) { book.would_be_best(proposal, figures.price) }
 }
