@@ -1,4 +1,4 @@
-// A slow, plain auction for tests to compare with. It's written from SPEC.md and NOTES.md, tries
+// A slow, plain auction for tests to compare with. It's written from SPEC.md and README.md, tries
 // every price, and calls none of the server's code.
 
 // The model only knows prices up to this many cents.
