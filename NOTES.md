@@ -10,11 +10,11 @@ A *change* is a NEW, an AMEND, a CANCEL or a CANCELALL, and a CANCELALL counts a
 3. From the start of the window, a symbol that has shares matched still has some at the close.
 4. The auction closes inside the configured window, nobody learns the moment beforehand, and no book
    changes after it.
-5. Each line from a logged-in broker that keeps to the time limits gets exactly one reply, in the
-   order that its connection sent them, even on a server that's full of orders. No first line is
-   refused without a reply and a line in the log.
+5. Each line gets exactly one acknowledgement or one refusal, in the order that its connection sent
+   them. A server that's full of orders still answers every logged-in broker that keeps to the time
+   limits, and no first line is refused without a reply and a line in the log.
 6. An acknowledged change does just what it asked, and a refused one does nothing. No line shows or
-   touches another broker's orders, their times or their fills, and none touches another symbol.
+   touches another broker's orders, their times or their fills, or a symbol that it doesn't name.
 7. An acknowledged CANCELALL leaves its broker with no order for that symbol. Nobody sees it half
    done, and the close can't fall inside it.
 8. No broker ever has more than its share of connections logged in, and one with fewer is never
